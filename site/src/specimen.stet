@@ -1,0 +1,18 @@
+// A kernel with all that's needed to draw it and to read it.
+import ./rules/ear { Cross, Kernel }
+import ./rules/skin { Skin }
+import ./shapes/tissue { Tissue }
+
+// Laying out cells is slow, so the kernels share a few layouts. Their jumps are all their own.
+const layout_count = 8
+
+pub data Specimen { kernel: Kernel, skin: Skin }
+
+pub fn of(kernel: Kernel) -> Specimen { Specimen { kernel, skin: kernel.skin() } }
+
+// The result is indexed by place, or empty if the ear is barren.
+pub fn all_of(cross: Cross) -> List<Specimen> { cross.kernels().map(of) }
+
+pub fn layouts() -> List<Tissue> { List.filled_by(layout_count, seed => Tissue(u32(seed))) }
+
+pub fn Specimen.layout(self) -> Int { Int(@kernel.seed) % layout_count }
