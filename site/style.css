@@ -1,5 +1,24 @@
 @import "stet/look";
 
-/* The build works out the page's colors from this one. `stet doc PAGE-PARTS.look` has the other settings, and the classes. */
-@palette { color: #2a5bd7 }
-.stage { width: 840px; background: #2a1c16 }
+@palette { color: #8e2c48; gray: warm }
+
+:root {
+  --font-heading: "Iowan Old Style", "Palatino Linotype", Palatino, Georgia, "Liberation Serif", serif;
+  --radius-large: 14px;
+  --paper: light-dark(#f8f1e3, #191411);
+  --sheet: light-dark(#fffcf5, #241d19);
+  --rule: light-dark(#e4d7bf, #3d322a);
+  --velvet: radial-gradient(ellipse at 50% 40%, #453026, #1d120d 85%);
+  --on-velvet: #e6d6c0;
+}
+
+html, body { background: var(--paper) }
+
+.page {
+  display: grid;
+  grid-template-columns: minmax(0, 1fr);
+  gap: 0.9rem;
+  max-width: 82rem;
+  margin-inline: auto;
+  padding: 1rem clamp(0.75rem, 2vw, 1.5rem) 3rem;
+}

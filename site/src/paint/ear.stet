@@ -5,9 +5,26 @@ import ../shapes/tissue
 import ../specimen { Specimen }
 import ./husk
 import ./kernel
-import ./pen { Pen, fill_shape }
+import ./pen { Pen, fill_shape, stroke_highlight, trace }
+import ./sprites { Sprites }
+import ../rules/ear { Place }
 
-pub fn paint_ear(pen: Pen, camera: Camera, specimens: [Specimen]) {
+pub data Scene { camera: Camera, selected: Place? = none }
+
+pub fn paint_ear(pen: Pen, scene: Scene, specimens: [Specimen], sprites: Sprites) {
+  paint_behind_kernels(pen, scene.camera)
+  for spot in scene.camera.spots() {
+    pen.save()
+    move_to(pen, spot)
+    sprites.paint(pen, specimens[spot.place], spot.width)
+    paint_lighting(pen, spot)
+    pen.restore()
+  }
+
+  if scene.selected is some(place) { paint_ring(pen, scene.camera.spot_of(place)) }
+}
+
+fn paint_behind_kernels(pen: Pen, camera: Camera) {
   pen.save()
   pen.translate(camera.x_of(0.0), cob.stage_height / 2.0)
   pen.scale(camera.scale(), camera.scale())
@@ -15,13 +32,6 @@ pub fn paint_ear(pen: Pen, camera: Camera, specimens: [Specimen]) {
   husk.paint_husks(pen, camera.turn)
   husk.paint_cob(pen)
   pen.restore()
-  for spot in camera.spots() {
-    pen.save()
-    move_to(pen, spot)
-    kernel.paint_kernel(pen, specimens[spot.place])
-    paint_lighting(pen, spot)
-    pen.restore()
-  }
 }
 
 fn move_to(pen: Pen, spot: Spot) {
@@ -35,4 +45,15 @@ fn paint_lighting(pen: Pen, spot: Spot) {
   pen.fill_style = "rgb(28 12 4 / {0.62 * (1.0 - brightness).pow(1.3)})"
   fill_shape(pen, kernel.rim)
   kernel.paint_glint(pen, -0.4 - 0.3 * spot.angle.sin(), brightness)
+}
+
+fn paint_ring(pen: Pen, spot: Spot) {
+  if spot.facing < 0.2 { return }
+  pen.save()
+  move_to(pen, spot)
+  pen.scale(1.12, 1.12)
+  pen.begin_path()
+  trace(pen, kernel.rim)
+  pen.restore()
+  stroke_highlight(pen, 2.5)
 }

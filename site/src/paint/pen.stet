@@ -51,3 +51,13 @@ pub fn use_gradient(pen: Pen, from: Point, to: Point, colors: [Str]) {
 
   pen.fill_style = gradient
 }
+
+// Strokes the pen's path so that it shows on light and dark alike.
+pub fn stroke_highlight(pen: Pen, width: F64) {
+  pen.stroke_style = "rgb(10 30 35 / 0.85)"
+  pen.line_width = width * 2.2
+  pen.stroke()
+  pen.stroke_style = "#5ff2e0"
+  pen.line_width = width
+  pen.stroke()
+}

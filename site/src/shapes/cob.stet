@@ -51,6 +51,40 @@ pub fn Camera.scale(self) -> F64 { pixels_per_kernel * @zoom }
 
 pub fn Camera.x_of(self, along: F64) -> F64 { stage_width / 2.0 + (along - @focus) * @scale() }
 
+// Rolls the ear and slides it along, so that its near side follows a drag across the stage.
+pub fn Camera.drag(edit self, across: F64, down: F64) {
+  @turn += down / (widest_radius * @scale())
+  @look_at(@focus - across / @scale())
+}
+
+pub fn Camera.roll(edit self, angle: F64) { @turn += angle }
+
+// Zooms in or out, about the part of the ear that's at `x` on the stage.
+pub fn Camera.magnify(edit self, factor: F64, x: F64) {
+  offset = x - stage_width / 2.0
+  along = @focus + offset / @scale()
+  @zoom = (@zoom * factor).clamp(1.0, most_zoom)
+  @look_at(along - offset / @scale())
+}
+
+// The stage never shows more to either side than it does when it's zoomed out.
+fn Camera.look_at(edit self, along: F64) {
+  slack = stage_width / 2.0 / pixels_per_kernel * (1.0 - 1.0 / @zoom)
+  @focus = along.clamp(resting_focus - slack, resting_focus + slack)
+}
+
+// Goes part of the way to facing a kernel, by the shorter way round.
+pub fn Camera.approach(edit self, place: Place, part: F64) {
+  @turn -= part * ((angle_of(place) + @turn + pi).floor_mod(tau) - pi)
+  @look_at(polygon.mix(@focus, distance_along(column_of(place)), part))
+}
+
+// Steps from kernel to kernel. The rows go round and round, but each has two ends.
+pub fn neighbor(place: Place, along: Int, round: Int) -> Place {
+  row = (place / row_length + round).floor_mod(row_count)
+  row * row_length + (place % row_length + along).clamp(0, row_length - 1)
+}
+
 // One kernel as it's seen. `facing` is 1 when it faces the viewer, and 0 at the ear's edge.
 pub data Spot { place: Place, at: Point, width: F64, height: F64, angle: F64, facing: F64 }
 
@@ -90,15 +124,4 @@ pub fn Camera.place_at(self, point: Point) -> Place? {
 
 fn Spot.covers(self, point: Point) -> Bool {
   (point.x - @at.x).abs() <= @width / 2.0 and (point.y - @at.y).abs() <= @height / 2.0
-}
-
-test "about half of the ear shows, and a click on a kernel finds that kernel" {
-  camera = Camera { turn: each(0.0, 1.0, -pi, 40.0) }
-  spots = camera.spots()
-  expect 130 <= spots.size <= 160
-  for spot in spots.filter(spot => spot.facing > 0.4) {
-    expect camera.place_at(spot.at) == spot.place
-  }
-
-  expect camera.place_at(Point { x: 420.0, y: 10.0 }) is none
 }

@@ -1,0 +1,42 @@
+// An ear has thousands of patches, too many to trace for each frame of a turn. So each kernel is
+// painted once on a sheet, and copied from there unless it's magnified.
+import browser
+import ../rules/ear { Place, row_count, row_length }
+import ../specimen { Specimen }
+import ./kernel
+import ./pen { Pen }
+
+const tile_pixels = 96
+
+// A tile reaches this far from its kernel's center, so that no neighbor bleeds into it.
+const reach = 1.05
+
+// A kernel that's wider than this on the stage would look blurred if it were copied.
+const widest_copy = 66.0
+
+pub type Sprites { sheet: HTMLCanvasElement }
+
+pub fn Sprites.new(specimens: [Specimen]) -> Sprites {
+  sheet = document.create_element("canvas")
+  sheet.width = row_length * tile_pixels
+  sheet.height = row_count * tile_pixels
+  sheet_pen = pen.fresh(sheet, F64(row_length) * 2.0 * reach)
+  for specimen in specimens {
+    (column, row) = tile_of(specimen.kernel.place)
+    sheet_pen.save()
+    sheet_pen.translate(F64(2 * column + 1) * reach, F64(2 * row + 1) * reach)
+    kernel.paint_kernel(sheet_pen, specimen)
+    sheet_pen.restore()
+  }
+
+  Sprites { sheet }
+}
+
+fn tile_of(place: Place) -> (Int, Int) { (place % row_length, place / row_length) }
+
+pub fn Sprites.paint(self, to: Pen, specimen: Specimen, width_on_stage: F64) {
+  if width_on_stage > widest_copy { return kernel.paint_kernel(to, specimen) }
+  (column, row) = tile_of(specimen.kernel.place)
+  (left, top, side) = (column * tile_pixels, row * tile_pixels, 2.0 * reach)
+  to.draw_image(@sheet, left, top, tile_pixels, tile_pixels, -reach, -reach, side, side)
+}

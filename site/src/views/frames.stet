@@ -1,0 +1,16 @@
+// What the page's animations share.
+
+pub fn prefers_stillness() -> Bool { Window.matches_media("(prefers-reduced-motion: reduce)") }
+
+pub type Stopwatch { last_frame: F64? = none }
+
+pub fn Stopwatch.new() -> Stopwatch { Stopwatch {} }
+
+// Waits for a frame, and returns the seconds since the one before. A hidden tab gets no frames, so
+// a long gap counts as a short one.
+pub fn Stopwatch.tick(edit self) -> F64 {
+  now = await Window.next_frame()
+  gap = now - (@last_frame else now)
+  @last_frame = now
+  min(gap, 250.0) / 1000.0
+}

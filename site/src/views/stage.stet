@@ -1,0 +1,80 @@
+// The ear on its stage, where it's turned and magnified, and a kernel is chosen.
+import browser
+import icons { Icon }
+import extra/zoomable/buttons as zoom
+import ../bench
+import ../paint/ear { Scene, paint_ear }
+import ../paint/pen
+import ../paint/sprites { Sprites }
+import ../shapes/cob
+import ./turntable { turntable }
+
+pub view Stage() {
+  var canvas: HTMLCanvasElement? = none
+  var sprites = Sprites(bench.specimens)
+  live table = turntable()
+  live scene = Scene { camera: @table.camera, selected: bench.place }
+
+  task paint {
+    restart on @canvas is none, @scene
+
+    paint_ear(pen.fresh(@canvas else return, cob.stage_width), @scene, bench.specimens, @sprites)
+  }
+
+  fn step(along: Int, round: Int) {
+    bench.select(cob.neighbor(bench.place, along, round))
+    @table.face(bench.place)
+  }
+
+  fn magnify(factor: F64) {
+    @table.magnify(factor)
+    @table.face(bench.place)
+  }
+
+  fn press_key(event: KeyEvent) {
+    if event.ctrl or event.meta or event.alt { return }
+    match event.key {
+      "ArrowLeft" => step(-1, 0)
+      "ArrowRight" => step(1, 0)
+      "ArrowUp" => step(0, -1)
+      "ArrowDown" => step(0, 1)
+      "+" | "=" => magnify(2.0)
+      "-" => magnify(0.5)
+      else => return
+    }
+
+    event.prevent_default()
+  }
+
+  <div class="stage dark">
+    <canvas
+      id="ear"
+      width="1680"
+      height="720"
+      tabindex="0"
+      role="application"
+      aria-label="The ear. The arrow keys choose a kernel, and plus and minus magnify."
+      on.mount={@canvas = element}
+      on.pointerdown={@table.press(event)}
+      on.pointermove={@table.move(event)}
+      on.pointerup={if @table.lift(event) is some(place) { bench.select(place) }}
+      on.pointercancel={@table.cancel(event)}
+      on.wheel={@table.wheel(event)}
+      on.keydown={press_key(event)}
+    ></canvas>
+    <div class="turning">
+      <button class="icon" aria-label="Turn up" on.click={@table.roll(-2.0 * cob.row_angle)}>
+        <Icon name={icons.chevron_up}/>
+      </button>
+      <button class="icon" aria-label="Turn down" on.click={@table.roll(2.0 * cob.row_angle)}>
+        <Icon name={icons.chevron_down}/>
+      </button>
+      <small>"Drag to turn the ear, and choose any kernel."</small>
+    </div>
+    <zoom.Buttons
+      can_zoom_in={@table.camera.zoom < cob.most_zoom}
+      can_zoom_out={@table.camera.zoom > 1.0}
+      on.zoom={magnify(value)}
+    />
+  </div>
+}
