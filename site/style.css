@@ -22,3 +22,16 @@ html, body { background: var(--paper) }
   margin-inline: auto;
   padding: 1rem clamp(0.75rem, 2vw, 1.5rem) 3rem;
 }
+
+.sheet {
+  display: grid;
+  grid-template-columns: minmax(0, 1fr);
+  gap: 0.7rem;
+  padding: 0.9rem;
+  border: 1px solid var(--rule);
+  border-radius: 18px;
+  background: var(--sheet);
+}
+
+.sheet h2 { margin: 0; font-family: var(--font-heading); font-size: 1.4rem }
+.sheet hgroup p { margin: 0 }

@@ -1,8 +1,8 @@
-import ./views/stage { Stage }
+import ./views/workbench { Workbench }
 
 view Page() {
   <div class="page">
     <header class="masthead"><h1>"The Speckled Popcorn Patch"</h1></header>
-    <main><Stage/></main>
+    <main><Workbench/></main>
   </div>
 }

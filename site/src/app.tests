@@ -2,5 +2,7 @@ import test_tabs { css, open_tab }
 
 test "the page opens on Gran's ear" with test_tabs {
   tab = open_tab("/")
-  expect tab.color_at(css("#ear"), 420.0, 260.0).a == 255
+  stage = tab.bounding_box(css("#ear"))
+  expect tab.is_visible("Gran’s last ear")
+  expect tab.color_at(css("#ear"), stage.width / 2.0, stage.height / 2.0).a == 255
 }

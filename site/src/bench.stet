@@ -4,6 +4,8 @@ import ./rules/keepsake
 import ./specimen
 
 pub live specimens = specimen.all_of(keepsake.cross)
-pub var place: Place = 8
+
+// This kernel of Gran's ear has a mark of every size.
+pub var place: Place = 13
 
 pub fn select(chosen: Place) { @place = chosen }

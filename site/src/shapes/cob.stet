@@ -10,11 +10,11 @@ pub const most_zoom = 6.0
 pub const row_angle = tau / F64(row_count)
 pub const length = distance_along(F64(row_length))
 
-const pixels_per_kernel = 33.0
+const pixels_per_kernel = 32.0
 const widest_radius = 2.75
 
 // This leaves room for the husks, to the left of the butt.
-const resting_focus = 7.7
+const resting_focus = 7.95
 
 // The kernels get shorter toward the tip.
 fn distance_along(column: F64) -> F64 { column * (1.1 - 0.0055 * column) }

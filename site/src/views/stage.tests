@@ -18,7 +18,7 @@ fn expect_ear_as_seen_by(tab: BrowserTab, camera: Camera) -> Int {
     shown = specimens[spot.place]
     (layout, skin) = (layouts[shown.layout()], shown.skin)
     first_jump = skin.jumps.first() else 1
-    if spot.place == 8 or first_jump >= 8 { continue }
+    if spot.place == 13 or first_jump >= 8 { continue }
     inside = layout.center(first_jump)
     point = Point {
       x: spot.at.x + inside.x * spot.width / 2.0 / tissue.half_width,

@@ -1,0 +1,17 @@
+.glass {
+  overflow: hidden;
+  border-radius: var(--radius-large);
+  background: var(--velvet);
+  color: var(--on-velvet);
+}
+
+canvas { display: block; width: 100%; cursor: crosshair; outline-offset: -3px; border-radius: inherit }
+
+.progress { margin: 0; text-align: center; font-size: 0.85rem; font-variant-numeric: tabular-nums }
+
+.controls { display: flex; align-items: center; gap: 0.25rem; padding: 0.4rem 0.6rem 0.6rem }
+.controls input { flex: 1; min-width: 0 }
+.play { min-width: 6rem }
+
+/* Room for the longest story keeps the buttons below it still. */
+.story { margin: 0; min-height: 3em }

@@ -1,0 +1,101 @@
+import test_tabs { BrowserTab, css, open_tab, wait }
+import ../helpers { Tint, click_at, tint_at }
+import ../rules/keepsake
+import ../shapes/cob { Camera }
+
+with test_tabs
+
+// The page opens on a kernel whose blocker left these cells. The figures below are worked out by
+// hand from this list.
+const jumps = [12, 41, 78, 127, 138, 210, 247, 442, 605, 673, 685, 877, 1131, 1166, 1752]
+
+// Where a cell of that kernel is under the lens, when the kernel is `scale` units high.
+fn under_lens(cell: Cell, scale: F64 = 146.0) -> Point {
+  opening = specimen.all_of(keepsake.cross)[13]
+  middle = specimen.layouts()[opening.layout()].center(cell)
+  Point { x: 200.0 + middle.x * scale, y: 160.0 + middle.y * scale }
+}
+
+fn progress(tab: BrowserTab) -> Text { tab.texts(css(".progress"))[0] }
+
+fn story(tab: BrowserTab) -> Text { tab.texts(css(".story"))[0] }
+
+test "a saved seed still grows the kernel that it grew before" {
+  expect specimen.all_of(keepsake.cross)[13].skin.jumps == jumps
+}
+
+test "the lens counts a kernel's marks" {
+  tab = open_tab("/")
+  expect tab.texts(css(".kernel h2")) == ["Purple patches on pearl"]
+  expect progress(tab) == "Ripe: 1,024 cells, 231 colored"
+  expect story(tab).starts_with("15 jumps left 1 broad patch, 3 streaks, 4 freckles and 7 specks.")
+}
+
+test "the lens colors the descendants of the jumps, and no other cells" {
+  set_time_limit(120s)
+  tab = open_tab("/")
+  tab.resize(1280, 900, pixel_ratio: 2.0)
+  opening = specimen.all_of(keepsake.cross)[13]
+  layout = specimen.layouts()[opening.layout()]
+  for cell in 1024..2048 by 9 {
+    middle = layout.center(cell)
+    if middle.x.hypot(middle.y) > 0.9 { continue }  // The rim is too deep in shade to judge.
+    has_color = jumps.any(jump => List.filled_by(11, up => cell >> up).has(jump))
+    point = Point { x: 200.0 + middle.x * 146.0, y: 160.0 + middle.y * 146.0 }
+    expect tint_at(tab, "#lens", 400.0, point) == (if has_color { Tint.purple } else { :starch })
+  }
+}
+
+test "choosing a mark tells when its blocker left, and rewinds to that very division" {
+  tab = open_tab("/")
+  click_at(tab, "#lens", 400.0, under_lens(12 * 128 + 40))
+  expect story(tab).starts_with(
+    "The blocker left a cell in round 3. This broad patch is that cell’s 128 descendants."
+  )
+  tab.click("Rewind to that jump")
+  expect progress(tab) == "Round 3: 7 cells, 1 colored"
+  tab.click("One cell back")
+  expect progress(tab) == "Round 3: 6 cells, 0 colored"
+}
+
+test "the keys go from mark to mark, and a plain cell clears the choice" {
+  tab = open_tab("/")
+  tab.press_in(css("#lens"), "right")
+  tab.press("right")
+  expect story(tab).contains("round 5. This streak is that cell’s 32 descendants.")
+  tab.press("left")
+  tab.press("left")
+  expect story(tab).contains("round 10, the last one.")
+  click_at(tab, "#lens", 400.0, under_lens(13))
+  expect story(tab).starts_with("15 jumps")
+}
+
+test "a replay starts from one cell, can be paused and scrubbed, and stops when it's ripe" {
+  tab = open_tab("/")
+  tab.set_frame_rate(5)
+  tab.click("Replay")
+  expect progress(tab) == "Round 0: 1 cell, 0 colored"
+  wait(2.2s)
+  tab.click("Pause")
+  wait(5s)
+  expect progress(tab) == "Round 2: 3 cells, 0 colored"
+  tab.type("Growth", "50")
+  expect progress(tab) == "Round 5: 32 cells, 5 colored"
+  tab.click("One cell on")
+  expect progress(tab) == "Round 6: 33 cells, 5 colored"
+  tab.click("Play")
+  wait(7s)
+  expect progress(tab) == "Ripe: 1,024 cells, 231 colored" and tab.is_visible("Replay")
+}
+
+test "choosing another kernel stops the replay, and names that kernel's own father" {
+  tab = open_tab("/")
+  expect tab.is_visible("Pollen parent: Harlequin")
+  tab.click("Replay")
+  click_at(tab, "#ear", cob.stage_width, Camera().spot_of(11).at)
+  expect tab.texts(css(".kernel h2")) == ["Red freckles on pearl"]
+  expect tab.is_visible("Pollen parent: Ember") and tab.is_visible("Replay")
+  tab.press_in(css("#ear"), "left")
+  expect tab.texts(css(".kernel h2")) == ["Plain butter"]
+  expect progress(tab) == "Ripe: 1,024 cells, 0 colored"
+}
