@@ -17,6 +17,12 @@ pub fn fresh(canvas: HTMLCanvasElement, width: F64) -> Pen {
   pen
 }
 
+// Where the pointer is, on a canvas that's `width` units wide.
+pub fn point_of(event: PointerEvent, width: F64) -> Point {
+  scale = width / max(event.width, 1.0)
+  Point { x: event.x * scale, y: event.y * scale }
+}
+
 // Adds a polygon to the pen's path, with its corners rounded off.
 pub fn trace(pen: Pen, corners: [Point]) {
   last = corners.last() else return

@@ -1,12 +1,12 @@
 // One kernel under the lens, with the controls that replay its growth.
 import browser
 import icons { Icon }
+import ../paint/family_tree { paint_family_tree }
 import ../paint/kernel
 import ../paint/lens { Scene, paint_lens }
 import ../paint/pen
 import ../replay { Replay }
 import ../rules/cells { Cell }
-import ../shapes/polygon { Point }
 import ../specimen { Specimen }
 import ../words
 import ./player { player }
@@ -24,10 +24,15 @@ pub view Lens(specimen: Specimen) {
   }
 
   fn choose_at(event: PointerEvent) {
-    scale = lens.width / max(event.width, 1.0)
-    point = lens.to_tissue(Point { x: event.x * scale, y: event.y * scale }, @film.moment)
-    cell = kernel.layouts[specimen.layout()].cell_at(point, @film.moment.cell_count())
-    @chosen_jump = if cell is some(found) { specimen.skin.founder_of(found) } else { none }
+    point = lens.to_tissue(pen.point_of(event, lens.width), @film.moment)
+    choose(kernel.layouts[specimen.layout()].cell_at(point, @film.moment.cell_count()))
+  }
+
+  fn choose(cell: Cell?) {
+    @chosen_jump = none
+    if cell is some(found) and @film.moment.is_born(found) {
+      @chosen_jump = specimen.skin.founder_of(found)
+    }
   }
 
   fn choose_next(step: Int) {
@@ -52,6 +57,7 @@ pub view Lens(specimen: Specimen) {
     ></canvas>
     <p class="progress">{words.progress(@film.moment, specimen.skin)}</p>
     <Controls film={@film}/>
+    <FamilyTree specimen={specimen} scene={@scene} on.choose={choose(value)}/>
   </div>
   <p class="story" role="status">
     if @chosen_jump is some(jump) {
@@ -64,6 +70,29 @@ pub view Lens(specimen: Specimen) {
       if not specimen.skin.jumps.is_empty() { " Choose any mark to read it." }
     }
   </p>
+}
+
+view FamilyTree(specimen: Specimen, scene: Scene, on.choose: Cell?) {
+  var canvas: HTMLCanvasElement? = none
+
+  task paint {
+    restart on @canvas is none, scene
+
+    paint_family_tree(pen.fresh(@canvas else return, family_tree.width), specimen, scene)
+  }
+
+  <figure>
+    <canvas
+      id="tree"
+      width="1200"
+      height="366"
+      role="img"
+      aria-label="The cells’ family tree"
+      on.mount={@canvas = element}
+      on.pointerup={on.choose(family_tree.cell_at(pen.point_of(event, family_tree.width)))}
+    ></canvas>
+    <figcaption>"The family tree: each round’s cells, above their daughters"</figcaption>
+  </figure>
 }
 
 view Controls(film: player) {
