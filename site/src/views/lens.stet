@@ -84,8 +84,8 @@ view FamilyTree(specimen: Specimen, scene: Scene, on.choose: Cell?) {
   <figure>
     <canvas
       id="tree"
-      width="1200"
-      height="366"
+      width="800"
+      height="244"
       role="img"
       aria-label="The cells’ family tree"
       on.mount={@canvas = element}

@@ -2,7 +2,7 @@ import test_tabs { BrowserTab, css, open_tab, wait }
 import ../helpers { Tint, click_at, tint_at }
 import ../rules/keepsake
 import ../shapes/cob { Camera }
-import ../shapes/polygon
+import ../shapes/polygon { Point }
 
 with test_tabs
 
@@ -11,10 +11,10 @@ with test_tabs
 const jumps = [12, 41, 78, 127, 138, 210, 247, 442, 605, 673, 685, 877, 1131, 1166, 1752]
 
 // Where a cell of that kernel is under the lens, when the kernel is `scale` units high.
-fn under_lens(cell: Cell, scale: F64 = 146.0) -> polygon.Point {
+fn under_lens(cell: Cell, scale: F64 = 146.0) -> Point {
   opening = specimen.all_of(keepsake.cross)[13]
   middle = specimen.layouts()[opening.layout()].center(cell)
-  polygon.Point { x: 200.0 + middle.x * scale, y: 160.0 + middle.y * scale }
+  Point { x: 200.0 + middle.x * scale, y: 160.0 + middle.y * scale }
 }
 
 fn progress(tab: BrowserTab) -> Text { tab.texts(css(".progress"))[0] }
@@ -42,7 +42,7 @@ test "the lens colors the descendants of the jumps, and no other cells" {
     middle = layout.center(cell)
     if middle.x.hypot(middle.y) > 0.9 { continue }  // The rim is too deep in shade to judge.
     has_color = jumps.any(jump => List.filled_by(11, up => cell >> up).has(jump))
-    point = polygon.Point { x: 200.0 + middle.x * 146.0, y: 160.0 + middle.y * 146.0 }
+    point = Point { x: 200.0 + middle.x * 146.0, y: 160.0 + middle.y * 146.0 }
     expect tint_at(tab, "#lens", 400.0, point) == (if has_color { Tint.purple } else { :starch })
   }
 }
@@ -105,14 +105,11 @@ test "the family tree hangs a patch from its founder, and grows with the replay"
   tab = open_tab("/")
 
   // Cell 12 is the fifth of round 3's eight cells, so its bar runs from 210 to 254.5.
-  (mother, founder, ripe) = (
-    polygon.Point { x: 230.0, y: 28.0 },
-    polygon.Point { x: 230.0, y: 39.0 },
-    polygon.Point { x: 230.0, y: 112.0 },
-  )
+  (mother, founder, ripe) =
+    (Point { x: 230.0, y: 28.0 }, Point { x: 230.0, y: 39.0 }, Point { x: 230.0, y: 112.0 })
   expect [mother, founder, ripe].map(point => tint_at(tab, "#tree", 400.0, point))
     == [Tint.starch, Tint.purple, Tint.purple]
-  expect tint_at(tab, "#tree", 400.0, polygon.Point { x: 275.0, y: 39.0 }) == :starch
+  expect tint_at(tab, "#tree", 400.0, Point { x: 275.0, y: 39.0 }) == :starch
   click_at(tab, "#tree", 400.0, ripe)
   expect story(tab).contains("round 3. This broad patch")
   tab.click("Rewind to that jump")
