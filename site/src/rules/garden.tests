@@ -1,0 +1,51 @@
+// Sleeping Pearl is bagged, and gets the pollen of all three strangers.
+fn test_cross(luck: Seed) -> Garden {
+  var garden = Garden(luck)
+  for packet in Packet.all { expect garden.sow_packet(packet) }
+  garden.bed.set_bagged(0, true)
+  for from in 1..=3 { garden.bed.dust(from, 0) }
+  garden.harvest()
+  garden
+}
+
+test "a test cross gives the carrier away, and speckles about half of its kernels" {
+  luck = u32(each(0..6))
+  cross = test_cross(luck).rack[0].cross
+  for father, pollen in cross.pollen {
+    own = cross.kernels().filter(kernel => kernel.father == father)
+    speckled = own.count(kernel => not kernel.skin().jumps.is_empty())
+    if pollen.father.name == packets.carrier(luck).title {
+      expect own.size / 3 < speckled < own.size * 2 / 3
+    } else {
+      expect speckled == 0 and own.size > 60
+    }
+  }
+}
+
+test "a harvest clears the bed and ends the summer, and a second one does nothing" {
+  var garden = test_cross(1)
+  garden.harvest()
+  expect garden.summer == 2 and garden.bed.plant_count() == 0
+  expect garden.rack.map(ear => ear.was_bagged) == [true, false, false, false]
+  expect garden.sow_packet(:moonshine)
+  garden.harvest()
+  expect garden.rack.map(ear => ear.summer) == [2, 1, 1, 1, 1]
+  expect Set.of(garden.rack.map(ear => ear.id)).size == 5
+  expect Set.of(garden.rack.map(ear => ear.cross.seed)).size == 5
+}
+
+test "plants from one packet get different names" {
+  var garden = Garden(0)
+  for _ in 0..3 { expect garden.sow_packet(:moonshine) }
+  garden.bed.pull_up(1)
+  expect garden.sow_packet(:moonshine)
+  expect garden.crop().map(ear => ear.cross.mother.name)
+    == ["Moonshine", "Moonshine 2", "Moonshine 3"]
+}
+
+test "a garden reads back as it was saved" {
+  var garden = test_cross(7)
+  expect garden.sow_packet(:buttercup)
+  garden.bed.dust(0, 0)
+  expect json.decode<Garden>(json.encode(garden)) == garden
+}
