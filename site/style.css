@@ -35,3 +35,16 @@ html, body { background: var(--paper) }
 
 .sheet h2 { margin: 0; font-family: var(--font-heading); font-size: 1.4rem }
 .sheet hgroup p { margin: 0 }
+.sheet > header { display: flex; flex-wrap: wrap; align-items: start; gap: 0.5rem }
+.sheet > header hgroup { flex: 1 1 12rem }
+
+.two-up { display: grid; grid-template-columns: minmax(0, 1fr) 25rem; gap: 0.9rem; align-items: start }
+
+@media (max-width: 68rem) {
+  .two-up { grid-template-columns: minmax(0, 1fr) }
+}
+
+.masthead { display: flex; flex-wrap: wrap; align-items: end; justify-content: space-between; gap: 0.25rem 2rem }
+.masthead h1 { margin: 0; font-size: clamp(1.5rem, 3vw, 2.1rem) }
+.masthead [role="tab"] { font-size: 1rem }
+main > [role="tabpanel"] { margin: 0; padding: 0 }

@@ -1,8 +1,30 @@
+import widgets/tabs
+import ./gardener
+import ./screens { Screen }
+import ./views/garden { GardenScreen }
 import ./views/workbench { Workbench }
 
 view Page() {
-  <div class="page">
-    <header class="masthead"><h1>"The Speckled Popcorn Patch"</h1></header>
-    <main><Workbench/></main>
+  <div class="page" on.keydown.escape={gardener.drop_pollen()}>
+    <header class="masthead">
+      <h1>"The Speckled Popcorn Patch"</h1>
+      <tabs.Tabs
+        id="screens"
+        aria-label="Screens"
+        items={Screen.all}
+        selected={screens.current}
+        on.select={screens.show(value)}
+      >
+        view label(screen) { {screen.title} }
+      </tabs.Tabs>
+    </header>
+    <main>
+      <tabs.Panel id="screens">
+        match screens.current {
+          :bench => <Workbench/>
+          :garden => <GardenScreen/>
+        }
+      </tabs.Panel>
+    </main>
   </div>
 }

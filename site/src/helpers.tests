@@ -1,5 +1,7 @@
 // What the page tests share.
-import test_tabs { BrowserTab, TestColor, css }
+import json
+import test_tabs { BrowserTab, TestColor, css, open_blank_tab }
+import ./rules/garden { Garden }
 import ./shapes/polygon { Point }
 
 pub type Tint = starch | purple | red | highlight | other
@@ -34,4 +36,23 @@ pub fn click_at(tab: BrowserTab, canvas: Str, width: F64, point: Point) {
   point_at(tab, canvas, width, point)
   tab.pointer_down()
   tab.pointer_up()
+}
+
+// Opens a garden that has been saved, so that a test knows its luck and its history.
+pub fn open_garden(garden: Garden) -> BrowserTab {
+  tab = open_blank_tab()
+  tab.set_reduced_motion(true)
+  tab.store(:local, "garden", json.encode(garden))
+  tab.visit("/")
+  tab
+}
+
+pub fn plant(tab: BrowserTab, names: [Str]) {
+  tab.click("Garden")
+  for name in names { tab.click("Plant {name}") }
+}
+
+pub fn carry_pollen(tab: BrowserTab, from: Str, to: Str) {
+  tab.click("Take pollen from {from}")
+  tab.click("Dust the silks of {to}")
 }

@@ -14,3 +14,14 @@ pub fn Stopwatch.tick(edit self) -> F64 {
   @last_frame = now
   min(gap, 250.0) / 1000.0
 }
+
+// Calls `show` for each frame, with a part that runs from 0 to 1 over this many seconds.
+pub fn animate(seconds: F64, show: fn(F64)) {
+  var stopwatch = Stopwatch(), elapsed = if prefers_stillness() { seconds } else { 0.0 }
+  while elapsed < seconds {
+    show(elapsed / seconds)
+    elapsed += await stopwatch.tick()
+  }
+
+  show(1.0)
+}

@@ -7,7 +7,7 @@ import ./lens { Lens }
 import ./stage { Stage }
 
 pub view Workbench() {
-  <div class="workbench">
+  <div class="two-up">
     <section class="sheet ear" aria-label="The ear">
       <h2>"Gran’s last ear"</h2>
       <Stage/>

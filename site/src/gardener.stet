@@ -1,0 +1,43 @@
+// The gardener's saved garden, and the pollen that's on the brush.
+import storage
+import ./rules/bed { Plant, Plot }
+import ./rules/garden { Garden }
+import ./rules/packets { Packet }
+
+// This only counts until a garden has been saved.
+var first_luck = u32(Random.below(1 << 32))
+
+live saved = storage.slot("garden", Garden(@first_luck), on.outside_change: drop_pollen())
+pub live garden = @saved.value
+
+// The plot whose pollen is being carried.
+pub var pollen_plot: Plot? = none
+
+pub live pollen_plant: Plant? = if @pollen_plot is some(plot) {
+  @garden.bed.plots[plot]
+} else {
+  none
+}
+
+pub fn sow_packet(packet: Packet) { _ = @saved.change(it => it.sow_packet(packet)) }
+
+pub fn pull_up(plot: Plot) {
+  if @pollen_plot == plot { drop_pollen() }
+  @saved.change(it => it.bed.pull_up(plot))
+}
+
+pub fn set_bagged(plot: Plot, is_bagged: Bool) {
+  @saved.change(it => it.bed.set_bagged(plot, is_bagged))
+}
+
+pub fn take_pollen(plot: Plot) { @pollen_plot = plot }
+
+pub fn drop_pollen() { @pollen_plot = none }
+
+pub fn dust(to: Plot) {
+  from = @pollen_plot else return
+  @saved.change(it => it.bed.dust(from, to))
+  drop_pollen()
+}
+
+pub fn brush_off(from: Plot, to: Plot) { @saved.change(it => it.bed.brush_off(from, to)) }

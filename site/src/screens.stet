@@ -1,0 +1,10 @@
+// Which part of the page is showing.
+
+pub table Screen | title: Str {
+  bench          | "Bench"
+  garden         | "Garden"
+}
+
+pub var current = Screen.bench
+
+pub fn show(screen: Screen) { @current = screen }
