@@ -47,4 +47,4 @@ html, body { background: var(--paper) }
 .masthead { display: flex; flex-wrap: wrap; align-items: end; justify-content: space-between; gap: 0.25rem 2rem }
 .masthead h1 { margin: 0; font-size: clamp(1.5rem, 3vw, 2.1rem) }
 .masthead [role="tab"] { font-size: 1rem }
-main > [role="tabpanel"] { margin: 0; padding: 0 }
+main > [role="tabpanel"] { display: grid; grid-template-columns: minmax(0, 1fr); gap: 0.7rem; margin: 0; padding: 0 }

@@ -1,3 +1,4 @@
+import widgets/dialog
 import widgets/tabs
 import ./gardener
 import ./screens { Screen }
@@ -26,5 +27,6 @@ view Page() {
         }
       </tabs.Panel>
     </main>
+    <dialog.ConfirmDialog/>
   </div>
 }

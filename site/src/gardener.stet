@@ -1,7 +1,7 @@
 // The gardener's saved garden, and the pollen that's on the brush.
 import storage
 import ./rules/bed { Plant, Plot }
-import ./rules/garden { Garden }
+import ./rules/garden { Ear, Garden }
 import ./rules/packets { Packet }
 
 // This only counts until a garden has been saved.
@@ -38,6 +38,16 @@ pub fn dust(to: Plot) {
   from = @pollen_plot else return
   @saved.change(it => it.bed.dust(from, to))
   drop_pollen()
+}
+
+// Returns the ears that were brought in.
+pub fn harvest() -> List<Ear> {
+  drop_pollen()
+  @saved.change(it => {
+    crop = it.crop()
+    it.harvest()
+    crop
+  })
 }
 
 pub fn brush_off(from: Plot, to: Plot) { @saved.change(it => it.bed.brush_off(from, to)) }

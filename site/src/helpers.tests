@@ -1,7 +1,10 @@
 // What the page tests share.
 import json
 import test_tabs { BrowserTab, TestColor, css, open_blank_tab }
+import ./rules/ear { Place }
 import ./rules/garden { Garden }
+import ./rules/packets { Packet }
+import ./shapes/cob { Camera }
 import ./shapes/polygon { Point }
 
 pub type Tint = starch | purple | red | highlight | other
@@ -55,4 +58,21 @@ pub fn plant(tab: BrowserTab, names: [Str]) {
 pub fn carry_pollen(tab: BrowserTab, from: Str, to: Str) {
   tab.click("Take pollen from {from}")
   tab.click("Dust the silks of {to}")
+}
+
+// A garden in its second summer, where Sleeping Pearl was bagged and dusted by all three strangers.
+pub fn after_test_cross(luck: u32) -> Garden {
+  var garden = Garden(luck)
+  for packet in Packet.all { expect garden.sow_packet(packet) }
+  garden.bed.set_bagged(0, true)
+  for from in 1..=3 { garden.bed.dust(from, 0) }
+  garden.harvest()
+  garden
+}
+
+// How the ear is seen once it has rolled in, with this kernel chosen.
+pub fn resting_camera(chosen: Place) -> Camera {
+  var camera = Camera()
+  camera.approach(chosen, 1.0)
+  camera
 }

@@ -1,6 +1,8 @@
 // How the page describes kernels and their marks.
 import ./replay { Replay }
 import ./rules/cells { Cell, ripe_count }
+import ./rules/garden { Ear }
+import ./rules/keepsake
 import ./rules/genes { Genes }
 import ./rules/marks { Mark }
 import ./rules/skin { Skin }
@@ -25,6 +27,21 @@ pub fn looks(specimen: Specimen) -> Text {
     :freckled => "{color} freckles on {starch(genes)}"
     :streaked => "{color} streaks on {starch(genes)}"
     :patched => "{color} patches on {starch(genes)}"
+  }
+}
+
+pub fn title(ear: Ear) -> Text {
+  if ear == keepsake.last_ear { return "Gran’s last ear" }
+  mother = ear.cross.mother.name
+  if not ear.was_bagged { return "{mother}, open to the wind" }
+  match ear.cross.pollen {
+    [] => "{mother}, bare"
+    [only] => if only.father.name == mother {
+      "{mother} × itself"
+    } else {
+      "{mother} × {only.father.name}"
+    }
+    else => "{mother} × {ear.cross.pollen.size} plants"
   }
 }
 

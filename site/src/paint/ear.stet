@@ -9,15 +9,22 @@ import ./pen { Pen, fill_shape, stroke_highlight, trace }
 import ./sprites { Sprites }
 import ../rules/ear { Place }
 
+// A kernel that's wider than this on the stage would look blurred if it were copied from a sprite.
+const widest_copy = 66.0
+
 pub data Scene { camera: Camera, selected: Place? = none }
 
-pub fn paint_ear(pen: Pen, scene: Scene, specimens: [Specimen], sprites: Sprites) {
+pub fn paint_ear(pen: Pen, scene: Scene, specimens: [Specimen], sprites: Sprites? = none) {
   paint_behind_kernels(pen, scene.camera)
   for spot in scene.camera.spots() {
     pen.save()
     move_to(pen, spot)
-    sprites.paint(pen, specimens[spot.place], spot.width)
-    paint_lighting(pen, spot)
+    if specimens.get(spot.place) is some(specimen) {
+      paint_kernel(pen, specimen, spot, sprites)
+    } else {
+      paint_socket(pen, spot)
+    }
+
     pen.restore()
   }
 
@@ -40,8 +47,26 @@ fn move_to(pen: Pen, spot: Spot) {
 }
 
 // The lamp is a little above the viewer.
-fn paint_lighting(pen: Pen, spot: Spot) {
-  brightness = max(0.0, (spot.angle + 0.3).cos())
+fn brightness_of(spot: Spot) -> F64 { max(0.0, (spot.angle + 0.3).cos()) }
+
+// The chaffy hollow where a kernel was, or would have been.
+fn paint_socket(pen: Pen, spot: Spot) {
+  pen.scale(0.9, 0.9)
+  pen.fill_style = "hsl(28 38% {22.0 + 36.0 * brightness_of(spot)}%)"
+  fill_shape(pen, kernel.rim)
+  pen.scale(0.62, 0.62)
+  pen.fill_style = "hsl(16 45% {12.0 + 16.0 * brightness_of(spot)}%)"
+  fill_shape(pen, kernel.rim)
+}
+
+fn paint_kernel(pen: Pen, specimen: Specimen, spot: Spot, sprites: Sprites?) {
+  if sprites is some(sheet) and spot.width <= widest_copy {
+    sheet.paint(pen, spot.place)
+  } else {
+    kernel.paint_kernel(pen, specimen)
+  }
+
+  brightness = brightness_of(spot)
   pen.fill_style = "rgb(28 12 4 / {0.62 * (1.0 - brightness).pow(1.3)})"
   fill_shape(pen, kernel.rim)
   kernel.paint_glint(pen, -0.4 - 0.3 * spot.angle.sin(), brightness)

@@ -11,9 +11,6 @@ const tile_pixels = 96
 // A tile reaches this far from its kernel's center, so that no neighbor bleeds into it.
 const reach = 1.05
 
-// A kernel that's wider than this on the stage would look blurred if it were copied.
-const widest_copy = 66.0
-
 pub type Sprites { sheet: HTMLCanvasElement }
 
 pub fn Sprites.new(specimens: [Specimen]) -> Sprites {
@@ -34,9 +31,8 @@ pub fn Sprites.new(specimens: [Specimen]) -> Sprites {
 
 fn tile_of(place: Place) -> (Int, Int) { (place % row_length, place / row_length) }
 
-pub fn Sprites.paint(self, to: Pen, specimen: Specimen, width_on_stage: F64) {
-  if width_on_stage > widest_copy { return kernel.paint_kernel(to, specimen) }
-  (column, row) = tile_of(specimen.kernel.place)
+pub fn Sprites.paint(self, to: Pen, place: Place) {
+  (column, row) = tile_of(place)
   (left, top, side) = (column * tile_pixels, row * tile_pixels, 2.0 * reach)
   to.draw_image(@sheet, left, top, tile_pixels, tile_pixels, -reach, -reach, side, side)
 }

@@ -1,5 +1,6 @@
 // Gran's last ear, which is on the bench when the page first opens. It's far too old to sprout.
 import ./ear { Cross, Parent, Pollen }
+import ./garden { Ear }
 import ./genes { Gamete, Genes }
 
 const harlequin = Parent {
@@ -23,3 +24,6 @@ pub const cross = Cross {
   pollen: [Pollen { father: harlequin, share: 1 }, Pollen { father: ember, share: 1 }],
   seed: 1983,
 }
+
+// No ear that the gardener grows has this id.
+pub const last_ear = Ear { id: 0, summer: 0, cross, was_bagged: true }

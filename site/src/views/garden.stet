@@ -1,7 +1,35 @@
 // The garden: the bed of plants, and the tin of seed to sow in it.
+import widgets/dialog
+import ../bench
 import ../gardener
+import ../screens
+import ../words
 import ./plot { EmptyPlot, PlantedPlot }
 import ./tin { Tin }
+
+action harvest() {
+  skip if running
+
+  barren = gardener.garden.crop().filter(ear => ear.cross.pollen.is_empty())
+  if not barren.is_empty() {
+    names = words.listed(barren.map(ear => ear.cross.mother.name))
+    detail = "No pollen has been carried to {names}. Inside a bag, that means no kernels."
+    if not await dialog.confirm(
+      "Harvest a bare cob?",
+      detail: detail,
+      accept: "Harvest anyway",
+      decline: "Go back",
+    ) {
+      return
+    }
+  }
+
+  // An ear that was pollinated with care is the one that the gardener is waiting to see.
+  crop = gardener.harvest()
+  planned = crop.first_where(ear => ear.was_bagged and not ear.cross.pollen.is_empty())
+  bench.show(planned else (crop.first() else return))
+  screens.show(:bench)
+}
 
 pub view GardenScreen() {
   <div class="two-up">
@@ -17,6 +45,13 @@ pub view GardenScreen() {
             }
           </p>
         </hgroup>
+        <button
+          class="primary"
+          disabled={gardener.garden.bed.plant_count() == 0}
+          on.click={harvest()}
+        >
+          "Ripen and harvest"
+        </button>
       </header>
       <ul class="bed" tabindex="-1">
         for plot, growing in gardener.garden.bed.plots key plot {

@@ -1,7 +1,7 @@
 import test_tabs { BrowserTab, css, open_tab, wait }
-import ../helpers { Tint, click_at, tint_at }
+import ../helpers { Tint, click_at, resting_camera, tint_at }
 import ../rules/keepsake
-import ../shapes/cob { Camera }
+import ../shapes/cob
 import ../shapes/polygon { Point }
 
 with test_tabs
@@ -91,9 +91,11 @@ test "a replay starts from one cell, can be paused and scrubbed, and stops when 
 
 test "choosing another kernel stops the replay, and names that kernel's own father" {
   tab = open_tab("/")
+  tab.set_frame_rate(5)
+  wait(2s)  // The ear rolls in first.
   expect tab.is_visible("Pollen parent: Harlequin")
   tab.click("Replay")
-  click_at(tab, "#ear", cob.stage_width, Camera().spot_of(11).at)
+  click_at(tab, "#ear", cob.stage_width, resting_camera(13).spot_of(11).at)
   expect tab.texts(css(".kernel h2")) == ["Red freckles on pearl"]
   expect tab.is_visible("Pollen parent: Ember") and tab.is_visible("Replay")
   tab.press_in(css("#ear"), "left")

@@ -13,7 +13,10 @@ pub view Stage() {
   var canvas: HTMLCanvasElement? = none
   var sprites = Sprites(bench.specimens)
   live table = turntable()
-  live scene = Scene { camera: @table.camera, selected: bench.place }
+  live scene = Scene { camera: @table.camera, selected: bench.chosen?.kernel.place }
+
+  // The ear rolls in, which shows that it can be turned.
+  task arrive { @table.roll_in(bench.place) }
 
   task paint {
     restart on @canvas is none, @scene

@@ -1,5 +1,6 @@
 import test_tabs { BrowserTab, css, open_tab, wait }
-import ../helpers { Tint, point_at, tint_at }
+import ../helpers { Tint, open_garden, point_at, resting_camera, tint_at }
+import ../rules/garden { Garden }
 import ../rules/keepsake
 import ../shapes/cob { Camera }
 import ../shapes/polygon { Point }
@@ -36,9 +37,8 @@ fn expect_ear_as_seen_by(tab: BrowserTab, camera: Camera) -> Int {
 
 test "each kernel shows its own skin, all the way round the ear" {
   set_time_limit(120s)
-  tab = open_tab("/")
-  tab.set_reduced_motion(true)
-  var camera = Camera(), colored = 0
+  tab = open_garden(Garden(0))
+  var camera = resting_camera(13), colored = 0
   for _ in 0..7 {
     colored += expect_ear_as_seen_by(tab, camera)
     tab.click("Turn down")
@@ -50,13 +50,15 @@ test "each kernel shows its own skin, all the way round the ear" {
 
 test "a drag turns the ear, and a touch that's canceled stops turning it" {
   tab = open_tab("/")
+  tab.set_frame_rate(5)
+  wait(2s)  // The ear rolls in first.
   scale = tab.bounding_box(css("#ear")).width / cob.stage_width
   tab.finger_down(css("#ear"), 400.0, 50.0)
   tab.finger_move(css("#ear"), 400.0, 50.0 + 200.0 * scale)
   tab.cancel_touch()
   point_at(tab, "#ear", cob.stage_width, Point { x: 400.0, y: 20.0 })
   wait(1s)
-  var camera = Camera()
+  var camera = resting_camera(13)
   camera.drag(0.0, 200.0)
   expect expect_ear_as_seen_by(tab, camera) > 0
 }

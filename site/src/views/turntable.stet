@@ -48,6 +48,13 @@ pub helper turntable() {
     @drift = :seeking(place, if prefers_stillness() { 0.0 } else { 0.45 })
   }
 
+  pub fn roll_in(place: Place) {
+    @camera.approach(place, 1.0)
+    if prefers_stillness() { return }
+    @camera.roll(-1.5)
+    roll(1.5)
+  }
+
   pub fn magnify(factor: F64) { @camera.magnify(factor, cob.stage_width / 2.0) }
 
   pub fn press(event: PointerEvent) {

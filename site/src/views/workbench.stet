@@ -1,29 +1,57 @@
 // The bench: an ear on the stage, and one of its kernels under the lens.
 import ../bench
+import ../gardener
+import ../rules/garden { Ear }
 import ../rules/keepsake
 import ../specimen { Specimen }
 import ../words
 import ./lens { Lens }
+import ./rack { Rack }
 import ./stage { Stage }
 
 pub view Workbench() {
-  <div class="two-up">
-    <section class="sheet ear" aria-label="The ear">
-      <h2>"Gran’s last ear"</h2>
-      <Stage/>
-    </section>
-    if bench.specimens.get(bench.place) is some(specimen) {
+  if not gardener.garden.rack.is_empty() { <Rack/> }
+  <div class="two-up workbench" key={bench.ear.id}>
+    <EarCard ear={bench.ear}/>
+    if bench.chosen is some(specimen) {
       <KernelCard key={bench.place} specimen={specimen}/>
+    } else {
+      <section class="sheet kernel">
+        <h2>"No kernels"</h2>
+        <p>
+          "The bag kept the wind out, and no pollen was carried in. Each kernel needs a grain of its own."
+        </p>
+      </section>
     }
   </div>
 }
 
+view EarCard(ear: Ear) {
+  <section class="sheet ear" aria-label="The ear">
+    <header>
+      <hgroup>
+        <h2>{words.title(ear)}</h2>
+        <p>
+          if ear == keepsake.last_ear {
+            "Far too old to sprout, but it shows what this corn can do."
+          } else {
+            "Summer {ear.summer}, {bench.specimens.size} kernels"
+          }
+        </p>
+      </hgroup>
+    </header>
+    <Stage/>
+  </section>
+}
+
 view KernelCard(specimen: Specimen) {
   <section class="sheet kernel" aria-label="The kernel">
-    <hgroup>
-      <h2>{words.looks(specimen)}</h2>
-      <p>"Pollen parent: " <b>{keepsake.cross.pollen[specimen.kernel.father].father.name}</b></p>
-    </hgroup>
+    <header>
+      <hgroup>
+        <h2>{words.looks(specimen)}</h2>
+        <p>"Pollen parent: " <b>{bench.ear.cross.pollen[specimen.kernel.father].father.name}</b></p>
+      </hgroup>
+    </header>
     <Lens specimen={specimen}/>
     <p class="inference">{words.inference(specimen.skin)}</p>
   </section>

@@ -1,0 +1,59 @@
+import test_tabs { BrowserTab, css, wait }
+import ../helpers { after_test_cross, carry_pollen, open_garden, plant }
+import ../rules/garden { Garden }
+
+with test_tabs
+
+fn ear_title(tab: BrowserTab) -> Text { tab.texts(css(".ear h2"))[0] }
+
+test "a harvest fills the rack, and brings the bagged ear to the bench" {
+  tab = open_garden(Garden(0))
+  tab.click("Garden")
+  expect tab.is_disabled("Ripen and harvest")
+  plant(tab, ["Moonshine", "Sleeping Pearl", "Buttercup"])
+  for name in ["Sleeping Pearl", "Buttercup"] {
+    tab.click("Bag the ear of {name}")
+    carry_pollen(tab, "Buttercup", name)
+  }
+
+  tab.click("Take pollen from Moonshine")
+  tab.click("Ripen and harvest")
+  expect tab.texts(css(".rack span")) == [
+    "Moonshine, open to the wind",
+    "Sleeping Pearl × Buttercup",
+    "Buttercup × itself",
+    "Gran’s last ear",
+  ]
+  expect ear_title(tab) == "Sleeping Pearl × Buttercup"
+  expect tab.is_visible("Pollen parent: Buttercup") and tab.is_visible("Summer 1, 280 kernels")
+  plant(tab, ["Moonshine"])
+  expect tab.is_visible("Summer 2") and tab.count(css(".plot h3")) == 1
+  expect tab.count(css(".silks")) == 0
+}
+
+test "a bagged ear with no pollen is asked about, and then comes out bare" {
+  tab = open_garden(Garden(0))
+  plant(tab, ["Moonshine"])
+  tab.click("Bag the ear of Moonshine")
+  tab.click("Ripen and harvest")
+  tab.click("Go back")
+  expect tab.is_visible("Summer 1")
+  tab.click("Ripen and harvest")
+  tab.click("Harvest anyway")
+  expect ear_title(tab) == "Moonshine, bare" and tab.is_visible("No kernels")
+  tab.press_in(css("#ear"), "down")
+  expect tab.is_visible("No kernels")
+}
+
+test "any ear can be taken from the rack, and each gets its picture" {
+  tab = open_garden(after_test_cross(0))
+  tab.click(css(".rack span", text: "Sleeping Pearl × 3 plants"))
+  expect ear_title(tab) == "Sleeping Pearl × 3 plants"
+  expect tab.texts(css(".kernel h2"))[0].starts_with("Purple")
+  tab.click(css(".rack span", text: "Gran’s last ear"))
+  expect tab.texts(css(".kernel h2")) == ["Purple patches on pearl"]
+  wait(1s)
+  for n in 1..=5 {
+    expect tab.color_at(css(".rack li:nth-child({n}) canvas"), 70.0, 28.0).a == 255
+  }
+}
