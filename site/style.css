@@ -48,3 +48,9 @@ html, body { background: var(--paper) }
 .masthead h1 { margin: 0; font-size: clamp(1.5rem, 3vw, 2.1rem) }
 .masthead [role="tab"] { font-size: 1rem }
 main > [role="tabpanel"] { display: grid; grid-template-columns: minmax(0, 1fr); gap: 0.7rem; margin: 0; padding: 0 }
+
+/* The kernel's card runs down beside both of the ear's cards. */
+@media (min-width: 68.01rem) {
+  .workbench { grid-template-rows: auto 1fr }
+  .workbench > .kernel { grid-row: span 2 }
+}

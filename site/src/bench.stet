@@ -11,6 +11,9 @@ const opening_place = 13
 var ear_id = keepsake.last_ear.id
 pub var place: Place = opening_place
 
+// The pollen parent whose kernels are lit up.
+pub var spotlight: Size? = none
+
 // Gran's ear stands in for one that has gone from the rack.
 pub live ear: Ear = gardener.garden.ear(@ear_id) else keepsake.last_ear
 
@@ -22,8 +25,13 @@ pub live chosen: Specimen? = @specimens.get(@place)
 // An ear comes to the bench with its first speckled kernel under the lens, if it has one.
 pub fn show(next: Ear) {
   @ear_id = next.id
+  @spotlight = none
   speckled = @specimens.find_where(it => not it.skin.jumps.is_empty())
   @place = if next.id == keepsake.last_ear.id { opening_place } else { speckled else opening_place }
+}
+
+pub fn toggle_spotlight(father: Size) {
+  @spotlight = if @spotlight == father { none } else { father }
 }
 
 pub fn select(next: Place) { @place = next }

@@ -12,7 +12,8 @@ import ../rules/ear { Place }
 // A kernel that's wider than this on the stage would look blurred if it were copied from a sprite.
 const widest_copy = 66.0
 
-pub data Scene { camera: Camera, selected: Place? = none }
+// With a `spotlight`, the kernels of every other pollen parent are in shadow.
+pub data Scene { camera: Camera, selected: Place? = none, spotlight: Size? = none }
 
 pub fn paint_ear(pen: Pen, scene: Scene, specimens: [Specimen], sprites: Sprites? = none) {
   paint_behind_kernels(pen, scene.camera)
@@ -21,6 +22,7 @@ pub fn paint_ear(pen: Pen, scene: Scene, specimens: [Specimen], sprites: Sprites
     move_to(pen, spot)
     if specimens.get(spot.place) is some(specimen) {
       paint_kernel(pen, specimen, spot, sprites)
+      if scene.spotlight is some(father) and father != specimen.kernel.father { paint_veil(pen) }
     } else {
       paint_socket(pen, spot)
     }
@@ -70,6 +72,11 @@ fn paint_kernel(pen: Pen, specimen: Specimen, spot: Spot, sprites: Sprites?) {
   pen.fill_style = "rgb(28 12 4 / {0.62 * (1.0 - brightness).pow(1.3)})"
   fill_shape(pen, kernel.rim)
   kernel.paint_glint(pen, -0.4 - 0.3 * spot.angle.sin(), brightness)
+}
+
+fn paint_veil(pen: Pen) {
+  pen.fill_style = "rgb(30 17 11 / 0.82)"
+  fill_shape(pen, kernel.rim)
 }
 
 fn paint_ring(pen: Pen, spot: Spot) {

@@ -13,7 +13,11 @@ pub view Stage() {
   var canvas: HTMLCanvasElement? = none
   var sprites = Sprites(bench.specimens)
   live table = turntable()
-  live scene = Scene { camera: @table.camera, selected: bench.chosen?.kernel.place }
+  live scene = Scene {
+    camera: @table.camera,
+    selected: bench.chosen?.kernel.place,
+    spotlight: bench.spotlight,
+  }
 
   // The ear rolls in, which shows that it can be turned.
   task arrive { @table.roll_in(bench.place) }

@@ -8,6 +8,7 @@ import ../words
 import ./lens { Lens }
 import ./rack { Rack }
 import ./stage { Stage }
+import ./tally { Tally }
 
 pub view Workbench() {
   if not gardener.garden.rack.is_empty() { <Rack/> }
@@ -15,6 +16,7 @@ pub view Workbench() {
     <EarCard ear={bench.ear}/>
     if bench.chosen is some(specimen) {
       <KernelCard key={bench.place} specimen={specimen}/>
+      <Tally/>
     } else {
       <section class="sheet kernel">
         <h2>"No kernels"</h2>

@@ -1,0 +1,39 @@
+// Counts an ear's kernels by pollen parent and by pattern.
+import fields
+import ./rules/ear { Cross }
+import ./rules/marks { Pattern }
+import ./specimen { Specimen }
+
+pub data Row {
+  father: Size,
+  name: Text,
+  kernels: Int,
+  plain: Int,
+  freckled: Int,
+  streaked: Int,
+  patched: Int,
+}
+
+pub Row is fields.Fields
+
+pub fn rows(cross: Cross, specimens: [Specimen]) -> List<Row> {
+  claim result.size == cross.pollen.size
+  claim every father in 0..result.size {
+    result[father].name == cross.pollen[father].father.name
+      and result[father].kernels == specimens.count(it => it.kernel.father == father)
+  }
+
+  List.filled_by(cross.pollen.size, father => Row {
+    father,
+    name: cross.pollen[father].father.name,
+    kernels: specimens.count(it => it.kernel.father == father),
+    plain: count(specimens, father, :plain),
+    freckled: count(specimens, father, :freckled),
+    streaked: count(specimens, father, :streaked),
+    patched: count(specimens, father, :patched),
+  })
+}
+
+fn count(specimens: [Specimen], father: Size, pattern: Pattern) -> Int {
+  specimens.count(it => it.kernel.father == father and marks.pattern_of(it.skin) == pattern)
+}

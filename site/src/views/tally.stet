@@ -1,0 +1,31 @@
+// The table of who fathered what, from which one father's kernels can be picked out on the ear.
+import extra/data_table { column }
+import ../bench
+import ../rules/marks { Pattern }
+import ../tally { Row }
+
+pub view Tally() {
+  live columns = [column("name", "Pollen parent"), column("kernels", "Kernels", numeric: true)]
+    + Pattern.all.map(pattern => column(pattern.name, pattern.label, numeric: true))
+  live rows = tally.rows(bench.ear.cross, bench.specimens)
+  live table = data_table.table(@rows, row => "{row.father}", @columns)
+
+  <section class="sheet tally" aria-label="Who fathered what">
+    <data_table.Table table={@table} label="Kernels by pollen parent" cards={false}>
+      view cell(row, field) {
+        if field == "name" { <Spotlight row={row}/> } else { {@table.cell_text(row, field)} }
+      }
+    </data_table.Table>
+    <small class="muted">"Press a name to light up that plant’s kernels on the ear."</small>
+  </section>
+}
+
+view Spotlight(row: Row) {
+  <button
+    class="small"
+    aria-pressed={bench.spotlight == row.father}
+    on.click={bench.toggle_spotlight(row.father)}
+  >
+    {row.name}
+  </button>
+}
