@@ -1,6 +1,7 @@
 // The gardener's saved garden, and the pollen that's on the brush.
 import storage
 import ./rules/bed { Plant, Plot }
+import ./rules/ear { Place }
 import ./rules/garden { Ear, Garden }
 import ./rules/packets { Packet }
 
@@ -20,6 +21,11 @@ pub live pollen_plant: Plant? = if @pollen_plot is some(plot) {
 }
 
 pub fn sow_packet(packet: Packet) { _ = @saved.change(it => it.sow_packet(packet)) }
+
+pub fn sow_saved(name: Str) { _ = @saved.change(it => it.sow_saved(name)) }
+
+// Returns the name that the kernel was given.
+pub fn pick(ear_id: Int, place: Place) -> Text? { @saved.change(it => it.pick(ear_id, place)) }
 
 pub fn pull_up(plot: Plot) {
   if @pollen_plot == plot { drop_pollen() }

@@ -13,14 +13,19 @@ import ../rules/ear { Place }
 const widest_copy = 66.0
 
 // With a `spotlight`, the kernels of every other pollen parent are in shadow.
-pub data Scene { camera: Camera, selected: Place? = none, spotlight: Size? = none }
+pub data Scene {
+  camera: Camera,
+  selected: Place? = none,
+  spotlight: Size? = none,
+  emptied: Set<Place> = Set(),
+}
 
 pub fn paint_ear(pen: Pen, scene: Scene, specimens: [Specimen], sprites: Sprites? = none) {
   paint_behind_kernels(pen, scene.camera)
   for spot in scene.camera.spots() {
     pen.save()
     move_to(pen, spot)
-    if specimens.get(spot.place) is some(specimen) {
+    if specimens.get(spot.place) is some(specimen) and not scene.emptied.has(spot.place) {
       paint_kernel(pen, specimen, spot, sprites)
       if scene.spotlight is some(father) and father != specimen.kernel.father { paint_veil(pen) }
     } else {

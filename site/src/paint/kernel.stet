@@ -54,3 +54,11 @@ pub fn paint_glint(pen: Pen, height: F64, strength: F64) {
   pen.fill_style = "rgb(255 255 255 / {0.55 * strength})"
   fill_oval(pen, Point { x: -0.27, y: height - 0.03 }, 0.17, 0.08, tilt: -0.35)
 }
+
+// Fills a small canvas with one kernel.
+pub fn paint_portrait(canvas: HTMLCanvasElement, specimen: Specimen) {
+  portrait = pen.fresh(canvas, 1.8)
+  portrait.translate(0.9, 0.9 * F64(canvas.height) / F64(canvas.width))
+  paint_kernel(portrait, specimen)
+  paint_glint(portrait, -0.45, 0.8)
+}

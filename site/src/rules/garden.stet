@@ -2,11 +2,24 @@
 import json { Json }
 import ./bed { Bed, Plot, plot_count }
 import ./dice { Seed }
-import ./ear { Cross, Parent }
+import ./ear { Cross, Kernel, Parent, Place }
+import ./names
 import ./packets { Packet }
 
-pub data Ear { key id: Int, summer: Int, cross: Cross, was_bagged: Bool }
+// `picked` has the places whose kernels have been saved for planting.
+pub data Ear {
+  key id: Int,
+  summer: Int,
+  cross: Cross,
+  was_bagged: Bool,
+  picked: Set<Place> = Set(),
+}
+
 pub Ear is Json
+
+// A kernel in the tin. It stays there while it's growing, so that it can be pulled up again.
+pub data Saved { key name: Text, kernel: Kernel, mother: Text, father: Text }
+pub Saved is Json
 
 // `luck` decides all that's left to chance. The rack has the newest summer's ears first.
 pub type Garden {
@@ -14,6 +27,8 @@ pub type Garden {
   pub readonly summer: Int = 1,
   pub bed: Bed = Bed(),
   pub readonly rack: List<Ear> = [],
+  pub readonly tin: List<Saved> = [],
+  pub readonly saved_count: Size = 0,
 }
 
 pub Garden is Json
@@ -35,6 +50,14 @@ pub fn Garden.sow_packet(edit self, packet: Packet) -> Bool {
   @bed.sow(Parent { name, genes: packet.genes(@luck) })
 }
 
+// One kernel only makes one plant.
+pub fn Garden.sow_saved(edit self, name: Str) -> Bool {
+  claim if old @is_growing(name) { not result and identical(self, old self) }
+
+  saved = @tin.first_where(it => it.name == name) else return false
+  not @is_growing(name) and @bed.sow(Parent { name, genes: saved.kernel.genes })
+}
+
 fn Garden.ear_from(self, plot: Plot) -> Ear? {
   id = @summer * plot_count + plot
   cross = try @bed.cross_at(plot, dice.branch(@luck, id))
@@ -54,12 +77,43 @@ pub fn Garden.crop(self) -> List<Ear> {
 // Ends the summer, unless nothing is growing.
 pub fn Garden.harvest(edit self) {
   claim @rack == old @crop() + old @rack
+  claim every saved in old @tin { (old self).is_growing(saved.name) or @tin.has(saved) }
 
   ears = @crop()
   if ears.is_empty() { return }
   @rack = ears + @rack
+  @tin = @tin.filter(saved => not @is_growing(saved.name))
   @bed = Bed()
   @summer += 1
 }
 
 pub fn Garden.ear(self, id: Int) -> read Ear? { @rack.first_where(ear => ear.id == id) }
+
+// Moves a kernel from an ear to the tin, and returns its name. Returns none if it isn't there.
+pub fn Garden.pick(edit self, ear_id: Int, place: Place) -> Text? {
+  spec source = old @ear(ear_id)
+  claim (result is not none)
+    == (source is some(ear) and not ear.cross.pollen.is_empty() and not ear.picked.has(place))
+  claim if result is none { identical(self, old self) }
+
+  // What goes in the tin is the very kernel that was chosen, under its own father's name.
+  claim if result is not none and source is some(ear) {
+    @tin.size == old @tin.size + 1
+      and @tin[1..] == old @tin
+      and ear.cross.kernel_at(place) == @tin[0].kernel
+      and @tin[0].father == ear.cross.pollen[@tin[0].kernel.father].father.name
+  }
+
+  claim if result is not none { @ear(ear_id) is some(ear) and ear.picked.has(place) }
+
+  index = try @rack.find_where(ear => ear.id == ear_id)
+  if @rack[index].picked.has(place) { return none }
+  cross = @rack[index].cross
+  kernel = try cross.kernel_at(place)
+  name = names.of_saved(@saved_count)
+  father = cross.pollen[kernel.father].father.name
+  @tin.insert(0, Saved { name, kernel, mother: cross.mother.name, father })
+  @rack[index].picked.add(place)
+  @saved_count += 1
+  name
+}

@@ -49,3 +49,17 @@ test "a garden reads back as it was saved" {
   garden.bed.dust(0, 0)
   expect json.decode<Garden>(json.encode(garden)) == garden
 }
+
+test "a saved kernel is picked once, planted once, and used up by the harvest" {
+  var garden = test_cross(1)
+  ear = copy garden.rack[0]
+  expect garden.pick(ear.id, 5) == "Poppy" and garden.pick(ear.id, 5) is none
+  expect garden.pick(ear.id, 6) == "Barbara" and garden.pick(999, 7) is none
+  expect garden.sow_saved("Poppy") and not garden.sow_saved("Poppy")
+  garden.bed.pull_up(0)
+  expect garden.sow_saved("Poppy")
+  garden.harvest()
+  expect ear.cross.kernel_at(5)?.genes == garden.rack[0].cross.mother.genes
+  expect garden.tin.map(saved => saved.name) == ["Barbara"]
+  expect not garden.sow_saved("Poppy")
+}

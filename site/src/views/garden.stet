@@ -26,8 +26,8 @@ action harvest() {
 
   // An ear that was pollinated with care is the one that the gardener is waiting to see.
   crop = gardener.harvest()
-  planned = crop.first_where(ear => ear.was_bagged and not ear.cross.pollen.is_empty())
-  bench.show(planned else (crop.first() else return))
+  planned = crop.find_where(ear => ear.was_bagged and not ear.cross.pollen.is_empty())
+  bench.show(crop.get(planned else 0) else return)
   screens.show(:bench)
 }
 

@@ -17,6 +17,7 @@ pub view Stage() {
     camera: @table.camera,
     selected: bench.chosen?.kernel.place,
     spotlight: bench.spotlight,
+    emptied: bench.ear.picked,
   }
 
   // The ear rolls in, which shows that it can be turned.

@@ -3,6 +3,8 @@ li { display: flex; align-items: center; gap: 0.6rem; margin: 0 }
 li div { display: grid; flex: 1; line-height: 1.25 }
 b { font-family: var(--font-heading); font-size: 1.05rem }
 
+canvas { flex: none; width: 2.6rem; filter: drop-shadow(0 1px 1px #0006) }
+
 /* A paper packet with a colored flap, and a picture of its kernel. */
 .packet {
   flex: none;

@@ -1,5 +1,10 @@
 // The seed tin, from which the bed is sown.
+import browser
 import ../gardener
+import ../paint/kernel
+import ../rules/garden { Saved }
+import ../specimen
+import ../words
 import ../rules/packets { Packet }
 
 pub view Tin() {
@@ -16,7 +21,8 @@ pub view Tin() {
         }
       </p>
     </hgroup>
-    <ul>
+    <ul tabindex="-1">
+      for saved in gardener.garden.tin { <SavedRow saved={saved} is_bed_full={is_full}/> }
       for packet in Packet.all {
         <li>
           <span class="packet {packet.name}"></span>
@@ -32,4 +38,30 @@ pub view Tin() {
       }
     </ul>
   </section>
+}
+
+view SavedRow(saved: Saved, is_bed_full: Bool) {
+  live seed = specimen.of(saved.kernel)
+  is_growing = gardener.garden.is_growing(saved.name)
+
+  <li class="saved">
+    <canvas
+      width="104"
+      height="120"
+      aria-hidden="true"
+      on.mount={kernel.paint_portrait(element, @seed)}
+    ></canvas>
+    <div>
+      <b>{saved.name}</b>
+      <small>{words.looks(@seed)}</small>
+      <small class="muted">"{saved.mother} × {saved.father}"</small>
+    </div>
+    <button
+      aria-label="Plant {saved.name}"
+      disabled={is_bed_full or is_growing}
+      on.click={gardener.sow_saved(saved.name)}
+    >
+      if is_growing { "Growing" } else { "Plant" }
+    </button>
+  </li>
 }

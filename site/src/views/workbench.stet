@@ -1,4 +1,5 @@
 // The bench: an ear on the stage, and one of its kernels under the lens.
+import widgets/toasts
 import ../bench
 import ../gardener
 import ../rules/garden { Ear }
@@ -53,8 +54,22 @@ view KernelCard(specimen: Specimen) {
         <h2>{words.looks(specimen)}</h2>
         <p>"Pollen parent: " <b>{bench.ear.cross.pollen[specimen.kernel.father].father.name}</b></p>
       </hgroup>
+      if bench.ear != keepsake.last_ear { <SaveButton/> }
     </header>
     <Lens specimen={specimen}/>
     <p class="inference">{words.inference(specimen.skin)}</p>
   </section>
+}
+
+view SaveButton() {
+  is_saved = bench.ear.picked.has(bench.place)
+
+  <button class="primary" disabled={is_saved} on.click={save_kernel()}>
+    if is_saved { "Saved" } else { "Save seed" }
+  </button>
+}
+
+fn save_kernel() {
+  name = gardener.pick(bench.ear.id, bench.place) else return
+  toasts.show("This kernel is in the seed tin as {name}.", kind: :success)
 }
