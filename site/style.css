@@ -49,8 +49,4 @@ html, body { background: var(--paper) }
 .masthead [role="tab"] { font-size: 1rem }
 main > [role="tabpanel"] { display: grid; grid-template-columns: minmax(0, 1fr); gap: 0.7rem; margin: 0; padding: 0 }
 
-/* The kernel's card runs down beside both of the ear's cards. */
-@media (min-width: 68.01rem) {
-  .workbench { grid-template-rows: auto 1fr }
-  .workbench > .kernel { grid-row: span 2 }
-}
+.masthead hgroup p { margin: 0 }

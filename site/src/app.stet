@@ -9,7 +9,16 @@ import ./views/workbench { Workbench }
 view Page() {
   <div class="page" on.keydown.escape={gardener.drop_pollen()}>
     <header class="masthead">
-      <h1>"The Speckled Popcorn Patch"</h1>
+      <hgroup>
+        <h1>"The Speckled Popcorn Patch"</h1>
+        <p class="record">
+          if gardener.garden.popped_count == 0 {
+            "Breed ornamental popcorn with jumping genes."
+          } else {
+            "{gardener.garden.popped_count.with_noun("kernel", "kernels")} popped so far."
+          }
+        </p>
+      </hgroup>
       <tabs.Tabs
         id="screens"
         aria-label="Screens"

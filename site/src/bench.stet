@@ -11,8 +11,9 @@ const opening_place = 13
 var ear_id = keepsake.last_ear.id
 pub var place: Place = opening_place
 
-// The pollen parent whose kernels are lit up.
-pub var spotlight: Size? = none
+// The pollen parent whose kernels are lit up. It doesn't carry over to an ear that stands in.
+var lit_father: Size? = none
+pub live spotlight: Size? = if @ear.id == @ear_id { @lit_father } else { none }
 
 // Gran's ear stands in for one that has gone from the rack.
 pub live ear: Ear = gardener.garden.ear(@ear_id) else keepsake.last_ear
@@ -25,13 +26,22 @@ pub live chosen: Specimen? = @specimens.get(@place)
 // An ear comes to the bench with its first speckled kernel under the lens, if it has one.
 pub fn show(next: Ear) {
   @ear_id = next.id
-  @spotlight = none
+  @lit_father = none
   speckled = @specimens.find_where(it => not it.skin.jumps.is_empty())
   @place = if next.id == keepsake.last_ear.id { opening_place } else { speckled else opening_place }
 }
 
+// The next ear on the rack takes the place of the one that's popped.
+pub fn pop(id: Int) {
+  position = gardener.garden.rack.find_where(it => it.id == id) else return
+  gardener.pop_ear(id)
+  rack = gardener.garden.rack
+  show(rack.get(position) else (rack.last() else keepsake.last_ear))
+}
+
 pub fn toggle_spotlight(father: Size) {
-  @spotlight = if @spotlight == father { none } else { father }
+  @lit_father = if @spotlight == father { none } else { father }
+  @ear_id = @ear.id
 }
 
 pub fn select(next: Place) { @place = next }

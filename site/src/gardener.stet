@@ -27,6 +27,10 @@ pub fn sow_saved(name: Str) { _ = @saved.change(it => it.sow_saved(name)) }
 // Returns the name that the kernel was given.
 pub fn pick(ear_id: Int, place: Place) -> Text? { @saved.change(it => it.pick(ear_id, place)) }
 
+pub fn pop_ear(ear_id: Int) { @saved.change(it => it.pop_ear(ear_id)) }
+
+pub fn pop_saved(name: Str) { @saved.change(it => it.pop_saved(name)) }
+
 pub fn pull_up(plot: Plot) {
   if @pollen_plot == plot { drop_pollen() }
   @saved.change(it => it.bed.pull_up(plot))

@@ -17,6 +17,12 @@ pub data Ear {
 
 pub Ear is Json
 
+pub fn Ear.leftovers(self) -> List<Kernel> {
+  claim every kernel in result { not @picked.has(kernel.place) }
+
+  @cross.kernels().filter(kernel => not @picked.has(kernel.place))
+}
+
 // A kernel in the tin. It stays there while it's growing, so that it can be pulled up again.
 pub data Saved { key name: Text, kernel: Kernel, mother: Text, father: Text }
 pub Saved is Json
@@ -29,6 +35,7 @@ pub type Garden {
   pub readonly rack: List<Ear> = [],
   pub readonly tin: List<Saved> = [],
   pub readonly saved_count: Size = 0,
+  pub readonly popped_count: Int = 0,
 }
 
 pub Garden is Json
@@ -116,4 +123,25 @@ pub fn Garden.pick(edit self, ear_id: Int, place: Place) -> Text? {
   @rack[index].picked.add(place)
   @saved_count += 1
   name
+}
+
+// Takes an ear off the rack, and pops the kernels that are still on it.
+pub fn Garden.pop_ear(edit self, ear_id: Int) {
+  claim @rack == (old @rack).filter(ear => ear.id != ear_id)
+  claim if old @ear(ear_id) is some(ear) {
+    @popped_count == old @popped_count + ear.leftovers().size
+  }
+
+  // Popping never costs the gardener a saved kernel or a plant.
+  claim identical(self, Garden { ..old self, rack: @rack, popped_count: @popped_count })
+
+  if @ear(ear_id) is some(ear) { @popped_count += ear.leftovers().size }
+  @rack = @rack.filter(ear => ear.id != ear_id)
+}
+
+// Pops one kernel from the tin, unless it has already sprouted.
+pub fn Garden.pop_saved(edit self, name: Str) {
+  if @is_growing(name) { return }
+  _ = @tin.remove(@tin.find_where(saved => saved.name == name) else return)
+  @popped_count += 1
 }

@@ -63,3 +63,18 @@ test "a saved kernel is picked once, planted once, and used up by the harvest" {
   expect garden.tin.map(saved => saved.name) == ["Barbara"]
   expect not garden.sow_saved("Poppy")
 }
+
+test "each kernel is popped at most once, and never once it's planted" {
+  var garden = test_cross(1)
+  id = garden.rack[0].id
+  expect garden.pick(id, 0) == "Poppy" and garden.pick(id, 1) == "Barbara"
+  expect garden.sow_saved("Poppy")
+  for _ in 0..2 {
+    garden.pop_ear(id)
+    garden.pop_saved("Poppy")
+    garden.pop_saved("Barbara")
+  }
+
+  expect garden.popped_count == 279 and garden.rack.size == 3
+  expect garden.tin.map(saved => saved.name) == ["Poppy"]
+}

@@ -1,5 +1,6 @@
 // The seed tin, from which the bed is sown.
 import browser
+import widgets/dialog
 import ../gardener
 import ../paint/kernel
 import ../rules/garden { Saved }
@@ -57,6 +58,14 @@ view SavedRow(saved: Saved, is_bed_full: Bool) {
       <small class="muted">"{saved.mother} × {saved.father}"</small>
     </div>
     <button
+      class="ghost"
+      aria-label="Pop {saved.name}"
+      disabled={is_growing}
+      on.click={await pop(saved.name)}
+    >
+      "Pop"
+    </button>
+    <button
       aria-label="Plant {saved.name}"
       disabled={is_bed_full or is_growing}
       on.click={gardener.sow_saved(saved.name)}
@@ -64,4 +73,10 @@ view SavedRow(saved: Saved, is_bed_full: Bool) {
       if is_growing { "Growing" } else { "Plant" }
     </button>
   </li>
+}
+
+fn pop(name: Str) {
+  if await dialog.confirm("Pop {name}?", detail: "Popcorn doesn’t sprout.", accept: "Pop it") {
+    gardener.pop_saved(name)
+  }
 }

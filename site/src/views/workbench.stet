@@ -1,4 +1,5 @@
 // The bench: an ear on the stage, and one of its kernels under the lens.
+import icons { Icon }
 import widgets/toasts
 import ../bench
 import ../gardener
@@ -9,14 +10,25 @@ import ../words
 import ./lens { Lens }
 import ./rack { Rack }
 import ./stage { Stage }
+import ./stove { Stove }
 import ./tally { Tally }
 
 pub view Workbench() {
-  if not gardener.garden.rack.is_empty() { <Rack/> }
-  <div class="two-up workbench" key={bench.ear.id}>
-    <EarCard ear={bench.ear}/>
+  var in_the_pan: Ear? = none
+
+  // A bare cob has nothing to pop, and nothing to lose.
+  fn pop_leftovers() {
+    if bench.ear.leftovers().is_empty() { bench.pop(bench.ear.id) } else { @in_the_pan = bench.ear }
+  }
+
+  if @in_the_pan is some(ear) {
+    <Stove key={ear.id} ear={ear} on.close={@in_the_pan = none}/>
+  }
+  <div class="two-up workbench" class.has-rack={not gardener.garden.rack.is_empty()} tabindex="-1">
+    if not gardener.garden.rack.is_empty() { <Rack/> }
+    <EarCard key={bench.ear.id} ear={bench.ear} on.pop={pop_leftovers()}/>
     if bench.chosen is some(specimen) {
-      <KernelCard key={bench.place} specimen={specimen}/>
+      <KernelCard key={(bench.ear.id, bench.place)} specimen={specimen}/>
       <Tally/>
     } else {
       <section class="sheet kernel">
@@ -29,7 +41,7 @@ pub view Workbench() {
   </div>
 }
 
-view EarCard(ear: Ear) {
+view EarCard(ear: Ear, on.pop) {
   <section class="sheet ear" aria-label="The ear">
     <header>
       <hgroup>
@@ -39,9 +51,16 @@ view EarCard(ear: Ear) {
             "Far too old to sprout, but it shows what this corn can do."
           } else {
             "Summer {ear.summer}, {bench.specimens.size} kernels"
+            if not ear.picked.is_empty() { ", {ear.picked.size} saved" }
           }
         </p>
       </hgroup>
+      if ear != keepsake.last_ear {
+        <button on.click={on.pop()}>
+          <Icon name={icons.popcorn}/>
+          if bench.specimens.is_empty() { "Compost the cob" } else { "Pop the leftovers" }
+        </button>
+      }
     </header>
     <Stage/>
   </section>

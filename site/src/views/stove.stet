@@ -1,0 +1,80 @@
+// The stove, where an ear's leftovers are popped. Nothing is lost until it's lit.
+import browser
+import storage
+import widgets/dialog
+import ../bench
+import ../paint/pan { paint_pan }
+import ../paint/pen
+import ../paint/sprites { Sprites }
+import ../rules/garden { Ear }
+import ../shapes/pan as skillet
+import ../specimen
+import ../words
+import ./crackle
+import ./frames
+
+live has_sound = storage.slot("sound", true)
+
+pub view Stove(ear: Ear, on.close) {
+  var canvas: HTMLCanvasElement? = none
+  var sprites = Sprites(ear.leftovers().map(specimen.of))
+  var is_lit = false
+  var time = 0.0
+  live places = ear.leftovers().map(kernel => kernel.place)
+  live popped = skillet.popped_by(@time, @places.size)
+
+  fn light() {
+    if @is_lit { return }
+    @is_lit = true
+    bench.pop(ear.id)
+  }
+
+  task cook {
+    run while @is_lit
+
+    await frames.animate(skillet.total_time, part => {
+      before = @popped
+      @time = part * skillet.total_time
+      if @popped > before and @has_sound.value { crackle.pop() }
+    })
+  }
+
+  task paint {
+    restart on @canvas is none, @time
+
+    paint_pan(pen.fresh(@canvas else return, skillet.width), @places, @sprites, @time)
+  }
+
+  <dialog.Dialog class="stove" aria-label="The stove" on.close={on.close()}>
+    <h2>{words.title(ear)}</h2>
+    <canvas
+      width="1280"
+      height="860"
+      role="img"
+      aria-label="A skillet"
+      on.mount={@canvas = element}
+    ></canvas>
+    <p class="count">
+      if @is_lit {
+        "{@popped} of {@places.size} popped"
+      } else {
+        "{@places.size.with_noun("kernel is", "kernels are")} in the pan. Once popped they can’t be planted, but any that you’ve saved are safe in the tin."
+      }
+    </p>
+    <footer>
+      <label>
+        <input
+          type="checkbox"
+          role="switch"
+          checked={@has_sound.value}
+          on.change={@has_sound.set(checked)}
+        />
+        "Sound"
+      </label>
+      <button class="primary" disabled={@is_lit} on.click={light()}>"Light the stove"</button>
+      <button autofocus on.click={on.close()}>
+        if @is_lit { "Done" } else { "Keep the ear" }
+      </button>
+    </footer>
+  </dialog.Dialog>
+}

@@ -1,0 +1,67 @@
+import test_tabs { BrowserTab, css, open_tab, wait }
+import ../helpers { after_test_cross, open_garden }
+
+with test_tabs
+
+// One kernel of the test cross has been saved, and the rest are in the pan.
+fn open_stove() -> BrowserTab {
+  tab = open_garden(after_test_cross(0))
+  tab.click(css(".rack span", text: "Sleeping Pearl × 3 plants"))
+  tab.click("Save seed")
+  expect tab.is_visible("Summer 1, 280 kernels, 1 saved")
+  tab.click("Pop the leftovers")
+  tab
+}
+
+test "an ear that's in the pan can still be kept" {
+  tab = open_stove()
+  expect tab.texts(css(".count"))[0].starts_with("279 kernels are in the pan.")
+  tab.click("Keep the ear")
+  expect tab.count(css(".rack li")) == 5
+    and tab.texts(css(".ear h2")) == ["Sleeping Pearl × 3 plants"]
+}
+
+test "the leftovers pop into a heap, and the saved kernel stays in the tin" {
+  set_time_limit(120s)
+  tab = open_stove()
+  tab.set_reduced_motion(false)
+  tab.set_frame_rate(4)
+  scale = tab.bounding_box(css(".stove canvas")).width / 640.0
+  expect tab.color_at(css(".stove canvas"), 300.0 * scale, 230.0 * scale).a == 0
+  tab.click("Light the stove")
+  expect tab.is_visible("0 of 279 popped") and tab.is_disabled("Light the stove")
+  wait(8s)
+  expect tab.is_visible("279 of 279 popped")
+  expect tab.color_at(css(".stove canvas"), 300.0 * scale, 230.0 * scale).a == 255
+  tab.click("Done")
+  expect tab.is_visible("279 kernels popped so far.") and tab.count(css(".rack li")) == 4
+  expect tab.texts(css(".ear h2")) == ["Miller’s Gold, open to the wind"]
+  tab.click("Garden")
+  tab.click("Pop Poppy")
+  tab.click("Pop it")
+  expect tab.is_visible("280 kernels popped so far.") and tab.count(css(".saved")) == 0
+}
+
+test "leaving in the middle of the popping still counts the whole ear, once" {
+  set_time_limit(120s)
+  tab = open_stove()
+  tab.set_reduced_motion(false)
+  tab.set_frame_rate(4)
+  tab.click("Light the stove")
+  wait(2s)
+  if each(true, false) { tab.press("escape") } else { tab.reload() }
+  wait(8s)
+  expect tab.is_visible("279 kernels popped so far.") and tab.count(css(".rack li")) == 4
+}
+
+test "a tab that was looking at the popped ear goes back to Gran's" {
+  first = open_stove()
+  second = open_tab("/")
+  second.click(css(".rack span", text: "Sleeping Pearl × 3 plants"))
+  second.click("Miller’s Gold")
+  expect second.count(css(".tally [aria-pressed=true]")) == 1
+  first.click("Light the stove")
+  wait(100ms)
+  expect second.texts(css(".ear h2")) == ["Gran’s last ear"]
+  expect second.count(css(".tally [aria-pressed=true]")) == 0
+}
