@@ -3,6 +3,7 @@ import widgets/tabs
 import widgets/toasts
 import ./gardener
 import ./screens { Screen }
+import ./views/fair { Fair }
 import ./views/garden { GardenScreen }
 import ./views/workbench { Workbench }
 
@@ -34,6 +35,7 @@ view Page() {
         match screens.current {
           :bench => <Workbench/>
           :garden => <GardenScreen/>
+          :ribbons => <Fair/>
         }
       </tabs.Panel>
     </main>

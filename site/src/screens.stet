@@ -3,6 +3,7 @@
 pub table Screen | title: Str {
   bench          | "Bench"
   garden         | "Garden"
+  ribbons        | "Ribbons"
 }
 
 pub var current = Screen.bench

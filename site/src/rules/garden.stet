@@ -5,6 +5,7 @@ import ./dice { Seed }
 import ./ear { Cross, Kernel, Parent, Place }
 import ./names
 import ./packets { Packet }
+import ./ribbons { Award }
 
 // `picked` has the places whose kernels have been saved for planting.
 pub data Ear {
@@ -36,6 +37,7 @@ pub type Garden {
   pub readonly tin: List<Saved> = [],
   pub readonly saved_count: Size = 0,
   pub readonly popped_count: Int = 0,
+  pub readonly awards: List<Award> = [],
 }
 
 pub Garden is Json
@@ -88,6 +90,7 @@ pub fn Garden.harvest(edit self) {
 
   ears = @crop()
   if ears.is_empty() { return }
+  @awards = @awards + ribbons.judge(ears, @awards)
   @rack = ears + @rack
   @tin = @tin.filter(saved => not @is_growing(saved.name))
   @bed = Bed()

@@ -23,6 +23,9 @@ pub fn Packet.genes(self, luck: Seed) -> Genes {
   claim (result.activator_dose() > 0) == (self == carrier(luck))
   claim (result.blocked_dose() > 0) == (self == :sleeping_pearl)
 
+  // Every hybrid with a stranger hides red, so the first speckled kernel is never a dead end.
+  claim self == :sleeping_pearl or result.pigment() == :red
+
   activator = self == carrier(luck)
   match self {
     :sleeping_pearl => genes.true_breeding(Gamete { blocked_color: true, purple: true })
@@ -31,7 +34,7 @@ pub fn Packet.genes(self, luck: Seed) -> Genes {
       pollen: Gamete { yellow: true, activator },
     }
     :moonshine => Genes { egg: Gamete {}, pollen: Gamete { activator } }
-    :buttercup => Genes { egg: Gamete { purple: true }, pollen: Gamete { yellow: true, activator } }
+    :buttercup => Genes { egg: Gamete {}, pollen: Gamete { yellow: true, activator } }
   }
 }
 

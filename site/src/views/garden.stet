@@ -1,7 +1,9 @@
 // The garden: the bed of plants, and the tin of seed to sow in it.
 import widgets/dialog
+import widgets/toasts
 import ../bench
 import ../gardener
+import ../rules/ribbons { Award }
 import ../screens
 import ../words
 import ./plot { EmptyPlot, PlantedPlot }
@@ -10,25 +12,33 @@ import ./tin { Tin }
 action harvest() {
   skip if running
 
-  barren = gardener.garden.crop().filter(ear => ear.cross.pollen.is_empty())
-  if not barren.is_empty() {
-    names = words.listed(barren.map(ear => ear.cross.mother.name))
-    detail = "No pollen has been carried to {names}. Inside a bag, that means no kernels."
-    if not await dialog.confirm(
-      "Harvest a bare cob?",
-      detail: detail,
-      accept: "Harvest anyway",
-      decline: "Go back",
-    ) {
-      return
-    }
-  }
+  if not await accepts_bare_cobs() { return }
+  won_before = gardener.garden.awards.size
+  crop = gardener.harvest()
+  announce(gardener.garden.awards[won_before..])
 
   // An ear that was pollinated with care is the one that the gardener is waiting to see.
-  crop = gardener.harvest()
   planned = crop.find_where(ear => ear.was_bagged and not ear.cross.pollen.is_empty())
   bench.show(crop.get(planned else 0) else return)
   screens.show(:bench)
+}
+
+fn accepts_bare_cobs() -> Bool {
+  bare = gardener.garden.crop().filter(ear => ear.cross.pollen.is_empty())
+  if bare.is_empty() { return true }
+  names = words.listed(bare.map(ear => ear.cross.mother.name))
+  await dialog.confirm(
+    "Harvest a bare cob?",
+    detail: "No pollen has been carried to {names}. Inside a bag, that means no kernels.",
+    accept: "Harvest anyway",
+    decline: "Go back",
+  )
+}
+
+fn announce(awards: [Award]) {
+  if awards.is_empty() { return }
+  titles = words.listed(awards.map(award => "{award.ribbon.title}"))
+  toasts.show("You won {titles} at the county fair!", kind: :success, duration: 8s)
 }
 
 pub view GardenScreen() {
