@@ -5,6 +5,8 @@ import ./gardener
 import ./screens { Screen }
 import ./views/fair { Fair }
 import ./views/garden { GardenScreen }
+import ./views/guide { Guide }
+import ./views/notebook { Notebook }
 import ./views/workbench { Workbench }
 
 view Page() {
@@ -30,12 +32,14 @@ view Page() {
         view label(screen) { {screen.title} }
       </tabs.Tabs>
     </header>
+    if screens.current is :bench | :garden { <Guide/> }
     <main>
       <tabs.Panel id="screens">
         match screens.current {
           :bench => <Workbench/>
           :garden => <GardenScreen/>
           :ribbons => <Fair/>
+          :notebook => <Notebook/>
         }
       </tabs.Panel>
     </main>

@@ -4,6 +4,7 @@ pub table Screen | title: Str {
   bench          | "Bench"
   garden         | "Garden"
   ribbons        | "Ribbons"
+  notebook       | "Notebook"
 }
 
 pub var current = Screen.bench

@@ -84,6 +84,6 @@ pub fn inference(skin: Skin) -> Str {
     :plain => "It lacks the activator, or a blocked color gene, or both. Only a cross will tell."
     :patched => "Jumps this early mean a single dose of the activator, which came in the pollen."
     :streaked => "Streaks mean one or two doses of the activator, so it came from just one parent."
-    :freckled => "Only late jumps: most likely three doses of the activator, from both parents."
+    :freckled => "Only late jumps: a sign of three doses of the activator, and the thicker they lie, the surer."
   }
 }

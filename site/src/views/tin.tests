@@ -1,4 +1,4 @@
-import test_tabs { BrowserTab, css, open_tab, wait }
+import test_tabs { BrowserTab, css, open_tab, role, wait }
 import ../helpers { after_test_cross, carry_pollen, open_garden, plant, resting_camera, tint_at }
 import ../shapes/cob
 
@@ -12,9 +12,9 @@ fn open_test_ear() -> BrowserTab {
 
 test "Gran's kernels can't be saved" {
   tab = open_test_ear()
-  expect tab.is_visible("Save seed")
+  expect tab.is_visible(role(:button, "Save seed"))
   tab.click(css(".rack span", text: "Gran’s last ear"))
-  expect not tab.is_visible("Save seed")
+  expect not tab.is_visible(role(:button, "Save seed"))
 }
 
 test "a saved kernel leaves the ear, and is in the tin as it looked under the lens" {

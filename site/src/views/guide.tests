@@ -1,0 +1,35 @@
+import test_tabs { BrowserTab, css }
+import ../helpers { after_test_cross, carry_pollen, open_garden, plant }
+import ../rules/garden { Garden }
+
+with test_tabs
+
+fn headline(tab: BrowserTab) -> Text { tab.texts(css(".guide b"))[0] }
+
+test "following the guide's words leads from plain seed to fine freckles" {
+  set_time_limit(120s)
+  tab = open_garden(Garden(1))
+  expect headline(tab) == "Every spot is a family of cells."
+  tab.click("To the garden")
+  expect headline(tab) == "Plant all four packets."
+  strangers: List<Str> = ["Miller’s Gold", "Moonshine", "Buttercup"]
+  plant(tab, strangers + ["Sleeping Pearl"])
+  expect headline(tab) == "Bag Sleeping Pearl’s ear."
+  tab.click("Bag the ear of Sleeping Pearl")
+  for name in strangers { carry_pollen(tab, name, "Sleeping Pearl") }
+  tab.click("Ripen and harvest")
+  expect headline(tab) == "Save a speckled kernel."
+  tab.click("Save seed")
+  expect headline(tab) == "Let a speckled plant pollinate itself."
+  plant(tab, ["Poppy"])
+  tab.click("Bag the ear of Poppy")
+  carry_pollen(tab, "Poppy", "Poppy")
+  tab.click("Ripen and harvest")
+  expect headline(tab) == "Look for the thickest fine freckles."
+}
+
+test "a gardener who has popped every speckled kernel is sent back to the packets" {
+  var garden = after_test_cross(0)
+  for id in garden.rack.map(ear => ear.id) { garden.pop_ear(id) }
+  expect headline(open_garden(garden)) == "Plant all four packets."
+}
