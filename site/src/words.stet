@@ -1,6 +1,6 @@
 // How the page describes kernels and their marks.
 import ./replay { Replay }
-import ./rules/cells { Cell, ripe_count }
+import ./rules/cells { Cell, Round, ripe_count }
 import ./rules/garden { Ear }
 import ./rules/keepsake
 import ./rules/genes { Genes }
@@ -78,10 +78,16 @@ pub fn story_of(jump: Cell) -> Text {
   }
 }
 
+pub fn verdict(jump: Cell, guess: Round) -> Text {
+  miss = guess - cells.round_of(jump)
+  if miss == 0 { return "Just right!" }
+  "{miss.abs().with_noun("round", "rounds")} too {if miss < 0 { "early" } else { "late" }}."
+}
+
 // What can be told about a kernel's genes just by looking at it.
 pub fn inference(skin: Skin) -> Str {
   match marks.pattern_of(skin) {
-    :plain => "It lacks the activator, or a blocked color gene, or both. Only a cross will tell."
+    :plain => "It almost surely lacks the activator or the blocked gene. A cross will tell which."
     :patched => "Jumps this early mean a single dose of the activator, which came in the pollen."
     :streaked => "Streaks mean one or two doses of the activator, so it came from just one parent."
     :freckled => "Only late jumps: a sign of three doses of the activator, and the thicker they lie, the surer."

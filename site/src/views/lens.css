@@ -16,5 +16,5 @@ canvas { display: block; width: 100%; cursor: crosshair; outline-offset: -3px; b
 figure { margin: 0 }
 figcaption { margin: 0; padding: 0.1rem 0.5rem 0.5rem; text-align: center; font-size: 0.75rem; color: inherit; opacity: 0.8 }
 
-/* Room for the longest story keeps the buttons below it still. */
-.story { margin: 0; min-height: 3em }
+/* The tree would give a question’s answer away. */
+.covered { visibility: hidden }

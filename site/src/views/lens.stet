@@ -1,21 +1,23 @@
 // One kernel under the lens, with the controls that replay its growth.
 import browser
 import icons { Icon }
+import random
 import ../paint/family_tree { paint_family_tree }
 import ../paint/kernel
 import ../paint/lens { Scene, paint_lens }
 import ../paint/pen
 import ../replay { Replay }
-import ../rules/cells { Cell }
+import ../rules/cells { Cell, Round }
 import ../specimen { Specimen }
 import ../words
 import ./player { player }
+import ./reading { Focus, Reading }
 
 pub view Lens(specimen: Specimen) {
   var canvas: HTMLCanvasElement? = none
-  var chosen_jump: Cell? = none
+  var focus = Focus.whole_kernel
   live film = player()
-  live scene = Scene { moment: @film.moment, outlined: @chosen_jump }
+  live scene = Scene { moment: @film.moment, outlined: @focus.jump() }
 
   task paint {
     restart on @canvas is none, @scene
@@ -29,17 +31,31 @@ pub view Lens(specimen: Specimen) {
   }
 
   fn choose(cell: Cell?) {
-    @chosen_jump = none
+    @focus = :whole_kernel
     if cell is some(found) and @film.moment.is_born(found) {
-      @chosen_jump = specimen.skin.founder_of(found)
+      @focus = :reading(specimen.skin.founder_of(found) else return)
     }
   }
 
   fn choose_next(step: Int) {
     jumps = @film.moment.jumps_so_far(specimen.skin)
     if jumps.is_empty() { return }
-    current = jumps.find_where(jump => @chosen_jump == jump) else (if step > 0 { -1 } else { 0 })
-    @chosen_jump = jumps[(current + step).floor_mod(jumps.size)]
+    current = jumps.find_where(jump => @focus.jump() == jump) else (if step > 0 { -1 } else { 0 })
+    @focus = :reading(jumps[(current + step).floor_mod(jumps.size)])
+  }
+
+  // Each size of mark is as likely to be asked about as any other, though most marks are specks.
+  fn ask() {
+    others = specimen.skin.jumps.filter(jump => @focus.jump() != jump)
+    jumps = if others.is_empty() { specimen.skin.jumps } else { others }
+    var rng = random.new(Random.below(1_000_000))
+    round = rng.choice(Set.of(jumps.map(cells.round_of)).keys()) else return
+    @focus = :asking(rng.choice(jumps.filter(jump => cells.round_of(jump) == round)) else return)
+    @film.stop_at(replay.ripe())
+  }
+
+  fn guess(round: Round) {
+    if @focus is :asking(jump) { @focus = :answered(jump, round) }
   }
 
   <div class="glass dark">
@@ -57,22 +73,23 @@ pub view Lens(specimen: Specimen) {
     ></canvas>
     <p class="progress">{words.progress(@film.moment, specimen.skin)}</p>
     <Controls film={@film}/>
-    <FamilyTree specimen={specimen} scene={@scene} on.choose={choose(value)}/>
+    <Reading
+      skin={specimen.skin}
+      focus={@focus}
+      on.quiz={ask()}
+      on.guess={guess(value)}
+      on.rewind={@film.stop_at(replay.birth_of(value))}
+    />
+    <FamilyTree
+      specimen={specimen}
+      scene={@scene}
+      is_covered={@focus is :asking(_)}
+      on.choose={choose(value)}
+    />
   </div>
-  <p class="story" role="status">
-    if @chosen_jump is some(jump) {
-      "{words.story_of(jump)} "
-      <button class="link" on.click={@film.stop_at(replay.birth_of(jump))}>
-        "Rewind to that jump"
-      </button>
-    } else {
-      {words.census(specimen.skin)}
-      if not specimen.skin.jumps.is_empty() { " Choose any mark to read it." }
-    }
-  </p>
 }
 
-view FamilyTree(specimen: Specimen, scene: Scene, on.choose: Cell?) {
+view FamilyTree(specimen: Specimen, scene: Scene, is_covered: Bool, on.choose: Cell?) {
   var canvas: HTMLCanvasElement? = none
 
   task paint {
@@ -81,7 +98,7 @@ view FamilyTree(specimen: Specimen, scene: Scene, on.choose: Cell?) {
     paint_family_tree(pen.fresh(@canvas else return, family_tree.width), specimen, scene)
   }
 
-  <figure>
+  <figure class.covered={is_covered}>
     <canvas
       id="tree"
       width="800"

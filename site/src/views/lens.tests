@@ -118,3 +118,22 @@ test "the family tree hangs a patch from its founder, and grows with the replay"
   expect tint_at(tab, "#tree", 400.0, founder) == :purple
   expect tint_at(tab, "#tree", 400.0, ripe) == :other
 }
+
+test "the quiz covers the tree, and then says how far off the guess was" {
+  tab = open_tab("/")
+  tab.set_frame_rate(5)
+
+  guess = each(3, 7, 10)
+  tab.type("Growth", "10")
+  tab.click("Test my eye")
+  expect progress(tab).starts_with("Ripe") and not tab.is_visible(css("#tree"))
+  tab.click("Round {guess}")
+  expect tab.is_visible(css("#tree"))
+  verdict = tab.texts(css(".story b"))[0]
+  tab.click("Rewind to that jump")
+  round = progress(tab).cut(':').0.strip_prefix("Round ")?.to_int() else panic("it names a round")
+  expect [3, 5, 6, 7, 8, 9, 10].has(round)
+  expect (verdict == "Just right!") == (guess == round)
+  expect verdict.ends_with("too early.") == (guess < round)
+  expect guess == round or verdict.starts_with("{(guess - round).abs()} round")
+}

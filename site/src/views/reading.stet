@@ -1,0 +1,52 @@
+// What the lens has to say about a kernel's marks, and its quiz on when they began.
+import ../rules/cells { Cell, Round }
+import ../rules/skin { Skin }
+import ../words
+
+pub type Focus =
+  | whole_kernel
+  | reading(jump: Cell)
+  | asking(jump: Cell)
+  | answered(jump: Cell, guess: Round)
+
+pub fn Focus.jump(self) -> Cell? {
+  match self {
+    :whole_kernel => none
+    :reading(jump) | :asking(jump) | :answered(jump, _) => jump
+  }
+}
+
+pub view Reading(skin: Skin, focus: Focus, on.quiz, on.guess: Round, on.rewind: Cell) {
+  <div class="reading" tabindex="-1">
+    <p class="story" role="status">
+      match focus {
+        :whole_kernel => {
+          {words.census(skin)}
+          if not skin.jumps.is_empty() { " Choose any mark to read it." }
+        }
+        :reading(jump) => "{words.story_of(jump)}"
+        :asking(
+          _
+        ) => "In which round did the outlined mark’s blocker jump? Round 1 colors half of the kernel, and round 10 one cell."
+        :answered(jump, guess) => {
+          <b>{words.verdict(jump, guess)}</b>
+          " {words.story_of(jump)}"
+        }
+      }
+    </p>
+    <div class="choices">
+      if focus is :asking(_) {
+        for round in 0..=cells.rounds {
+          <button class="small round" aria-label="Round {round}" on.click={on.guess(round)}>
+            "{round}"
+          </button>
+        }
+      } else if not skin.jumps.is_empty() {
+        <button class="small" on.click={on.quiz()}>"Test my eye"</button>
+        if focus.jump() is some(jump) {
+          <button class="small" on.click={on.rewind(jump)}>"Rewind to that jump"</button>
+        }
+      }
+    </div>
+  </div>
+}
