@@ -31,6 +31,7 @@ html, body { background: var(--paper) }
   border: 1px solid var(--rule);
   border-radius: 18px;
   background: var(--sheet);
+  --background: var(--sheet);
 }
 
 .sheet h2 { margin: 0; font-family: var(--font-heading); font-size: 1.4rem }
@@ -38,9 +39,9 @@ html, body { background: var(--paper) }
 .sheet > header { display: flex; flex-wrap: wrap; align-items: start; gap: 0.5rem }
 .sheet > header hgroup { flex: 1 1 12rem }
 
-.two-up { display: grid; grid-template-columns: minmax(0, 1fr) 25rem; gap: 0.9rem; align-items: start }
+.two-up { display: grid; grid-template-columns: minmax(0, 1fr) clamp(21rem, 31vw, 25rem); gap: 0.9rem; align-items: start }
 
-@media (max-width: 68rem) {
+@media (max-width: 60rem) {
   .two-up { grid-template-columns: minmax(0, 1fr) }
 }
 

@@ -39,6 +39,8 @@ pub fn pop(id: Int) {
   show(rack.get(position) else (rack.last() else keepsake.last_ear))
 }
 
+pub fn clear() { show(keepsake.last_ear) }
+
 pub fn toggle_spotlight(father: Size) {
   @lit_father = if @spotlight == father { none } else { father }
   @ear_id = @ear.id

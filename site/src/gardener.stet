@@ -5,8 +5,10 @@ import ./rules/ear { Place }
 import ./rules/garden { Ear, Garden }
 import ./rules/packets { Packet }
 
+fn new_luck() -> u32 { u32(Random.below(1 << 32)) }
+
 // This only counts until a garden has been saved.
-var first_luck = u32(Random.below(1 << 32))
+var first_luck = new_luck()
 
 live saved = storage.slot("garden", Garden(@first_luck), on.outside_change: drop_pollen())
 pub live garden = @saved.value
@@ -18,6 +20,11 @@ pub live pollen_plant: Plant? = if @pollen_plot is some(plot) {
   @garden.bed.plots[plot]
 } else {
   none
+}
+
+pub fn start_over() {
+  drop_pollen()
+  @saved.set(Garden(new_luck()))
 }
 
 pub fn sow_packet(packet: Packet) { _ = @saved.change(it => it.sow_packet(packet)) }

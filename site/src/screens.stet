@@ -9,4 +9,8 @@ pub table Screen | title: Str {
 
 pub var current = Screen.bench
 
-pub fn show(screen: Screen) { @current = screen }
+// On a phone, the button that changes the screen may be far down the page.
+pub fn show(screen: Screen) {
+  @current = screen
+  Window.scroll_into_view("screens")
+}

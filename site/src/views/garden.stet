@@ -50,6 +50,8 @@ pub view GardenScreen() {
           <p role="status">
             if gardener.pollen_plant is some(plant) {
               "The brush has {plant.parent.name}’s pollen. Choose an ear to dust."
+            } else if gardener.garden.bed.plant_count() == 0 {
+              "The bed is empty. Plant something from the seed tin."
             } else {
               "A bagged ear gets only the pollen that you carry to it."
             }

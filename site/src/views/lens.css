@@ -1,5 +1,8 @@
 .glass {
   overflow: hidden;
+  width: 100%;
+  max-width: 28rem;
+  margin-inline: auto;
   border-radius: var(--radius-large);
   background: var(--velvet);
   color: var(--on-velvet);
@@ -17,4 +20,5 @@ figure { margin: 0 }
 figcaption { margin: 0; padding: 0.1rem 0.5rem 0.5rem; text-align: center; font-size: 0.75rem; color: inherit; opacity: 0.8 }
 
 /* The tree would give a question’s answer away. */
-.covered { visibility: hidden }
+.covered { background: repeating-linear-gradient(135deg, #ffffff0d 0 8px, transparent 8px 16px) }
+.covered canvas { visibility: hidden }

@@ -108,7 +108,13 @@ view FamilyTree(specimen: Specimen, scene: Scene, is_covered: Bool, on.choose: C
       on.mount={@canvas = element}
       on.pointerup={on.choose(family_tree.cell_at(pen.point_of(event, family_tree.width)))}
     ></canvas>
-    <figcaption>"The family tree: each round’s cells, above their daughters"</figcaption>
+    <figcaption>
+      if is_covered {
+        "The family tree is covered until you answer."
+      } else {
+        "The family tree: each round’s cells, above their daughters"
+      }
+    </figcaption>
   </figure>
 }
 

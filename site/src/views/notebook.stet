@@ -1,9 +1,13 @@
 // Gran's notebook, which explains the genetics and shows each kind of kernel.
 import browser
+import widgets/dialog
+import ../bench
+import ../gardener
 import ../paint/kernel
 import ../rules/ear { Kernel }
 import ../rules/genes { Dose, Gamete, Genes }
 import ../rules/marks { Mark }
+import ../screens
 import ../specimen
 
 pub view Notebook() {
@@ -59,6 +63,23 @@ pub view Notebook() {
       </p>
     </section>
   </div>
+  <p class="muted">
+    "Your garden is kept in this browser. "
+    <button class="link" on.click={await start_over()}>"Start a new garden"</button>
+  </p>
+}
+
+fn start_over() {
+  is_sure = await dialog.confirm(
+    "Start a new garden?",
+    detail: "Your plants, ears, saved seed and ribbons will be lost, and the activator may be in another packet.",
+    accept: "Start over",
+    is_destructive: true,
+  )
+  if not is_sure { return }
+  gardener.start_over()
+  bench.clear()
+  screens.show(:garden)
 }
 
 view Example(dose: Dose, caption: Str) {

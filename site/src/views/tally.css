@@ -1,2 +1,11 @@
 .tally { gap: 0.3rem; padding-block: 0.4rem 0.6rem }
 button[aria-pressed="true"] { background: var(--primary); color: var(--primary-foreground) }
+
+/* All six columns have to fit a phone, since the last ones are those that give the answer. */
+@media (max-width: 34rem) {
+  .tally { padding-inline: 0.5rem }
+  .tally :global(:is(th, td)) { padding-inline: 0.15rem; font-size: 0.7rem; white-space: normal }
+  .tally :global(th button) { gap: 0; margin-inline: 0; padding-inline: 0; font-size: inherit }
+  .tally :global(th svg) { display: none }
+  button { height: auto; padding-inline: 0.35rem; font-size: inherit; line-height: 1.1; white-space: normal }
+}

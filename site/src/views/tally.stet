@@ -24,7 +24,10 @@ view Spotlight(row: Row) {
   <button
     class="small"
     aria-pressed={bench.spotlight == row.father}
-    on.click={bench.toggle_spotlight(row.father)}
+    on.click={
+      bench.toggle_spotlight(row.father)
+      Window.scroll_into_view("ear")
+    }
   >
     {row.name}
   </button>

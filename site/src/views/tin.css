@@ -25,6 +25,6 @@ li:nth-child(even) .packet { rotate: 2deg }
 .buttercup { --flap: #56793a; --starch: #f9e6ac }
 
 /* On a narrow screen the tin comes first, since sowing does. */
-@media (max-width: 68rem) {
+@media (max-width: 60rem) {
   .tin { order: -1 }
 }

@@ -57,14 +57,11 @@ view SavedRow(saved: Saved, is_bed_full: Bool) {
       <small>{words.looks(@seed)}</small>
       <small class="muted">"{saved.mother} × {saved.father}"</small>
     </div>
-    <button
-      class="ghost"
-      aria-label="Pop {saved.name}"
-      disabled={is_growing}
-      on.click={await pop(saved.name)}
-    >
-      "Pop"
-    </button>
+    if not is_growing {
+      <button class="ghost small" aria-label="Pop {saved.name}" on.click={await pop(saved.name)}>
+        "Pop"
+      </button>
+    }
     <button
       aria-label="Plant {saved.name}"
       disabled={is_bed_full or is_growing}

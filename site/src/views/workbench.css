@@ -2,7 +2,7 @@
 .workbench { outline: none }
 
 /* The kernel's card runs down beside all of the ear's. */
-@media (min-width: 68.01rem) {
+@media (min-width: 60.01rem) {
   .workbench { grid-template-rows: auto 1fr }
   .workbench.has-rack { grid-template-rows: auto auto 1fr }
   .kernel { grid-column: 2; grid-row: 1 / -1 }
