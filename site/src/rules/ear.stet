@@ -69,8 +69,14 @@ fn first_grain(pollen: [Pollen], seed: Seed) -> Size {
 }
 
 pub fn Cross.kernels(self) -> List<Kernel> {
+  claim result.size == (if @pollen.is_empty() { 0 } else { place_count })
+  claim every place in 0..result.size { @kernel_at(place) == result[place] }
+
   var kernels = List<Kernel>()
   for place in 0..place_count {
+    invariant kernels.size == (if @pollen.is_empty() { 0 } else { place })
+    invariant every done in 0..kernels.size { @kernel_at(done) == kernels[done] }
+
     if @kernel_at(place) is some(kernel) { kernels.push(kernel) }
   }
 

@@ -75,6 +75,11 @@ fn Garden.ear_from(self, plot: Plot) -> Ear? {
 
 // The ears that the bed would give now.
 pub fn Garden.crop(self) -> List<Ear> {
+  claim result.size == @bed.plant_count()
+  claim every ear in result {
+    any plot in 0..plot_count { @bed.cross_at(plot, ear.cross.seed) == ear.cross }
+  }
+
   var ears = List<Ear>()
   for plot in 0..plot_count {
     if @ear_from(plot) is some(ear) { ears.push(ear) }

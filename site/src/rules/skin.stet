@@ -45,9 +45,14 @@ pub fn grow(genes: Genes, seed: Seed) -> Skin {
     result.jumps.is_empty()
   }
 
-  // The notebook tells the gardener to read the activator's dose from the earliest jump.
-  claim every jump in result.jumps { round_of(jump) > 3 or genes.activator_dose() == 1 }
-  claim every jump in result.jumps { round_of(jump) > 6 or genes.activator_dose() <= 2 }
+  // The page tells the gardener to read which parent gave the activator from the earliest jump.
+  claim every jump in result.jumps {
+    round_of(jump) > 3 or (genes.pollen.activator and not genes.egg.activator)
+  }
+
+  claim every jump in result.jumps {
+    round_of(jump) > 6 or genes.pollen.activator != genes.egg.activator
+  }
 
   var jumps = List<Cell>()
 
