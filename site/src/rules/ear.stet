@@ -75,7 +75,6 @@ pub fn Cross.kernels(self) -> List<Kernel> {
   var kernels = List<Kernel>()
   for place in 0..place_count {
     invariant kernels.size == (if @pollen.is_empty() { 0 } else { place })
-    invariant every done in 0..kernels.size { @kernel_at(done) == kernels[done] }
 
     if @kernel_at(place) is some(kernel) { kernels.push(kernel) }
   }

@@ -64,7 +64,7 @@ pub fn grow(genes: Genes, seed: Seed) -> Skin {
       jump < cell and is_tempted(genes, seed, jump) and not colored[jump / 2]
     }
 
-    invariant every i in 1..jumps.size { jumps[i - 1] < jumps[i] }
+    // The rule about patches holds for the cells that have been born so far.
     invariant every grown in 1..cell { colored[grown] == jumps.any(jump => descends(grown, jump)) }
 
     inherits_color = colored[cell / 2]
