@@ -1,6 +1,7 @@
 // What the page tests share.
 import json
 import test_tabs { BrowserTab, TestColor, css, open_blank_tab }
+import ./rules/cells { Cell }
 import ./rules/ear { Place }
 import ./rules/garden { Garden }
 import ./rules/packets { Packet }
@@ -75,4 +76,16 @@ pub fn resting_camera(chosen: Place) -> Camera {
   var camera = Camera()
   camera.approach(chosen, 1.0)
   camera
+}
+
+// A spread of ripe cells, and one cell of each patch with one of its founder's sister beside it.
+pub fn telling_cells(jumps: [Cell]) -> List<Cell> {
+  edges = jumps.flat_map(jump => [jump, jump ^ 1].map(cell => Int(cell) * cells.patch_size(cell)))
+  (List.filled_by(114, i => 1024 + 9 * i) + edges).filter_map(cell => Cell.of(cell))
+}
+
+// The tint that a ripe cell of a purple kernel should have, by the rule itself.
+pub fn tint_by_descent(cell: Cell, jumps: [Cell]) -> Tint {
+  ancestors = List.filled_by(11, up => cell >> up)
+  if jumps.any(jump => ancestors.has(jump)) { :purple } else { :starch }
 }

@@ -1,5 +1,5 @@
 import test_tabs { BrowserTab, css, open_tab, wait }
-import ../helpers { Tint, click_at, resting_camera, tint_at }
+import ../helpers { Tint, click_at, resting_camera, telling_cells, tint_at, tint_by_descent }
 import ../rules/keepsake
 import ../shapes/cob
 import ../shapes/polygon { Point }
@@ -8,7 +8,9 @@ with test_tabs
 
 // The page opens on a kernel whose blocker left these cells. The figures below are worked out by
 // hand from this list.
-const jumps = [12, 41, 78, 127, 138, 210, 247, 442, 605, 673, 685, 877, 1131, 1166, 1752]
+const jumps: List<Cell> = [
+  12, 41, 78, 127, 138, 210, 247, 442, 605, 673, 685, 877, 1131, 1166, 1752,
+]
 
 // Where a cell of that kernel is under the lens, when the kernel is `scale` units high.
 fn under_lens(cell: Cell, scale: F64 = 146.0) -> Point {
@@ -38,12 +40,11 @@ test "the lens colors the descendants of the jumps, and no other cells" {
   tab.resize(1280, 900, pixel_ratio: 2.0)
   opening = specimen.all_of(keepsake.cross)[13]
   layout = specimen.layouts()[opening.layout()]
-  for cell in 1024..2048 by 9 {
+  for cell in telling_cells(jumps) {
     middle = layout.center(cell)
     if middle.x.hypot(middle.y) > 0.9 { continue }  // The rim is too deep in shade to judge.
-    has_color = jumps.any(jump => List.filled_by(11, up => cell >> up).has(jump))
     point = Point { x: 200.0 + middle.x * 146.0, y: 160.0 + middle.y * 146.0 }
-    expect tint_at(tab, "#lens", 400.0, point) == (if has_color { Tint.purple } else { :starch })
+    expect tint_at(tab, "#lens", 400.0, point) == tint_by_descent(cell, jumps)
   }
 }
 
@@ -136,4 +137,15 @@ test "the quiz covers the tree, and then says how far off the guess was" {
   expect (verdict == "Just right!") == (guess == round)
   expect verdict.ends_with("too early.") == (guess < round)
   expect guess == round or verdict.starts_with("{(guess - round).abs()} round")
+}
+
+test "the lens says what each pattern shows about the activator" {
+  tab = open_tab("/")
+  tab.set_frame_rate(5)
+  expect tab.has_text(css(".inference"), "a single dose of the activator, which came in the pollen")
+  tab.focus(css("#ear"))
+  for phrase in ["it came from just one parent", "a sign of three doses", "almost surely lacks"] {
+    tab.press("left")
+    expect tab.has_text(css(".inference"), phrase)
+  }
 }

@@ -1,13 +1,23 @@
 import test_tabs { BrowserTab, css, open_tab, wait }
-import ../helpers { Tint, open_garden, point_at, resting_camera, tint_at }
+import ../helpers {
+  Tint, open_garden, point_at, on_screen, resting_camera, telling_cells, tint_at, tint_by_descent,
+}
 import ../rules/garden { Garden }
 import ../rules/keepsake
-import ../shapes/cob { Camera }
+import ../shapes/cob { Camera, Spot }
 import ../shapes/polygon { Point }
 import ../shapes/tissue
 import ../specimen
 
 with test_tabs
+
+// Where a point of a kernel's tissue is on the stage.
+fn on_kernel(spot: Spot, inside: Point) -> Point {
+  Point {
+    x: spot.at.x + inside.x * spot.width / 2.0 / tissue.half_width,
+    y: spot.at.y + inside.y * spot.height / 2.0,
+  }
+}
 
 // Compares the near kernels with their skins, in the middle of each plain one and of each very
 // broad patch, and returns how many patches there were.
@@ -20,12 +30,7 @@ fn expect_ear_as_seen_by(tab: BrowserTab, camera: Camera) -> Int {
     (layout, skin) = (layouts[shown.layout()], shown.skin)
     first_jump = skin.jumps.first() else 1
     if spot.place == 13 or first_jump >= 8 { continue }
-    inside = layout.center(first_jump)
-    point = Point {
-      x: spot.at.x + inside.x * spot.width / 2.0 / tissue.half_width,
-      y: spot.at.y + inside.y * spot.height / 2.0,
-    }
-
+    point = on_kernel(spot, layout.center(first_jump))
     pigment: Tint = if shown.kernel.genes.pigment() == :red { :red } else { :purple }
     expected = if skin.jumps.is_empty() { Tint.starch } else { pigment }
     expect tint_at(tab, "#ear", cob.stage_width, point) == expected
@@ -74,4 +79,34 @@ test "magnifying closes in on the chosen kernel, as far as it can" {
   expect tab.color_at(css("#ear"), above_the_ear.x, above_the_ear.y).a == 255
   tab.click("Show all")
   expect tab.color_at(css("#ear"), above_the_ear.x, above_the_ear.y).a == 0
+}
+
+test "a magnified kernel has color on the descendants of its jumps, and nowhere else" {
+  set_time_limit(120s)
+  tab = open_garden(Garden(0))
+  tab.resize(1280, 900, pixel_ratio: 2.0)
+  for _ in 0..3 { tab.click("Zoom in") }
+  wait(100ms)
+  var camera = Camera()
+  camera.magnify(cob.most_zoom, 0.0)
+  camera.approach(13, 1.0)
+  spot = camera.spot_of(13)
+  shown = specimen.all_of(keepsake.cross)[13]
+  layout = specimen.layouts()[shown.layout()]
+  for cell in telling_cells(shown.skin.jumps) {
+    inside = layout.center(cell)
+    if inside.x.hypot(inside.y) > 0.8 { continue }  // Neighbors overlap the rim.
+    expect tint_at(tab, "#ear", cob.stage_width, on_kernel(spot, inside))
+      == tint_by_descent(cell, shown.skin.jumps)
+  }
+}
+
+test "plain pearl, butter and gold kernels are each yellower than the last" {
+  tab = open_garden(Garden(0))
+  blues = [7, 10, 18].map(place => {
+    pixel = on_screen(tab, "#ear", cob.stage_width, resting_camera(13).spot_of(place).at)
+    tab.color_at(css("#ear"), pixel.x, pixel.y).b
+  })
+
+  expect blues[0] > blues[1] + 60 and blues[1] > blues[2] + 20
 }
