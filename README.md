@@ -34,7 +34,8 @@ These are proved, for every kernel and every cross:
 - **Nothing jumps in a kernel without the activator,** or without a blocked color gene.
 - **Each kernel has one pollen parent.** All of its genes come from its mother and from the one
   father that it names, so a neighbor's father can never speckle it.
-- A bagged ear gets all the pollen that was carried to it, and no other.
+- A bagged ear gets all the pollen that was carried to it, and no other. Recording where the brush
+  went is only tested.
 - A broad patch means that the activator came in the pollen alone, and a streak that it came from
   just one parent.
 - The kernel that goes in the tin is the one that was chosen, and it can't be picked again. Popping

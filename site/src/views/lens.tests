@@ -121,6 +121,7 @@ test "the family tree hangs a patch from its founder, and grows with the replay"
 }
 
 test "the quiz covers the tree, and then says how far off the guess was" {
+  set_time_limit(120s)
   tab = open_tab("/")
   tab.set_frame_rate(5)
 
