@@ -78,3 +78,15 @@ test "each kernel is popped at most once, and never once it's planted" {
   expect garden.popped_count == 279 and garden.rack.size == 3
   expect garden.tin.map(saved => saved.name) == ["Poppy"]
 }
+
+test "any kernel in the tin grows into a plant with its own genes" {
+  var garden = test_cross(1)
+  ear = copy garden.rack[0]
+  places: List<Place> = [0, 1, 4]
+  genes = places.map(place => ear.cross.kernels()[place].genes)
+  expect Set.of(genes).size == 3
+  saved = places.map(place => garden.pick(ear.id, place) else panic("it's on the ear"))
+  chosen = each(0..3)
+  expect garden.sow_saved(saved[chosen])
+  expect garden.bed.plots[0]?.parent == Parent { name: saved[chosen], genes: genes[chosen] }
+}
