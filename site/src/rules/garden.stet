@@ -20,6 +20,7 @@ pub Ear is Json
 
 pub fn Ear.leftovers(self) -> List<Kernel> {
   claim every kernel in result { not @picked.has(kernel.place) }
+  claim every kernel in @cross.kernels() { @picked.has(kernel.place) or result.has(kernel) }
 
   @cross.kernels().filter(kernel => not @picked.has(kernel.place))
 }
@@ -39,6 +40,21 @@ pub type Garden {
   pub readonly popped_count: Int = 0,
   pub readonly awards: List<Award> = [],
 }
+  // Ears are picked and popped by id, so no two share one, and none has the 0 of Gran's ear.
+  // allow(slow-guard): a summer adds at most six ears, and each costs far more to paint.
+  claim every later in 0..@rack.size {
+    every earlier in 0..later { @rack[earlier].id != @rack[later].id }
+  }
+  claim @summer >= 1
+  claim every ear in @rack { 0 < ear.id < @summer * plot_count }
+  // Saved kernels are planted and popped by name, so no two share one.
+  // allow(slow-guard): kernels are saved one click at a time, and each costs far more to paint.
+  claim every later in 0..@tin.size {
+    every earlier in 0..later { @tin[earlier].name != @tin[later].name }
+  }
+  claim every saved in @tin {
+    names.number_of(saved.name) is some(number) and number < @saved_count
+  }
 
 pub Garden is Json
 
@@ -160,8 +176,8 @@ pub fn Garden.harvest(edit self) {
   ears = @crop()
   if ears.is_empty() { return }
   @awards = @awards + ribbons.judge(ears, @awards)
-  @rack = ears + @rack
   @tin = @tin.filter(saved => not @is_growing(saved.name))
+  @rack = ears + @rack
   @bed = Bed()
   @summer += 1
 }
@@ -180,10 +196,26 @@ pub fn Garden.pick(edit self, ear_id: Int, place: Place) -> Text? {
     @tin.size == old @tin.size + 1
       and @tin[1..] == old @tin
       and ear.cross.kernel_at(place) == @tin[0].kernel
+      and result == @tin[0].name
+      and @tin[0].mother == ear.cross.mother.name
       and @tin[0].father == ear.cross.pollen[@tin[0].kernel.father].father.name
   }
 
   claim if result is not none { @ear(ear_id) is some(ear) and ear.picked.has(place) }
+
+  // No other kernel leaves an ear, and none that was picked before comes back.
+  claim @rack.size == old @rack.size
+  claim if result is not none {
+    every i, was in old @rack {
+      @rack[i] == Ear { ..was, picked: @rack[i].picked }
+        and (every other: Place {
+          @rack[i].picked.has(other)
+            == (was.picked.has(other) or (was.id == ear_id and other == place))
+        })
+    }
+  }
+
+  claim identical(self, Garden { ..old self, rack: @rack, tin: @tin, saved_count: @saved_count })
 
   index = try @rack.find_where(ear => ear.id == ear_id)
   if @rack[index].picked.has(place) { return none }
@@ -202,6 +234,8 @@ pub fn Garden.pop_ear(edit self, ear_id: Int) {
   claim @rack == (old @rack).filter(ear => ear.id != ear_id)
   claim if old @ear(ear_id) is some(ear) {
     @popped_count == old @popped_count + ear.leftovers().size
+  } else {
+    identical(self, old self)
   }
 
   // Popping never costs the gardener a saved kernel or a plant.
@@ -213,6 +247,15 @@ pub fn Garden.pop_ear(edit self, ear_id: Int) {
 
 // Pops one kernel from the tin, unless it has already sprouted.
 pub fn Garden.pop_saved(edit self, name: Str) {
+  claim if old @is_growing(name) {
+    identical(self, old self)
+  } else {
+    @tin == (old @tin).filter(saved => saved.name != name)
+  }
+
+  claim @popped_count == old @popped_count + (old @tin.size - @tin.size)
+  claim identical(self, Garden { ..old self, tin: @tin, popped_count: @popped_count })
+
   if @is_growing(name) { return }
   _ = @tin.remove(@tin.find_where(saved => saved.name == name) else return)
   @popped_count += 1

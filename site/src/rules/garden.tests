@@ -90,3 +90,73 @@ test "any kernel in the tin grows into a plant with its own genes" {
   expect garden.sow_saved(saved[chosen])
   expect garden.bed.plots[0]?.parent == Parent { name: saved[chosen], genes: genes[chosen] }
 }
+
+// With only a few plots, ears and places to choose from, steps often meet at the same one.
+type Few = Int where 0 <= it < 3
+
+type Step =
+  | sow_packet(Packet)
+  | sow_saved(Few)
+  | bag(Few)
+  | dust(Few, Few)
+  | pull_up(Few)
+  | harvest
+  | pick(ear: Few, place: Few)
+  | pop_ear(Few)
+  | pop_saved(Few)
+
+type Steps = List<Step> where it.size <= 30
+
+fn take_step(edit garden: Garden, step: Step) {
+  ids = garden.rack.map(ear => ear.id)
+  saved = garden.tin.map(it => it.name)
+  match step {
+    :sow_packet(packet) => _ = garden.sow_packet(packet)
+    :sow_saved(i) => _ = garden.sow_saved(saved.get(i) else "Nobody")
+    :bag(plot) => garden.bed.set_bagged(plot, true)
+    :dust(from, to) => garden.bed.dust(from, to)
+    :pull_up(plot) => garden.bed.pull_up(plot)
+    :harvest => garden.harvest()
+    :pick(i, place) => _ = garden.pick(ids.get(i) else 0, place)
+    :pop_ear(i) => garden.pop_ear(ids.get(i) else 0)
+    :pop_saved(i) => garden.pop_saved(saved.get(i) else "Nobody")
+  }
+}
+
+fn kernels_accounted_for(garden: Garden) -> Int {
+  garden.rack.sum(ear => ear.leftovers().size) + garden.tin.size + garden.popped_count
+}
+
+test "whatever a gardener does, every kernel is accounted for and the garden reads back" (
+  steps: Steps,
+) {
+  set_time_limit(120s)
+  var garden = Garden(1), expected = 280
+  expect garden.sow_packet(:moonshine)
+  garden.harvest()
+  expect garden.pick(garden.rack[0].id, 0) is not none
+  for step in steps {
+    plants = garden.bed.plots.filter_map(plot => plot)
+    if step == :harvest {
+      expected += 280 * plants.count(plant => not plant.is_bagged or not plant.dusted_by.is_empty())
+      expected -= plants.count(
+        plant => Packet.all.all(it => not plant.parent.name.starts_with(it.title))
+      )
+    }
+
+    take_step(edit garden, step)
+    growing = garden.bed.plots.filter_map(plot => plot?.parent.name)
+    expect Set.of(growing).size == growing.size
+    expect kernels_accounted_for(garden) == expected
+    expect json.try_decode<Garden>(json.encode(garden)) == garden
+  }
+}
+
+test "a saved garden in which two ears or two kernels could be confused isn't read" {
+  var garden = test_cross(1)
+  expect garden.pick(6, 0) == "Poppy" and garden.pick(6, 1) == "Barbara"
+  text = json.encode(garden)
+  (right, wrong) = each((`"id":7`, `"id":6`), (`"id":7`, `"id":0`), ("Barbara", "Poppy"))
+  expect json.try_decode<Garden>(text) == garden
+  expect json.try_decode<Garden>(text.replace(right, wrong)) is none
+}

@@ -1,6 +1,6 @@
 // Gran's last ear, which is on the bench when the page first opens. It's far too old to sprout.
 import ./ear { Cross, Parent, Pollen }
-import ./garden { Ear }
+import ./garden { Ear, Garden }
 import ./genes { Gamete, Genes }
 
 const harlequin = Parent {
@@ -25,5 +25,9 @@ pub const cross = Cross {
   seed: 1983,
 }
 
-// No ear that the gardener grows has this id.
 pub const last_ear = Ear { id: 0, summer: 0, cross, was_bagged: true }
+
+// So it's never taken for an ear that the gardener grew, and can't be picked or popped.
+pub proof fn no_garden_has_the_last_ear(garden: Garden) {
+  claim garden.ear(last_ear.id) is none
+}
