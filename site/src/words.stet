@@ -85,8 +85,15 @@ pub fn verdict(jump: Cell, guess: Round) -> Text {
 }
 
 // What can be told about a kernel's genes just by looking at it.
-pub fn inference(skin: Skin) -> Str {
-  match marks.pattern_of(skin) {
+pub fn inference(specimen: Specimen) -> Str {
+  spec genes = specimen.kernel.genes
+  claim if result.contains("came in the pollen") {
+    genes.pollen.activator and not genes.egg.activator
+  }
+
+  claim if result.contains("just one parent") { genes.pollen.activator != genes.egg.activator }
+
+  match marks.pattern_of(specimen.skin) {
     :plain => "It almost surely lacks the activator or the blocked gene. A cross will tell which."
     :patched => "Jumps this early mean a single dose of the activator, which came in the pollen."
     :streaked => "Streaks mean one or two doses of the activator, so it came from just one parent."

@@ -37,7 +37,11 @@ pub table birth(cell: Cell) -> (Round, Int) {
   else       => (10, 1)
 }
 
-pub fn round_of(cell: Cell) -> Round { birth(cell).0 }
+pub fn round_of(cell: Cell) -> Round {
+  claim cell >> result == 1  // That many mothers lead back to the first cell.
+
+  birth(cell).0
+}
 
 pub fn patch_size(cell: Cell) -> Int { birth(cell).1 }
 

@@ -3,6 +3,7 @@
 import json { Json }
 import ./dice { Seed }
 import ./genes { Genes, can_give }
+import ./marks
 import ./skin { Skin }
 
 pub const row_count = 14
@@ -30,6 +31,18 @@ pub data Kernel { place: Place, father: Size, genes: Genes, seed: Seed }
 
 pub fn Kernel.skin(self) -> Skin {
   claim if not @genes.egg.activator and not @genes.pollen.activator { result.jumps.is_empty() }
+  claim if not @genes.egg.blocked_color and not @genes.pollen.blocked_color {
+    result.jumps.is_empty()
+  }
+
+  // A broad patch means that the activator came in the pollen alone, and a streak from one parent.
+  claim if result.jumps.any(jump => marks.mark_of(jump) == :patch) {
+    @genes.pollen.activator and not @genes.egg.activator
+  }
+
+  claim if result.jumps.any(jump => marks.mark_of(jump) == :streak) {
+    @genes.pollen.activator != @genes.egg.activator
+  }
 
   skin.grow(@genes, @seed)
 }

@@ -28,6 +28,4 @@ pub const cross = Cross {
 pub const last_ear = Ear { id: 0, summer: 0, cross, was_bagged: true }
 
 // So it's never taken for an ear that the gardener grew, and can't be picked or popped.
-pub proof fn no_garden_has_the_last_ear(garden: Garden) {
-  claim garden.ear(last_ear.id) is none
-}
+pub proof fn no_garden_has_the_last_ear(garden: Garden) { claim garden.ear(last_ear.id) is none }

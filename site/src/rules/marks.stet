@@ -31,6 +31,7 @@ pub table Pattern | label: Str {
 pub fn pattern_of(skin: Skin) -> Pattern {
   claim (result == :plain) == skin.jumps.is_empty()
   claim (result == :patched) == skin.jumps.any(jump => mark_of(jump) == :patch)
+  claim if result == :streaked { skin.jumps.any(jump => mark_of(jump) == :streak) }
   claim if result == :freckled { skin.jumps.all(jump => cells.round_of(jump) >= 7) }
 
   match mark_of(skin.jumps.first() else return :plain) {

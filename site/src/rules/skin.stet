@@ -54,6 +54,13 @@ pub fn grow(genes: Genes, seed: Seed) -> Skin {
     round_of(jump) > 6 or genes.pollen.activator != genes.egg.activator
   }
 
+  // The blocker leaves wherever the dice say, unless it has already gone.
+  claim every cell in 1..2 * ripe_count {
+    not is_tempted(genes, seed, cell) or result.colored[cell]
+  }
+
+  claim every jump in result.jumps { is_tempted(genes, seed, jump) }
+
   var jumps = List<Cell>()
 
   // There's no cell 0, but it stands in as the first cell's colorless mother.

@@ -76,7 +76,7 @@ view KernelCard(specimen: Specimen) {
       if bench.ear != keepsake.last_ear { <SaveButton/> }
     </header>
     <Lens specimen={specimen}/>
-    <p class="inference">{words.inference(specimen.skin)}</p>
+    <p class="inference">{words.inference(specimen)}</p>
   </section>
 }
 
