@@ -40,3 +40,13 @@ test "three blocked copies give about half as many jumps again as two" {
   three = litter(with_activators(3, blocked_pollen: true)).sum(skin => skin.jumps.size)
   expect 135 < three * 100 / two < 155
 }
+
+// A change of 1 in 10,000 is too small for a sample of ears to show, but would alter someone's.
+test "the odds are still those that saved ears were grown with" {
+  odds = List.filled_by(4, dose => List.filled_by(11, round => odds_per_copy(dose, round)))
+  expect odds_out_of == 10_000
+  expect odds[0] == [0; 11]
+  expect odds[1] == [15, 150, 300, 400, 300, 220, 150, 100, 70, 40, 20]
+  expect odds[2] == [0, 0, 0, 0, 110, 260, 300, 240, 150, 70, 30]
+  expect odds[3] == [0, 0, 0, 0, 0, 0, 0, 110, 170, 150, 70]
+}
