@@ -2,11 +2,13 @@
 import json
 import test_tabs { BrowserTab, TestColor, css, open_blank_tab }
 import ./rules/cells { Cell }
-import ./rules/ear { Place }
+import ./rules/ear { Cross, Kernel, Place }
 import ./rules/garden { Garden }
 import ./rules/packets { Packet }
-import ./shapes/cob { Camera }
+import ./shapes/cob { Camera, Spot }
 import ./shapes/polygon { Point }
+import ./shapes/tissue { Tissue }
+import ./specimen
 
 pub type Tint = starch | purple | red | highlight | other
 
@@ -88,4 +90,62 @@ pub fn telling_cells(jumps: [Cell]) -> List<Cell> {
 pub fn tint_by_descent(cell: Cell, jumps: [Cell]) -> Tint {
   ancestors = List.filled_by(11, up => cell >> up)
   if jumps.any(jump => ancestors.has(jump)) { :purple } else { :starch }
+}
+
+pub fn pigment_of(kernel: Kernel) -> Tint {
+  if kernel.genes.egg.purple or kernel.genes.pollen.purple { :purple } else { :red }
+}
+
+// Tells pearl, cream, butter and gold apart by how much blue they've lost.
+fn yellow_dose_of(color: TestColor) -> Int {
+  [80, 57, 36].count(percent => color.b * 100 < color.r * percent)
+}
+
+// Compares a painting of a ripe kernel with its skin and its starch, in the middle of each cell of
+// one round that's all one color. `color_of` reads a point of the kernel's tissue. Returns how many
+// of those cells had pigment.
+fn expect_skin(kernel: Kernel, layouts: [Tissue], round: Int, color_of: fn(Point) -> TestColor) -> Int {
+  jumps = kernel.skin().jumps
+  layout = layouts[specimen.of(kernel).layout()]
+  var colored = 0
+  for cell in 1 << round..2 << round {
+    middle = layout.center(cell)
+    is_in_glint = middle.x < 0.2 and middle.y < 0.0
+
+    // On an ear, the ring round the chosen kernel covers the rims of its neighbors.
+    if is_in_glint or middle.x.hypot(middle.y) > 0.55 { continue }
+    if tint_by_descent(cell, jumps) != :starch {
+      expect tint_of(color_of(middle)) == pigment_of(kernel)
+      colored += 1
+    } else if not jumps.any(jump => cells.is_descendant(jump, cell)) {
+      color = color_of(middle)
+      expect tint_of(color) == :starch and yellow_dose_of(color) == kernel.genes.yellow_dose()
+    }
+  }
+
+  colored
+}
+
+// Where a point of a kernel's tissue is on the stage.
+pub fn on_kernel(spot: Spot, inside: Point) -> Point {
+  Point {
+    x: spot.at.x + inside.x * spot.width / 2.0 / tissue.half_width,
+    y: spot.at.y + inside.y * spot.height / 2.0,
+  }
+}
+
+// Compares the nearest kernels on a painting of an ear with their own skins, and returns how many
+// colored cells it saw.
+pub fn expect_ear(tab: BrowserTab, canvas: Str, cross: Cross, camera: Camera, round: Int) -> Int {
+  (kernels, layouts) = (cross.kernels(), specimen.layouts())
+  scale = tab.bounding_box(css(canvas)).width / cob.stage_width
+  var colored = 0
+  for spot in camera.spots().filter(spot => spot.facing > 0.97 and spot.place % 20 < 16) {
+    colored += expect_skin(kernels[spot.place], layouts, round, inside => {
+      point = on_kernel(spot, inside)
+      tab.color_at(css(canvas), point.x * scale, point.y * scale)
+    })
+  }
+
+  colored
 }

@@ -1,5 +1,5 @@
 import test_tabs { BrowserTab, css, wait }
-import ../helpers { after_test_cross, carry_pollen, open_garden, plant }
+import ../helpers { after_test_cross, carry_pollen, expect_ear, open_garden, plant }
 import ../rules/garden { Garden }
 
 with test_tabs
@@ -56,4 +56,17 @@ test "any ear can be taken from the rack, and each gets its picture" {
   for n in 1..=5 {
     expect tab.color_at(css(".rack li:nth-child({n}) canvas"), 70.0, 28.0).a == 255
   }
+}
+
+test "each picture on the rack is of its own ear" {
+  set_time_limit(120s)
+  garden = after_test_cross(0)
+  tab = open_garden(garden)
+  wait(1s)
+  var colored = 0
+  for i, ear in garden.rack + [keepsake.last_ear] {
+    colored += expect_ear(tab, ".rack li:nth-child({i + 1}) canvas", ear.cross, Camera(), round: 3)
+  }
+
+  expect colored > 0
 }

@@ -1,23 +1,15 @@
 import test_tabs { BrowserTab, css, open_tab, wait }
 import ../helpers {
-  Tint, open_garden, point_at, on_screen, resting_camera, telling_cells, tint_at, tint_by_descent,
+  Tint, after_test_cross, expect_ear, on_kernel, open_garden, point_at, on_screen, resting_camera,
+  telling_cells, tint_at, tint_by_descent,
 }
-import ../rules/garden { Garden }
+import ../rules/garden { Ear, Garden }
 import ../rules/keepsake
-import ../shapes/cob { Camera, Spot }
+import ../shapes/cob { Camera }
 import ../shapes/polygon { Point }
-import ../shapes/tissue
 import ../specimen
 
 with test_tabs
-
-// Where a point of a kernel's tissue is on the stage.
-fn on_kernel(spot: Spot, inside: Point) -> Point {
-  Point {
-    x: spot.at.x + inside.x * spot.width / 2.0 / tissue.half_width,
-    y: spot.at.y + inside.y * spot.height / 2.0,
-  }
-}
 
 // Compares the near kernels with their skins, in the middle of each plain one and of each very
 // broad patch, and returns how many patches there were.
@@ -109,4 +101,24 @@ test "plain pearl, butter and gold kernels are each yellower than the last" {
   })
 
   expect blues[0] > blues[1] + 60 and blues[1] > blues[2] + 20
+}
+
+// An ear comes to the bench facing its first speckled kernel, or kernel 13 if it has none.
+fn expect_on_stage(tab: BrowserTab, shown: Ear) -> Int {
+  chosen = shown.cross.kernels().find_where(kernel => not kernel.skin().jumps.is_empty()) else 13
+  expect_ear(tab, "#ear", shown.cross, resting_camera(chosen), round: 5)
+}
+
+test "each ear that the gardener grew is painted with its own kernels, and not the last one's" {
+  set_time_limit(120s)
+  garden = after_test_cross(0)
+  tab = open_garden(garden)
+  tab.click(css(".rack span", text: "Moonshine, open to the wind"))
+  _ = expect_on_stage(tab, garden.rack[2])
+  tab.click(css(".rack span", text: "Sleeping Pearl × 3 plants"))
+  expect expect_on_stage(tab, garden.rack[0]) > 0
+  tab.click("Pop the leftovers")
+  tab.click("Light the stove")
+  tab.click("Done")
+  _ = expect_on_stage(tab, garden.rack[1])
 }
