@@ -149,3 +149,12 @@ pub fn expect_ear(tab: BrowserTab, canvas: Str, cross: Cross, camera: Camera, ro
 
   colored
 }
+
+// Compares a portrait with its kernel's skin, and returns how many colored cells it saw.
+pub fn expect_portrait(tab: BrowserTab, canvas: Str, kernel: Kernel) -> Int {
+  box = tab.bounding_box(css(canvas))
+  scale = box.width / 1.8
+  expect_skin(kernel, specimen.layouts(), 8, inside => {
+    tab.color_at(css(canvas), box.width / 2.0 + inside.x * scale, box.height / 2.0 + inside.y * scale)
+  })
+}

@@ -1,8 +1,13 @@
 import test_tabs { BrowserTab, css, open_tab, wait }
-import ../helpers { Tint, click_at, resting_camera, telling_cells, tint_at, tint_by_descent }
+import ../helpers {
+  Tint, after_test_cross, click_at, open_garden, resting_camera, telling_cells, tint_at,
+  tint_by_descent, tint_of,
+}
+import ../rules/garden { Garden }
 import ../rules/keepsake
 import ../shapes/cob
 import ../shapes/polygon { Point }
+import ../shapes/tissue { Tissue }
 
 with test_tabs
 
@@ -149,4 +154,60 @@ test "the lens says what each pattern shows about the activator" {
     tab.press("left")
     expect tab.has_text(css(".inference"), phrase)
   }
+}
+
+// A cell's own middle has its nucleus, so this looks in the middles of its four granddaughters.
+fn purple_quarters(tab: BrowserTab, layout: Tissue, cell: Cell, scale: F64) -> Int {
+  List.filled_by(4, i => layout.center(4 * cell + i)).count(middle => {
+    point = Point { x: 200.0 + middle.x * scale, y: 160.0 + middle.y * scale }
+    tint_at(tab, "#lens", 400.0, point) == :purple
+  })
+}
+
+test "in a replay, no cell has color until the blocker has left it or an ancestor" {
+  set_time_limit(120s)
+  tab = open_garden(Garden(0))
+  layout = specimen.layouts()[specimen.all_of(keepsake.cross)[13].layout()]
+
+  // These are the first cell, each side of the births of cells 12 and 41, and the end of round 6.
+  for (round, steps) in [(0, 0), (2, 2), (2, 3), (4, 4), (4, 5), (6, 0)] {
+    tab.type("Growth", "{10 * round}")
+    for _ in 0..steps { tab.click("One cell on") }
+    count = (1 << round) + steps
+    for cell in count..2 * count {
+      quarters = purple_quarters(tab, layout, cell, 72.0 + 7.4 * F64(count).log2())
+
+      // A jump's spark may cover part of its cell.
+      expect if tint_by_descent(cell, jumps) == :purple { quarters >= 2 } else { quarters == 0 }
+    }
+  }
+}
+
+// Checks the middle of every bar down to round 7, below which they're too thin to tell apart.
+fn expect_family_tree(tab: BrowserTab, founders: [Cell]) {
+  scale = tab.bounding_box(css("#tree")).width / 400.0
+  for round in 0..=7 {
+    count = 1 << round
+    for i in 0..count {
+      (x, y) = (32.0 + 356.0 * (F64(i) + 0.5) / F64(count), 8.0 + 10.5 * F64(round))
+      color = tab.color_at(css("#tree"), x * scale, y * scale)
+      expect tint_of(color) == tint_by_descent(count + i, founders)
+    }
+  }
+}
+
+test "the lens starts afresh for the same place on another ear" {
+  set_time_limit(120s)
+  tab = open_garden(after_test_cross(0))
+  expect_family_tree(tab, jumps)
+  in_patch = under_lens(12 * 128 + 40)
+  click_at(tab, "#lens", 400.0, in_patch)
+  if each(false, true) { tab.click("Rewind to that jump") }
+
+  // This ear has no speckled kernel, so it also opens on kernel 13.
+  tab.click(css(".rack span", text: "Moonshine, open to the wind"))
+  expect progress(tab) == "Ripe: 1,024 cells, 0 colored"
+  expect story(tab) == "The blocker never jumped, or there was none to jump."
+  expect tint_at(tab, "#lens", 400.0, in_patch) == :starch
+  expect_family_tree(tab, [])
 }

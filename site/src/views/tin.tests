@@ -1,5 +1,9 @@
+import json
 import test_tabs { BrowserTab, css, open_tab, role, wait }
-import ../helpers { after_test_cross, carry_pollen, open_garden, plant, resting_camera, tint_at }
+import ../helpers {
+  after_test_cross, carry_pollen, expect_portrait, open_garden, plant, resting_camera, tint_at,
+}
+import ../rules/garden { Garden }
 import ../shapes/cob
 
 with test_tabs
@@ -56,4 +60,45 @@ test "a kernel that one tab has saved can't be saved again in another" {
   first.click("Save seed")
   wait(100ms)
   expect second.is_disabled("Saved")
+}
+
+// The newest kernel in the tin, Pip, is plain, and the other two are speckled.
+fn with_three_saved() -> Garden {
+  var garden = after_test_cross(0)
+  kernels = garden.rack[0].cross.kernels()
+  speckled = kernels.filter(kernel => not kernel.skin().jumps.is_empty())
+  plain = kernels.filter(kernel => kernel.skin().jumps.is_empty())
+  for kernel in [speckled[0], speckled[1], plain[0]] {
+    expect garden.pick(garden.rack[0].id, kernel.place) is not none
+  }
+
+  garden
+}
+
+fn colored_in_portraits(tab: BrowserTab, tin: [Saved]) -> List<Bool> {
+  List.filled_by(tin.size, i => {
+    expect_portrait(tab, ".saved:nth-child({i + 1}) canvas", tin[i].kernel) > 0
+  })
+}
+
+test "each portrait in the tin is of its own kernel, even once the rows have moved up" {
+  set_time_limit(120s)
+  garden = with_three_saved()
+  tab = open_garden(garden)
+  tab.click("Garden")
+  expect colored_in_portraits(tab, garden.tin) == [false, true, true]
+  tab.click("Pop Pip")
+  tab.click("Pop it")
+  expect colored_in_portraits(tab, garden.tin[1..]) == [true, true]
+}
+
+test "the kernel that's planted from the tin is the mother of its ear" {
+  garden = with_three_saved()
+  chosen = garden.tin[each(0..3)]
+  tab = open_garden(garden)
+  plant(tab, [chosen.name])
+  tab.click("Ripen and harvest")
+  after = json.decode<Garden>(tab.stored(:local, "garden") else panic("the harvest was saved"))
+  expect after.rack[0].cross.mother.genes == chosen.kernel.genes
+  expect after.tin == garden.tin.filter(saved => saved != chosen)
 }
