@@ -33,7 +33,8 @@ view Page() {
       </tabs.Tabs>
     </header>
     if screens.current is :bench | :garden { <Guide/> }
-    <main>
+    // Ids and names start again in a new garden, so nothing that was drawn may carry over.
+    <main key={gardener.garden.luck}>
       <tabs.Panel id="screens">
         match screens.current {
           :bench => <Workbench/>

@@ -1,5 +1,7 @@
-import test_tabs { css, open_blank_tab, open_tab }
-import ./helpers { after_test_cross, open_garden, plant }
+import json
+import test_tabs { css, open_blank_tab, open_tab, wait }
+import ./helpers { after_test_cross, expect_ear, expect_portrait, open_garden, plant, with_poppy }
+import ./shapes/cob { Camera }
 
 test "the page opens on Gran's ear" with test_tabs {
   tab = open_tab("/")
@@ -21,6 +23,60 @@ test "starting over asks first, and then forgets the old garden" with test_tabs 
   expect tab.is_visible("Summer 1")
   tab.reload()
   expect tab.count(css(".rack li")) == 0
+}
+
+test "a stove that was left open can't pop an ear of another tab's new garden" with test_tabs {
+  set_time_limit(120s)
+  first = open_garden(after_test_cross(0))
+  first.click(css(".rack span", text: "Sleeping Pearl × 3 plants"))
+  first.click("Pop the leftovers")
+  expect first.is_visible(css(".stove"))
+  second = open_tab("/")
+  second.click("Notebook")
+  second.click("Start a new garden")
+  second.click("Start over")
+  plant(second, ["Moonshine"])
+  second.click("Ripen and harvest")
+  wait(100ms)
+  expect not first.is_visible(css(".stove"))
+  expect first.texts(css(".ear h2")) == ["Gran’s last ear"]
+}
+
+// A tab that has been asleep sees only the last of another tab's changes.
+test "a tab that wakes up to another garden shows nothing of the old one" with test_tabs {
+  set_time_limit(120s)
+  tab = open_garden(with_poppy(0))
+  tab.click(css(".rack span", text: "Sleeping Pearl × 3 plants"))
+  tab.click("Moonshine")
+  screen = each(Screen.bench, :garden, :ribbons)
+  tab.click(screen.title)
+  wait(1s)
+  next = with_poppy(1)
+  tab.store(:local, "garden", json.encode(next))
+  wait(1s)
+  match screen {
+    :garden => expect expect_portrait(tab, ".saved canvas", next.tin[0].kernel) > 0
+    :ribbons => expect expect_portrait(tab, ".first_spark canvas", next.awards[0].kernel) > 0
+    else => {
+      _ = expect_ear(tab, ".rack li:first-child canvas", next.rack[0].cross, Camera(), round: 3)
+      expect tab.texts(css(".ear h2")) == ["Gran’s last ear"]
+      expect tab.count(css(".tally [aria-pressed=true]")) == 0
+    }
+  }
+}
+
+test "a yes about one garden does nothing to another" with test_tabs {
+  var before = with_poppy(0), after = with_poppy(1)
+  expect before.sow_packet(:moonshine) and after.sow_packet(:moonshine)
+  before.bed.set_bagged(0, true)
+  tab = open_garden(before)
+  tab.click("Garden")
+  (button, yes) = each(("Pop Poppy", "Pop it"), ("Ripen and harvest", "Harvest anyway"))
+  tab.click(button)
+  tab.store(:local, "garden", json.encode(after))
+  wait(100ms)
+  tab.click(yes)
+  expect tab.stored(:local, "garden") == json.encode(after)
 }
 
 test "a garden that can't be read gives way to a new one" with test_tabs {

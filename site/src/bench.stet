@@ -39,7 +39,12 @@ pub fn pop(id: Int) {
   show(rack.get(position) else (rack.last() else keepsake.last_ear))
 }
 
-pub fn clear() { show(keepsake.last_ear) }
+// The garden may be started over here or in another tab, and its new ears reuse the old ids.
+task clear_for_a_new_garden {
+  restart on gardener.garden.luck
+
+  show(keepsake.last_ear)
+}
 
 pub fn toggle_spotlight(father: Size) {
   @lit_father = if @spotlight == father { none } else { father }

@@ -1,5 +1,6 @@
 // The gardener's saved garden, and the pollen that's on the brush.
 import storage
+import widgets/dialog
 import ./rules/bed { Plant, Plot }
 import ./rules/ear { Place }
 import ./rules/garden { Ear, Garden }
@@ -20,6 +21,14 @@ pub live pollen_plant: Plant? = if @pollen_plot is some(plot) {
   @garden.bed.plots[plot]
 } else {
   none
+}
+
+// Asks the gardener a question. A yes doesn't count if another tab has started over meanwhile,
+// since it was about the old garden.
+pub fn confirm(title: Str, detail: Str, accept: Str, decline: Str? = none) -> Bool {
+  luck = @garden.luck
+  is_sure = await dialog.confirm(title, detail: detail, accept: accept, decline: decline)
+  is_sure and @garden.luck == luck
 }
 
 pub fn start_over() {

@@ -73,6 +73,13 @@ pub fn after_test_cross(luck: u32) -> Garden {
   garden
 }
 
+// The same, with a speckled kernel saved. Whatever the luck, its ear is number 6 and it's Poppy.
+pub fn with_poppy(luck: u32) -> Garden {
+  var garden = after_test_cross(luck)
+  expect garden.pick(garden.rack[0].id, garden.awards[0].kernel.place) == "Poppy"
+  garden
+}
+
 // How the ear is seen once it has rolled in, with this kernel chosen.
 pub fn resting_camera(chosen: Place) -> Camera {
   var camera = Camera()
@@ -104,7 +111,12 @@ fn yellow_dose_of(color: TestColor) -> Int {
 // Compares a painting of a ripe kernel with its skin and its starch, in the middle of each cell of
 // one round that's all one color. `color_of` reads a point of the kernel's tissue. Returns how many
 // of those cells had pigment.
-fn expect_skin(kernel: Kernel, layouts: [Tissue], round: Int, color_of: fn(Point) -> TestColor) -> Int {
+fn expect_skin(
+  kernel: Kernel,
+  layouts: [Tissue],
+  round: Int,
+  color_of: fn(Point) -> TestColor,
+) -> Int {
   jumps = kernel.skin().jumps
   layout = layouts[specimen.of(kernel).layout()]
   var colored = 0
@@ -155,6 +167,10 @@ pub fn expect_portrait(tab: BrowserTab, canvas: Str, kernel: Kernel) -> Int {
   box = tab.bounding_box(css(canvas))
   scale = box.width / 1.8
   expect_skin(kernel, specimen.layouts(), 8, inside => {
-    tab.color_at(css(canvas), box.width / 2.0 + inside.x * scale, box.height / 2.0 + inside.y * scale)
+    tab.color_at(
+      css(canvas),
+      box.width / 2.0 + inside.x * scale,
+      box.height / 2.0 + inside.y * scale,
+    )
   })
 }

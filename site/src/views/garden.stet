@@ -1,5 +1,4 @@
 // The garden: the bed of plants, and the tin of seed to sow in it.
-import widgets/dialog
 import widgets/toasts
 import ../bench
 import ../gardener
@@ -27,7 +26,7 @@ fn accepts_bare_cobs() -> Bool {
   bare = gardener.garden.crop().filter(ear => ear.cross.pollen.is_empty())
   if bare.is_empty() { return true }
   names = words.listed(bare.map(ear => ear.cross.mother.name))
-  await dialog.confirm(
+  await gardener.confirm(
     "Harvest a bare cob?",
     detail: "No pollen has been carried to {names}. Inside a bag, that means no kernels.",
     accept: "Harvest anyway",

@@ -1,7 +1,6 @@
 // Gran's notebook, which explains the genetics and shows each kind of kernel.
 import browser
 import widgets/dialog
-import ../bench
 import ../gardener
 import ../paint/kernel
 import ../rules/ear { Kernel }
@@ -78,7 +77,6 @@ fn start_over() {
   )
   if not is_sure { return }
   gardener.start_over()
-  bench.clear()
   screens.show(:garden)
 }
 

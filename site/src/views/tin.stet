@@ -1,6 +1,5 @@
 // The seed tin, from which the bed is sown.
 import browser
-import widgets/dialog
 import ../gardener
 import ../paint/kernel
 import ../rules/garden { Saved }
@@ -73,7 +72,7 @@ view SavedRow(saved: Saved, is_bed_full: Bool) {
 }
 
 fn pop(name: Str) {
-  if await dialog.confirm("Pop {name}?", detail: "Popcorn doesn’t sprout.", accept: "Pop it") {
+  if await gardener.confirm("Pop {name}?", detail: "Popcorn doesn’t sprout.", accept: "Pop it") {
     gardener.pop_saved(name)
   }
 }
