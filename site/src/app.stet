@@ -9,6 +9,10 @@ import ./views/guide { Guide }
 import ./views/notebook { Notebook }
 import ./views/workbench { Workbench }
 
+// Neither the garden nor a saved kernel is thrown away unless the gardener was asked, and said yes.
+claim before gardener.start_over() { dialog.confirm returned true }
+claim before gardener.pop_saved(_) { dialog.confirm returned true }
+
 view Page() {
   <div class="page" on.keydown.escape={gardener.drop_pollen()}>
     <header class="masthead">
