@@ -29,6 +29,15 @@ test "each ear lists the pollen that it will get, even after a reload" {
   expect pollen_on(tab, "Sleeping Pearl") == ["Its own pollen"]
 }
 
+test "taking the bag off lets the wind back in" {
+  tab = open_garden(Garden(0))
+  plant(tab, ["Sleeping Pearl", "Moonshine"])
+  for _ in 0..2 { tab.click("Bag the ear of Sleeping Pearl") }
+  tab.click("Ripen and harvest")
+  expect tab.texts(css(".ear h2")) == ["Sleeping Pearl, open to the wind"]
+  expect tab.texts(css(".tally td button")) == ["Sleeping Pearl", "Moonshine"]
+}
+
 test "pollen is dropped by Escape, by a second press, and when its plant is pulled up" {
   tab = open_garden(Garden(0))
   plant(tab, ["Sleeping Pearl", "Moonshine"])

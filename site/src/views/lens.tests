@@ -211,3 +211,48 @@ test "the lens starts afresh for the same place on another ear" {
   expect tint_at(tab, "#lens", 400.0, in_patch) == :starch
   expect_family_tree(tab, [])
 }
+
+test "along a row of an ear with three fathers, the lens names each kernel's own" {
+  set_time_limit(120s)
+  garden = after_test_cross(0)
+  cross = garden.rack[0].cross
+
+  // The ear comes to the bench facing the row of its first speckled kernel.
+  first = cross.kernels().find_where(it => not it.skin().jumps.is_empty()) else panic("it has one")
+  start = first / 20 * 20
+  tab = open_garden(garden)
+  tab.click(css(".rack span", text: "Sleeping Pearl × 3 plants"))
+  click_at(tab, "#ear", cob.stage_width, resting_camera(first).spot_of(start).at)
+  row = cross.kernels()[start..start + 8]
+  expect Set.of(row.map(it => it.father)).size == 3
+  for shown in row {
+    expect tab.texts(css(".kernel hgroup b")) == [cross.pollen[shown.father].father.name]
+    tab.press_in(css("#ear"), "right")
+  }
+}
+
+test "a red kernel is red under the lens and in its family tree" {
+  set_time_limit(120s)
+  tab = open_garden(Garden(0))
+  click_at(tab, "#ear", cob.stage_width, resting_camera(13).spot_of(11).at)
+  red = specimen.all_of(keepsake.cross)[11]
+  jump = red.skin.jumps[0]
+  expect cells.round_of(jump) == 7
+  middle = specimen.layouts()[red.layout()].center(8 * jump)
+  in_lens = Point { x: 200.0 + middle.x * 146.0, y: 160.0 + middle.y * 146.0 }
+  in_tree = Point { x: 32.0 + 356.0 * (F64(jump - 128) + 0.5) / 128.0, y: 81.5 }
+  expect tint_at(tab, "#lens", 400.0, in_lens) == :red
+  expect tint_at(tab, "#tree", 400.0, in_tree) == :red
+}
+
+test "the outline of a chosen mark goes round that mark" {
+  set_time_limit(120s)
+  tab = open_garden(Garden(0))
+  corners = specimen.layouts()[specimen.all_of(keepsake.cross)[13].layout()].outline(12)
+  click_at(tab, "#lens", 400.0, under_lens(12 * 128 + 40))
+  for i in 1..corners.size by 3 {
+    side = corners[i - 1].toward(corners[i], 0.5)
+    point = Point { x: 200.0 + side.x * 146.0, y: 160.0 + side.y * 146.0 }
+    expect tint_at(tab, "#lens", 400.0, point) == :highlight
+  }
+}

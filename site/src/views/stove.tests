@@ -1,5 +1,5 @@
 import test_tabs { BrowserTab, css, open_tab, wait }
-import ../helpers { after_test_cross, open_garden }
+import ../helpers { after_test_cross, open_garden, tint_at }
 
 with test_tabs
 
@@ -64,4 +64,21 @@ test "a tab that was looking at the popped ear goes back to Gran's" {
   wait(100ms)
   expect second.texts(css(".ear h2")) == ["Gran’s last ear"]
   expect second.count(css(".tally [aria-pressed=true]")) == 0
+}
+
+test "the last three kernels of an ear are painted in the pan" {
+  set_time_limit(120s)
+  var garden = after_test_cross(0)
+  id = garden.rack[0].id
+  for kernel in garden.rack[0].cross.kernels()[..277] {
+    expect garden.pick(id, kernel.place) is not none
+  }
+
+  tab = open_garden(garden)
+  tab.click(css(".rack span", text: "Sleeping Pearl × 3 plants"))
+  tab.click("Pop the leftovers")
+  for number in 0..3 {
+    at = skillet.piece_at(0.0, number, 3).at
+    expect tint_at(tab, ".stove canvas", 640.0, at) != :other
+  }
 }
