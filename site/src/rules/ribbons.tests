@@ -1,6 +1,6 @@
 import ./ear { Cross, Parent, Pollen }
 import ./garden { Garden }
-import ./genes { Gamete, true_breeding }
+import ./genes { Gamete, Genes, true_breeding }
 import ./packets { Packet }
 
 const jumper = Gamete { blocked_color: true, activator: true }
@@ -33,6 +33,46 @@ test "a true line has to be bagged and selfed, and best in show has to be red on
   expect ribbons_for([Gamete { ..jumper, yellow: true }], [0]) == fine_red + ["true_line"]
   expect ribbons_for([Gamete { ..jumper, purple: true }], [0])
     == ["first_spark", "stardust", "true_line"]
+}
+
+// The ribbons for a bagged ear that has only its own pollen.
+fn ribbons_when_selfed(egg: Gamete, pollen: Gamete) -> List<Ribbon> {
+  mother = Parent { name: "Hybrid", genes: Genes { egg, pollen } }
+  cross = Cross { mother, pollen: [Pollen { father: mother, share: 1 }], seed: 1 }
+  judge([Ear { id: 1, summer: 1, was_bagged: true, cross }], []).map(award => award.ribbon)
+}
+
+test "a line that still throws plain, purple or yellow kernels doesn't breed true for them" {
+  for lacking in [Gamete { activator: true }, Gamete { blocked_color: true }] {
+    won = ribbons_when_selfed(jumper, lacking)
+    expect won.has(:first_spark) and not won.has(:true_line) and not won.has(:strawberry_snow)
+  }
+
+  for hidden in [Gamete { ..jumper, purple: true }, Gamete { ..jumper, yellow: true }] {
+    won = ribbons_when_selfed(jumper, hidden)
+    expect won.has(:true_line) and not won.has(:strawberry_snow)
+  }
+}
+
+test "a twin's pollen spoils a true line, even beside the ear's own" {
+  expect ribbons_for([jumper, jumper], [0, 1]) == ["first_spark", "rubies", "stardust"]
+}
+
+// Cell 128 is the first of round 7, where the freckles begin.
+test "Stardust takes forty marks, and not one of them a streak" {
+  var seen = Set<(Int, Bool)>()
+  for pollen in [Gamete {}, Gamete { blocked_color: true }, Gamete { activator: true }, jumper] {
+    for seed in 0..300 {
+      kernel = Kernel { place: 0, father: 0, genes: Genes { egg: jumper, pollen }, seed: u32(seed) }
+      skin = kernel.skin()
+      is_fine = skin.jumps.all(jump => jump >= 128)
+      seen.add((skin.jumps.size, is_fine))
+      expect is_prize_kernel(:stardust, Entry { kernel, skin })
+        == (skin.jumps.size >= 40 and is_fine)
+    }
+  }
+
+  expect [(39, true), (40, true), (40, false)].all(edge => seen.has(edge))
 }
 
 test "a detective needs a bag, three suspects and one culprit" {
