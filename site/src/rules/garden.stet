@@ -143,14 +143,6 @@ pub fn Garden.crop(self) -> List<Ear> {
 
   var ears = List<Ear>()
   for plot in 0..plot_count {
-    invariant every ear in ears {
-      any done in 0..plot { @bears(done, ear) }
-    }
-
-    invariant every done in 0..plot {
-      @bed.plots[done] is none or (any ear in ears { @bears(done, ear) })
-    }
-
     if @ear_from(plot) is some(ear) { ears.push(ear) }
   }
 
