@@ -27,27 +27,50 @@ The garden is saved in the browser. Gran's ear is there to look at, and can't be
 
 ## The rules that it keeps
 
-These are proved, for every kernel and every cross:
+These are proved of every kernel and every cross:
 
 - **A kernel's colored cells are exactly the descendants of the cells where the blocker left.** No
   patch starts inside another, and an earlier jump has more descendants than a later one.
 - **Nothing jumps in a kernel without the activator,** or without a blocked color gene.
 - **Each kernel has one pollen parent.** All of its genes come from its mother and from the one
   father that it names, so a neighbor's father can never speckle it.
-- A bagged ear gets all the pollen that was carried to it, and no other. Recording where the brush
-  went is only tested.
 - A broad patch means that the activator came in the pollen alone, and a streak that it came from
-  just one parent.
-- The kernel that goes in the tin is the one that was chosen, and it can't be picked again. Popping
-  an ear leaves the tin and the bed as they were.
+  just one parent. When the lens says either of those, it's true.
+- A skin that's handed to a painting, the lens or the tally is the one that its kernel's genes grew.
 
-These are only tested:
+And these of every garden:
 
-- That jumps happen at all, and how often; Mendel's ratios; and how the wind and the brush share
-  an ear between its fathers.
-- The drawings. Tests check that a cell's outline holds its descendants and no others, and compare
-  sample pixels of the ear, the lens and the family tree with the cells that should be colored.
-- The page's figures and controls, the ribbons, saving, and two tabs that share a garden.
+- Sowing, bagging, dusting and brushing off do just that, to that one plot. Pulling up a plant also
+  takes its pollen off the other ears, and leaves them otherwise as they were.
+- A bagged ear gets all the pollen that was carried to it, and no other. An open ear gets some from
+  every plant.
+- At harvest each plant gives exactly one ear, which records truly whether it was bagged. The bed is
+  cleared, the kernels that were planted leave the tin, and the other kernels, ears and ribbons
+  stay.
+- The kernel that goes in the tin is the one that was chosen, and it can't be picked again.
+- A plant has the genes of the packet or the saved kernel that was chosen, and a kernel that's
+  growing can't be planted again or popped.
+- Popping an ear or a saved kernel removes that one alone. No two ears share an id, no two saved
+  kernels share a name, and no ear can be taken for Gran's. A saved garden is checked for those
+  three as it's read, and one that fails gives way to a new garden.
+
+It's also proved that the buttons for starting over and for popping a saved kernel do nothing
+without a yes. That proof takes Stet's experimental model of a page on trust.
+
+The proofs stop at the screen. They don't say what's painted, or that a button passes on the plot,
+ear or kernel that it's beside. So these are only tested:
+
+- How often jumps happen; Mendel's ratios; and how the wind and the brush share an ear between its
+  fathers.
+- The drawings. Tests check that a cell's outline holds its descendants and no others. They compare
+  sample pixels with the cells that should be colored, on Gran's ear and grown ones, the rack, the
+  lens when ripe and in mid-replay, the family tree, and the portraits in the tin, at the fair and
+  in the notebook. In the pan they only see that the leftovers are there.
+- The page's figures and controls, the father that the lens names, who wins each ribbon, saving, and
+  two tabs that share a garden.
+- That a garden from the first release still opens, and grows the same kernels.
+- That when one tab starts over, the others drop the old garden's pictures and close its stove, and
+  a yes about the old garden doesn't pop or harvest anything in the new one.
 - That a gardener who goes by looks alone can win best in show, in six gardens.
 
 The sound, pinching and flicking have no tests.
@@ -73,7 +96,8 @@ In site/src:
 | gardener.stet, bench.stet, screens.stet | The page's state |
 
 An ear is saved as its parents and a seed, and its kernels are grown again from those. So a change
-to the dice or to the odds would change the ears that people have saved.
+to the dice or to the odds would change the ears that people have saved. gardener.tests guards
+against that with golden/first-release.json, which should never be made afresh.
 
 The page uses Stet's look, tabs, dialogs, toasts, icons, data table, gestures and zoom buttons. It
 leaves out the `Zoomable` frame, since a drag here has to turn the ear, and the canvas is painted
