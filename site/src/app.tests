@@ -1,6 +1,7 @@
 import json
 import test_tabs { css, open_blank_tab, open_tab, wait }
 import ./helpers { after_test_cross, expect_ear, expect_portrait, open_garden, plant, with_poppy }
+import ./rules/garden as garden_rules { Garden }
 import ./shapes/cob { Camera }
 
 test "the page opens on Gran's ear" with test_tabs {
@@ -77,6 +78,51 @@ test "a yes about one garden does nothing to another" with test_tabs {
   wait(100ms)
   tab.click(yes)
   expect tab.stored(:local, "garden") == json.encode(after)
+}
+
+test "a yes to starting over doesn't throw away the garden that another tab has begun"
+    with test_tabs {
+  tab = open_garden(with_poppy(0))
+  tab.click("Notebook")
+  tab.click("Start a new garden")
+  tab.store(:local, "garden", json.encode(with_poppy(1)))
+  wait(100ms)
+  tab.click("Start over")
+  expect tab.stored(:local, "garden") == json.encode(with_poppy(1))
+}
+
+test "a yes to one summer's bare cob doesn't use up a kernel that's planted in the next"
+    with test_tabs {
+  var garden = with_poppy(0)
+  expect garden.sow_packet(:moonshine)
+  garden.bed.set_bagged(0, true)
+  tab = open_garden(garden)
+  tab.click("Garden")
+  tab.click("Ripen and harvest")
+  garden.harvest()
+  expect garden.sow_saved("Poppy")
+  garden.bed.set_bagged(0, true)
+  tab.store(:local, "garden", json.encode(garden))
+  wait(100ms)
+  tab.click("Harvest anyway")
+  expect tab.stored(:local, "garden") == json.encode(garden)
+}
+
+test "a tab that hasn't heard of a new garden doesn't pop its ear" with test_tabs {
+  tab = open_garden(with_poppy(0))
+  tab.click(css(".rack span", text: "Sleeping Pearl × 3 plants"))
+  tab.click("Pop the leftovers")
+  tab.store(:local, "garden", json.encode(with_poppy(1)), is_heard: false)
+  tab.click("Light the stove")
+  expect tab.stored(:local, "garden") == json.encode(with_poppy(1))
+}
+
+test "a tab that hasn't heard of a new garden doesn't panic at harvest" with test_tabs {
+  tab = open_garden(with_poppy(0))
+  plant(tab, ["Poppy"])
+  tab.store(:local, "garden", json.encode(Garden(1)), is_heard: false)
+  tab.click("Ripen and harvest")
+  expect tab.is_visible("Summer 1")
 }
 
 test "a garden that can't be read gives way to a new one" with test_tabs {

@@ -66,6 +66,23 @@ test "a tab that was looking at the popped ear goes back to Gran's" {
   expect second.count(css(".tally [aria-pressed=true]")) == 0
 }
 
+test "a cold stove closes when another tab pops its ear, or saves a kernel from the pan" {
+  first = open_stove()
+  second = open_tab("/")
+  second.click(css(".rack span", text: "Sleeping Pearl × 3 plants"))
+  expect first.is_visible(css(".stove"))
+  if each(true, false) {
+    second.click("Pop the leftovers")
+    second.click("Light the stove")
+  } else {
+    second.press_in(css("#ear"), "down")
+    second.click("Save seed")
+  }
+
+  wait(100ms)
+  expect not first.is_visible(css(".stove"))
+}
+
 test "the last three kernels of an ear are painted in the pan" {
   set_time_limit(120s)
   var garden = after_test_cross(0)
