@@ -13,6 +13,9 @@ import ./views/workbench { Workbench }
 claim before gardener.start_over() { dialog.confirm returned true }
 claim before gardener.pop_saved(_) { dialog.confirm returned true }
 
+// Every question is asked in the way that ties its yes to the garden that it was about.
+claim never uses dialog.confirm except [gardener.confirm]
+
 view Page() {
   <div class="page" on.keydown.escape={gardener.drop_pollen()}>
     <header class="masthead">

@@ -1,5 +1,5 @@
 import json
-import test_tabs { css, open_blank_tab, open_tab, wait }
+import test_tabs { BrowserTab, css, open_blank_tab, open_tab, wait }
 import ./helpers { after_test_cross, expect_ear, expect_portrait, open_garden, plant, with_poppy }
 import ./rules/garden as garden_rules { Garden }
 import ./shapes/cob { Camera }
@@ -123,6 +123,64 @@ test "a tab that hasn't heard of a new garden doesn't panic at harvest" with tes
   tab.store(:local, "garden", json.encode(Garden(1)), is_heard: false)
   tab.click("Ripen and harvest")
   expect tab.is_visible("Summer 1")
+}
+
+// Each way to change the garden, as the presses that lead to it. The first three end with a yes.
+const ways_to_change: List<List<Text>> = [
+  ["Garden", "Ripen and harvest", "Harvest anyway"],
+  ["Garden", "Pop Poppy", "Pop it"],
+  ["Notebook", "Start a new garden", "Start over"],
+  ["Pop the leftovers", "Light the stove"],
+  ["Save seed"],
+  ["Garden", "Plant Sleeping Pearl"],
+  ["Garden", "Plant Poppy"],
+  ["Garden", "Bag the ear of Buttercup"],
+  ["Garden", "Take pollen from Buttercup", "Dust the silks of Moonshine"],
+  ["Garden", "Brush Moonshine off Buttercup"],
+  ["Garden", "Pull up Moonshine"],
+]
+
+// Leaves just the last press to make, and returns the garden as another tab then changes it.
+fn begin_change(presses: [Text]) -> (BrowserTab, Garden) {
+  var garden = with_poppy(0)
+  expect garden.sow_packet(:moonshine) and garden.sow_packet(:buttercup)
+  garden.bed.set_bagged(0, true)
+  garden.bed.dust(0, 1)
+  tab = open_garden(garden)
+  tab.click(css(".rack span", text: "Moonshine, open to the wind"))
+  for label in presses[..presses.size - 1] { tab.click(label) }
+  expect garden.sow_packet(:millers_gold)
+  (tab, garden)
+}
+
+fn expect_refused(tab: BrowserTab, other: Garden) {
+  expect tab.stored(:local, "garden") == json.encode(other)
+  expect tab.is_visible(
+    "Your garden has changed in another tab, so nothing was done. Have another look."
+  )
+}
+
+test "no press changes a garden that its tab hasn't shown, and the tab catches up" with test_tabs {
+  set_time_limit(120s)
+  presses = each(ways_to_change)
+  (tab, other) = begin_change(presses)
+  tab.store(:local, "garden", json.encode(other), is_heard: false)
+  tab.click(presses[presses.size - 1])
+  expect_refused(tab, other)
+  if tab.is_visible(css(".stove")) { tab.click("Keep the ear") }
+  tab.click("Garden")
+  expect tab.texts(css(".plot h3")) == ["Moonshine", "Buttercup", "Miller’s Gold"]
+  expect not tab.is_checked("Bag the ear of Buttercup")
+}
+
+test "no yes counts once the garden has changed behind its question" with test_tabs {
+  set_time_limit(120s)
+  presses = each(ways_to_change[..3])
+  (tab, other) = begin_change(presses)
+  tab.store(:local, "garden", json.encode(other))
+  wait(100ms)
+  tab.click(presses[presses.size - 1])
+  expect_refused(tab, other)
 }
 
 test "a garden that can't be read gives way to a new one" with test_tabs {
