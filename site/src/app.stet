@@ -7,14 +7,16 @@ import ./views/fair { Fair }
 import ./views/garden { GardenScreen }
 import ./views/guide { Guide }
 import ./views/notebook { Notebook }
+import ./views/stove
 import ./views/workbench { Workbench }
 
 // Neither the garden nor a saved kernel is thrown away unless the gardener was asked, and said yes.
 claim before gardener.start_over() { dialog.confirm returned true }
 claim before gardener.pop_saved(_) { dialog.confirm returned true }
 
-// Every question is asked in the way that ties its yes to the garden that it was about.
+// Every question and every save goes the way that ties it to the garden that the gardener saw.
 claim never uses dialog.confirm except [gardener.confirm]
+claim never uses Storage.set except [gardener.change, stove.set_sound]
 
 view Page() {
   <div class="page" on.keydown.escape={gardener.drop_pollen()}>

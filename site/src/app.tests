@@ -183,6 +183,19 @@ test "no yes counts once the garden has changed behind its question" with test_t
   expect_refused(tab, other)
 }
 
+test "a gardener whose storage is full is told, plays on, and is saved once there's room"
+    with test_tabs {
+  tab = open_garden(with_poppy(0))
+  tab.set_storage_full(true)
+  plant(tab, ["Poppy", "Moonshine"])
+  expect tab.is_visible("Your changes couldn't be saved on this device.")
+  tab.set_storage_full(false)
+  tab.click("Plant Buttercup")
+  tab.reload()
+  tab.click("Garden")
+  expect tab.texts(css(".plot h3")) == ["Poppy", "Moonshine", "Buttercup"]
+}
+
 test "a garden that can't be read gives way to a new one" with test_tabs {
   tab = open_blank_tab()
   tab.store(:local, "garden", each("not JSON", `{"luck": 1, "bed": {"plots": []}}`))

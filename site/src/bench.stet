@@ -31,12 +31,13 @@ pub fn show(next: Ear) {
   @place = if next.id == keepsake.last_ear.id { opening_place } else { speckled else opening_place }
 }
 
-// The next ear on the rack takes the place of the one that's popped.
-pub fn pop(id: Int) {
-  position = gardener.garden.rack.find_where(it => it.id == id) else return
-  gardener.pop_ear(id)
+// The next ear on the rack takes the place of the one that's popped. Returns false if none was.
+pub fn pop(id: Int) -> ignorable Bool {
+  position = gardener.garden.rack.find_where(it => it.id == id) else return false
+  if not gardener.pop_ear(id) { return false }
   rack = gardener.garden.rack
   show(rack.get(position) else (rack.last() else keepsake.last_ear))
+  true
 }
 
 // The garden may be started over here or in another tab, and its new ears reuse the old ids.

@@ -1,6 +1,7 @@
 // The gardener's saved garden, and the pollen that's on the brush.
 import storage
 import widgets/dialog
+import widgets/toasts
 import ./rules/bed { Plant, Plot }
 import ./rules/ear { Place }
 import ./rules/garden { Ear, Garden }
@@ -23,38 +24,67 @@ pub live pollen_plant: Plant? = if @pollen_plot is some(plot) {
   none
 }
 
-// Asks the gardener a question. A yes doesn't count if another tab has started over meanwhile,
-// since it was about the old garden.
-pub fn confirm(title: Str, detail: Str, accept: Str, decline: Str? = none) -> Bool {
-  luck = @garden.luck
-  is_sure = await dialog.confirm(title, detail: detail, accept: accept, decline: decline)
-  is_sure and @garden.luck == luck
+// Takes a step, but only in the garden that this tab is showing. It may have missed another tab's
+// save, and then the same plot, id or name could be something else. Returns none if it had.
+fn change<R: Owned>(step: pure fn(edit Garden) -> R) -> ignorable R? {
+  shown = @garden
+  outcome = @saved.change(it => if it == shown { some(step(edit it)) } else { none })
+  if outcome is none { refuse() }
+  outcome
 }
 
-pub fn start_over() {
+fn refuse() {
+  toasts.show(
+    "Your garden has changed in another tab, so nothing was done. Have another look.",
+    kind: :warning,
+  )
+}
+
+// Asks the gardener a question. A yes doesn't count if another tab has changed the garden
+// meanwhile, since it was about the garden as it was.
+pub fn confirm(
+  title: Str,
+  detail: Str,
+  accept: Str,
+  decline: Str? = none,
+  is_destructive: Bool = false,
+) -> Bool {
+  asked_about = @garden
+  is_sure = await dialog.confirm(
+    title,
+    detail: detail,
+    accept: accept,
+    decline: decline,
+    is_destructive: is_destructive,
+  )
+  if not is_sure { return false }
+  if @garden != asked_about { refuse() }
+  @garden == asked_about
+}
+
+pub fn start_over() -> Bool {
   drop_pollen()
-  @saved.set(Garden(new_luck()))
+  luck = new_luck()
+  change(it => it = Garden(luck)) is not none
 }
 
-pub fn sow_packet(packet: Packet) { _ = @saved.change(it => it.sow_packet(packet)) }
+pub fn sow_packet(packet: Packet) { change(it => it.sow_packet(packet)) }
 
-pub fn sow_saved(name: Str) { _ = @saved.change(it => it.sow_saved(name)) }
+pub fn sow_saved(name: Str) { change(it => it.sow_saved(name)) }
 
 // Returns the name that the kernel was given.
-pub fn pick(ear_id: Int, place: Place) -> Text? { @saved.change(it => it.pick(ear_id, place)) }
+pub fn pick(ear_id: Int, place: Place) -> Text? { try change(it => it.pick(ear_id, place)) }
 
-pub fn pop_ear(ear_id: Int) { @saved.change(it => it.pop_ear(ear_id)) }
+pub fn pop_ear(ear_id: Int) -> Bool { change(it => it.pop_ear(ear_id)) is not none }
 
-pub fn pop_saved(name: Str) { @saved.change(it => it.pop_saved(name)) }
+pub fn pop_saved(name: Str) { change(it => it.pop_saved(name)) }
 
 pub fn pull_up(plot: Plot) {
   if @pollen_plot == plot { drop_pollen() }
-  @saved.change(it => it.bed.pull_up(plot))
+  change(it => it.bed.pull_up(plot))
 }
 
-pub fn set_bagged(plot: Plot, is_bagged: Bool) {
-  @saved.change(it => it.bed.set_bagged(plot, is_bagged))
-}
+pub fn set_bagged(plot: Plot, is_bagged: Bool) { change(it => it.bed.set_bagged(plot, is_bagged)) }
 
 pub fn take_pollen(plot: Plot) { @pollen_plot = plot }
 
@@ -62,18 +92,18 @@ pub fn drop_pollen() { @pollen_plot = none }
 
 pub fn dust(to: Plot) {
   from = @pollen_plot else return
-  @saved.change(it => it.bed.dust(from, to))
+  change(it => it.bed.dust(from, to))
   drop_pollen()
 }
 
 // Returns the ears that were brought in.
-pub fn harvest() -> List<Ear> {
+pub fn harvest() -> List<Ear>? {
   drop_pollen()
-  @saved.change(it => {
+  change(it => {
     crop = it.crop()
     it.harvest()
     crop
   })
 }
 
-pub fn brush_off(from: Plot, to: Plot) { @saved.change(it => it.bed.brush_off(from, to)) }
+pub fn brush_off(from: Plot, to: Plot) { change(it => it.bed.brush_off(from, to)) }

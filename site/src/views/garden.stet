@@ -13,7 +13,7 @@ action harvest() {
 
   if not await accepts_bare_cobs() { return }
   won_before = gardener.garden.awards.size
-  crop = gardener.harvest()
+  crop = gardener.harvest() else return
   announce(gardener.garden.awards[won_before..])
 
   // An ear that was pollinated with care is the one that the gardener is waiting to see.

@@ -1,6 +1,5 @@
 // Gran's notebook, which explains the genetics and shows each kind of kernel.
 import browser
-import widgets/dialog
 import ../gardener
 import ../paint/kernel
 import ../rules/ear { Kernel }
@@ -69,15 +68,13 @@ pub view Notebook() {
 }
 
 fn start_over() {
-  is_sure = await dialog.confirm(
+  is_sure = await gardener.confirm(
     "Start a new garden?",
     detail: "Your plants, ears, saved seed and ribbons will be lost, and the activator may be in another packet.",
     accept: "Start over",
     is_destructive: true,
   )
-  if not is_sure { return }
-  gardener.start_over()
-  screens.show(:garden)
+  if is_sure and gardener.start_over() { screens.show(:garden) }
 }
 
 view Example(dose: Dose, caption: Str) {

@@ -3,6 +3,7 @@ import browser
 import storage
 import widgets/dialog
 import ../bench
+import ../gardener
 import ../paint/pan { paint_pan }
 import ../paint/pen
 import ../paint/sprites { Sprites }
@@ -15,6 +16,8 @@ import ./frames
 
 live has_sound = storage.slot("sound", true)
 
+fn set_sound(is_on: Bool) { @has_sound.set(is_on) }
+
 pub view Stove(ear: Ear, on.close) {
   var canvas: HTMLCanvasElement? = none
   var sprites = Sprites(ear.leftovers().map(specimen.of))
@@ -24,9 +27,14 @@ pub view Stove(ear: Ear, on.close) {
   live popped = skillet.popped_by(@time, @places.size)
 
   fn light() {
-    if @is_lit { return }
-    @is_lit = true
-    bench.pop(ear.id)
+    if not @is_lit { @is_lit = bench.pop(ear.id) }
+  }
+
+  // Another tab may pop this ear, or save a kernel that's in the pan.
+  task close_if_stale {
+    run while not @is_lit and gardener.garden.ear(ear.id) != ear
+
+    on.close()
   }
 
   task cook {
@@ -67,7 +75,7 @@ pub view Stove(ear: Ear, on.close) {
           type="checkbox"
           role="switch"
           checked={@has_sound.value}
-          on.change={@has_sound.set(checked)}
+          on.change={set_sound(checked)}
         />
         "Sound"
       </label>
