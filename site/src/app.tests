@@ -204,6 +204,13 @@ test "a garden that can't be read gives way to a new one" with test_tabs {
   expect tab.texts(css(".plot h3")) == ["Moonshine"]
 }
 
+test "a gardener is told when a later version's garden can't be read" with test_tabs {
+  tab = open_blank_tab()
+  tab.store(:local, "garden", json.encode(with_poppy(0)).replace("first_spark", "harvest_moon"))
+  tab.visit("/")
+  expect tab.has_text(css("body"), "Your saved garden couldn’t be read")
+}
+
 test "every screen fits a phone, with all of the tally in view" with test_tabs {
   tab = open_garden(after_test_cross(0))
   tab.resize(360, 740)
