@@ -211,6 +211,29 @@ test "a gardener is told when a later version's garden can't be read" with test_
   expect tab.has_text(css("body"), "Your saved garden couldn’t be read")
 }
 
+fn says_unreadable(tab: BrowserTab) -> Bool {
+  tab.has_text(css("body"), "Your saved garden couldn’t be read")
+}
+
+test "whatever is saved, the page shows it or says that it can't, and keeps a copy" with test_tabs {
+  set_time_limit(120s)
+  whole = json.encode(with_poppy(0))
+  text = each(whole, "", whole.first_bytes(whole.size / 2), whole.replace(`"id":7`, `"id":6`))
+  tab = open_garden(Garden(0))
+  tab.store(:local, "garden", text)
+  if each(true, false) { tab.reload() } else { wait(100ms) }
+  for screen in Screen.all {
+    tab.click(screen.title)
+    expect says_unreadable(tab) == (text != whole)
+  }
+
+  expect tab.stored(:local, "garden") == text
+  plant(tab, ["Moonshine"])
+  expect not says_unreadable(tab)
+    and tab.count(css(".saved")) == (if text == whole { 1 } else { 0 })
+  expect text == whole or tab.stored(:local, "garden.unread") == text
+}
+
 test "every screen fits a phone, with all of the tally in view" with test_tabs {
   tab = open_garden(after_test_cross(0))
   tab.resize(360, 740)
