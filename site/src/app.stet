@@ -41,6 +41,11 @@ view Page() {
         view label(screen) { {screen.title} }
       </tabs.Tabs>
     </header>
+    if gardener.is_unreadable {
+      <div class="alert warning" role="alert">
+        "Your saved garden couldn’t be read, so this is a new one. A later version of this page may have saved it, so try reloading before you plant anything."
+      </div>
+    }
     if screens.current is :bench | :garden { <Guide/> }
     // Ids and names start again in a new garden, so nothing that was drawn may carry over.
     <main key={gardener.garden.luck}>

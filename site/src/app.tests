@@ -204,15 +204,16 @@ test "a garden that can't be read gives way to a new one" with test_tabs {
   expect tab.texts(css(".plot h3")) == ["Moonshine"]
 }
 
-test "a gardener is told when a later version's garden can't be read" with test_tabs {
-  tab = open_blank_tab()
-  tab.store(:local, "garden", json.encode(with_poppy(0)).replace("first_spark", "harvest_moon"))
-  tab.visit("/")
-  expect tab.has_text(css("body"), "Your saved garden couldn’t be read")
-}
-
 fn says_unreadable(tab: BrowserTab) -> Bool {
   tab.has_text(css("body"), "Your saved garden couldn’t be read")
+}
+
+test "a gardener is told when a later version's garden can't be read" with test_tabs {
+  tab = open_tab("/")
+  expect not says_unreadable(tab)
+  tab.store(:local, "garden", json.encode(with_poppy(0)).replace("first_spark", "harvest_moon"))
+  tab.reload()
+  expect says_unreadable(tab)
 }
 
 test "whatever is saved, the page shows it or says that it can't, and keeps a copy" with test_tabs {
