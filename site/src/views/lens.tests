@@ -65,6 +65,12 @@ test "choosing a mark tells when its blocker left, and rewinds to that very divi
   expect progress(tab) == "Round 3: 6 cells, 0 colored"
 }
 
+test "a click on a wall between two cells of a patch reads that patch" {
+  tab = open_tab("/")
+  click_at(tab, "#lens", 400.0, Point { x: 200.0 + 0.17 * 146.0, y: 160.0 - 0.55 * 146.0 })
+  expect story(tab).contains("This broad patch is that cell’s 128 descendants.")
+}
+
 test "the keys go from mark to mark, and a plain cell clears the choice" {
   tab = open_tab("/")
   tab.press_in(css("#lens"), "right")

@@ -1,7 +1,7 @@
 import test_tabs { BrowserTab, css, open_tab, wait }
 import ../helpers {
-  Tint, after_test_cross, expect_ear, on_kernel, open_garden, point_at, on_screen, resting_camera,
-  telling_cells, tint_at, tint_by_descent,
+  Tint, after_test_cross, click_at, expect_ear, on_kernel, open_garden, point_at, on_screen,
+  resting_camera, telling_cells, tint_at, tint_by_descent,
 }
 import ../rules/garden { Ear, Garden }
 import ../rules/keepsake
@@ -121,4 +121,12 @@ test "each ear that the gardener grew is painted with its own kernels, and not t
   tab.click("Light the stove")
   tab.click("Done")
   _ = expect_on_stage(tab, garden.rack[1])
+}
+
+// The next row's kernel is nearer, and would cover this point if it had square corners.
+test "a click on the edge of a kernel chooses it, and not its neighbor" {
+  tab = open_garden(Garden(0))
+  edge = on_kernel(resting_camera(13).spot_of(265), Point { y: 0.85 })
+  click_at(tab, "#ear", cob.stage_width, edge)
+  expect tab.texts(css(".kernel h2")) == ["Red patches on gold"]
 }
