@@ -1,3 +1,6 @@
+import ../helpers { on_kernel }
+import ./tissue
+
 test "about half of the ear shows, and a click on a kernel finds that kernel" {
   camera = Camera { turn: each(0.0, 1.0, -pi, 40.0) }
   spots = camera.spots()
@@ -7,6 +10,25 @@ test "about half of the ear shows, and a click on a kernel finds that kernel" {
   }
 
   expect camera.place_at(Point { x: 420.0, y: 10.0 }) is none
+}
+
+test "a click anywhere on a kernel finds it, or a nearer one that's painted over that point" (
+  place: Place,
+  turn: i8,
+  zoom: u8,
+) {
+  set_time_limit(120s)
+  var camera = Camera()
+  camera.magnify(1.0 + F64(zoom) / 50.0, 0.0)
+  camera.approach(place, 1.0)
+  camera.roll(F64(turn) / 400.0)
+  (aimed_at, rim) = (camera.spot_of(place), tissue.rim())
+  for i in 0..rim.size by 5 {
+    point = on_kernel(aimed_at, Point {}.toward(rim[i], 0.95))
+    found = camera.spot_of(camera.place_at(point) else panic("a kernel is painted there"))
+    expect found.facing > aimed_at.facing - 0.001
+    expect polygon.contains(rim.map(corner => on_kernel(found, corner)), point)
+  }
 }
 
 test "any kernel can be brought face on, at any zoom" (place: Place) {

@@ -29,3 +29,15 @@ test "a point is in the cell that's alive at the time" {
   expect tissue.cell_at(point, 1) == 1
   expect tissue.cell_at(Point { x: 2.0 }, 1024) is none
 }
+
+// Any crack between two cells is along a wall, and each wall is inside the cell that built it.
+test "a point on any wall is in a descendant of the cell that built it" {
+  set_time_limit(120s)
+  tissue = Tissue(u32(each(0..8)))
+  count = each(100, ripe_count)
+  for builder in 1..count by 7 {
+    wall = tissue.wall(builder)
+    found = tissue.cell_at(wall[wall.size / 2], count)
+    expect found is some(cell) and count <= cell < 2 * count and cells.is_descendant(cell, builder)
+  }
+}
