@@ -3,6 +3,7 @@
 import math { pi, tau }
 import ../rules/ear { Place, place_count, row_count, row_length }
 import ./polygon { Point }
+import ./tissue
 
 pub const stage_width = 840.0
 pub const stage_height = 360.0
@@ -118,10 +119,19 @@ fn Spot.is_on_stage(self) -> Bool {
   -@width < @at.x < stage_width + @width and -@height < @at.y < stage_height + @height
 }
 
+// Returns the kernel that's painted at this point, or in a gap between kernels, one that's beside
+// it.
 pub fn Camera.place_at(self, point: Point) -> Place? {
-  @spots().last_where(spot => spot.covers(point))?.place
+  close_by = @spots().filter(spot => spot.has_in_box(point))
+  painted = close_by.last_where(spot => spot.covers(point))
+  (painted else (try close_by.last())).place
+}
+
+fn Spot.has_in_box(self, point: Point) -> Bool {
+  (point.x - @at.x).abs() <= @width / 2.0 and (point.y - @at.y).abs() <= @height / 2.0
 }
 
 fn Spot.covers(self, point: Point) -> Bool {
-  (point.x - @at.x).abs() <= @width / 2.0 and (point.y - @at.y).abs() <= @height / 2.0
+  x = (point.x - @at.x) / (@width / 2.0) * tissue.half_width
+  polygon.contains(tissue.rim(), Point { x, y: (point.y - @at.y) / (@height / 2.0) })
 }

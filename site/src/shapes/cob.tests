@@ -1,5 +1,4 @@
 import ../helpers { on_kernel }
-import ./tissue
 
 test "about half of the ear shows, and a click on a kernel finds that kernel" {
   camera = Camera { turn: each(0.0, 1.0, -pi, 40.0) }

@@ -52,6 +52,22 @@ pub fn contains(corners: [Point], point: Point) -> Bool {
   is_inside
 }
 
+// This is 0 for a point that's inside.
+pub fn distance(corners: [Point], point: Point) -> F64 {
+  if contains(corners, point) { return 0.0 }
+  gaps = List.filled_by(corners.size, i => {
+    point.distance_to_side(corners[i], corner_after(corners, i))
+  })
+
+  gaps.min() else panic("a polygon has corners")
+}
+
+fn Point.distance_to_side(self, from: Point, to: Point) -> F64 {
+  (across, down) = (to.x - from.x, to.y - from.y)
+  part = ((@x - from.x) * across + (@y - from.y) * down) / (across * across + down * down)
+  @distance_to(from.toward(to, part.clamp(0.0, 1.0)))
+}
+
 pub data Halves { near: List<Point> = [], far: List<Point> = [], cut: List<Point> = [] }
 
 // Cuts a convex polygon through its center. `angle` points from the near half to the far one.
@@ -92,4 +108,10 @@ test "a square is cut into two rectangles" {
   expect halves.cut == [Point { x: 1.0 }, Point { x: 1.0, y: 2.0 }]
   expect contains(halves.far, Point { x: 1.5, y: 0.3 })
   expect not contains(halves.near, Point { x: 1.5, y: 0.3 })
+}
+
+test "a point's distance is to the nearest side or corner" {
+  square = [Point {}, Point { x: 2.0 }, Point { x: 2.0, y: 2.0 }, Point { y: 2.0 }]
+  points = [Point { x: 1.0, y: 1.5 }, Point { x: -0.5, y: 1.0 }, Point { x: 5.0, y: 6.0 }]
+  expect points.map(point => distance(square, point)) == [0.0, 0.5, 5.0]
 }

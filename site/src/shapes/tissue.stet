@@ -42,13 +42,11 @@ pub fn Tissue.wall(self, cell: Cell) -> [Point] { @walls[cell] }
 
 pub fn Tissue.center(self, cell: Cell) -> Point { @centers[cell] }
 
-// Returns the cell at this point, when the skin has `count` cells.
+// Returns the cell at this point, when the skin has `count` cells. Bending the walls leaves fine
+// cracks between the outlines, so it's the nearest cell that counts.
 pub fn Tissue.cell_at(self, point: Point, count: Int) -> Cell? {
-  for cell in count..2 * count {
-    if polygon.contains(@outlines[cell], point) { return cell }
-  }
-
-  none
+  if not polygon.contains(@outlines[1], point) { return none }
+  List.filled_by(count, i => count + i).min_by(cell => polygon.distance(@outlines[cell], point))
 }
 
 pub fn rim() -> List<Point> {
