@@ -58,6 +58,15 @@ test "any ear can be taken from the rack, and each gets its picture" {
   }
 }
 
+test "pressing the ear that's already on the bench keeps the chosen kernel" {
+  tab = open_garden(after_test_cross(0))
+  tab.click(css(".rack span", text: "Sleeping Pearl × 3 plants"))
+  for _ in 0..7 { tab.press_in(css("#ear"), "down") }
+  expect tab.texts(css(".kernel h2")) == ["Plain pearl"]
+  tab.click(css(".rack span", text: "Sleeping Pearl × 3 plants"))
+  expect tab.texts(css(".kernel h2")) == ["Plain pearl"]
+}
+
 test "each picture on the rack is of its own ear" {
   set_time_limit(120s)
   garden = after_test_cross(0)
