@@ -1,3 +1,4 @@
+import json
 import test_tabs { BrowserTab, css, open_tab, wait }
 import ../helpers {
   Tint, after_test_cross, click_at, expect_ear, on_kernel, open_garden, point_at, on_screen,
@@ -8,6 +9,7 @@ import ../rules/keepsake
 import ../shapes/cob { Camera }
 import ../shapes/polygon { Point }
 import ../specimen
+import ../words
 
 with test_tabs
 
@@ -129,4 +131,44 @@ test "a click on the edge of a kernel chooses it, and not its neighbor" {
   edge = on_kernel(resting_camera(13).spot_of(265), Point { y: 0.85 })
   click_at(tab, "#ear", cob.stage_width, edge)
   expect tab.texts(css(".kernel h2")) == ["Red patches on gold"]
+}
+
+type Interruption = same_ear | another_ear | popped_elsewhere | started_over_elsewhere
+
+test "however the bench changes, the kernel under the lens is ringed and faces the gardener" {
+  set_time_limit(120s)
+  var garden = after_test_cross(0)
+  tab = open_garden(garden)
+  interruption = each(Interruption.all)
+  moonshine = css(".rack span", text: "Moonshine, open to the wind")
+  if interruption != :started_over_elsewhere { tab.click(moonshine) }
+
+  // Gran's ear and Moonshine's both open on kernel 13, and this goes to the far side, to 153.
+  for _ in 0..7 { tab.press_in(css("#ear"), "down") }
+  (cross, place) = match interruption {
+    :same_ear => {
+      tab.click(moonshine)
+      (garden.rack[2].cross, 153)
+    }
+    :another_ear => {
+      tab.click(css(".rack span", text: "Gran’s last ear"))
+      (keepsake.cross, 13)
+    }
+    :popped_elsewhere => {
+      garden.pop_ear(garden.rack[2].id)
+      tab.store(:local, "garden", json.encode(garden))
+      (keepsake.cross, 153)
+    }
+    :started_over_elsewhere => {
+      tab.store(:local, "garden", json.encode(Garden(1)))
+      (keepsake.cross, 13)
+    }
+  }
+
+  wait(200ms)
+  chosen = specimen.all_of(cross)[place]
+  expect tab.texts(css(".kernel h2, .kernel hgroup b"))
+    == [words.looks(chosen), cross.pollen[chosen.kernel.father].father.name]
+  ring = on_kernel(resting_camera(place).spot_of(place), Point { y: 1.12 })
+  expect tint_at(tab, "#ear", cob.stage_width, ring) == :highlight
 }
