@@ -13,8 +13,13 @@ import ../words
 pub view Rack() {
   <ul class="rack" aria-label="The drying rack">
     for position, ear in gardener.garden.rack + [keepsake.last_ear] {
+      is_shown = ear.id == bench.ear.id
       <li>
-        <button class="plain" aria-pressed={ear.id == bench.ear.id} on.click={bench.show(ear)}>
+        <button
+          class="plain"
+          aria-pressed={is_shown}
+          on.click={if not is_shown { bench.show(ear) }}
+        >
           <canvas
             width="336"
             height="144"
