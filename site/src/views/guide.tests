@@ -1,5 +1,5 @@
 import test_tabs { BrowserTab, css }
-import ../helpers { after_test_cross, carry_pollen, open_garden, plant }
+import ../helpers { after_test_cross, carry_pollen, open_garden, plant, with_poppy }
 import ../rules/garden { Garden }
 
 with test_tabs
@@ -32,4 +32,22 @@ test "a gardener who has popped every speckled kernel is sent back to the packet
   var garden = after_test_cross(0)
   for id in garden.rack.map(ear => ear.id) { garden.pop_ear(id) }
   expect headline(open_garden(garden)) == "Plant all four packets."
+}
+
+test "a gardener with no speckled kernel left isn't told to look for freckles" {
+  var garden = with_poppy(1)
+  expect garden.sow_saved("Poppy")
+  garden.bed.set_bagged(0, true)
+  garden.bed.dust(0, 0)
+  garden.harvest()
+  for id in garden.rack.map(ear => ear.id) { garden.pop_ear(id) }
+  expect garden.awards.any(award => award.ribbon == :stardust)
+  expect headline(open_garden(garden)) == "Plant all four packets."
+}
+
+test "a packet's second plant counts, once its first has been pulled up" {
+  tab = open_garden(Garden(0))
+  plant(tab, ["Moonshine", "Moonshine", "Miller’s Gold", "Buttercup", "Sleeping Pearl"])
+  tab.click("Pull up Moonshine")
+  expect headline(tab) == "Bag Sleeping Pearl’s ear."
 }
