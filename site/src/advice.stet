@@ -15,6 +15,13 @@ pub table Advice | headline: Str                            | detail: Str {
 }
 
 pub fn for_garden(garden: Garden, is_gardening: Bool) -> Advice {
+  // Nobody is told to work with speckled kernels that they haven't got, or to start again if they
+  // have.
+  claim if result is :save | :inbreed | :purify | :redden { has_speckled_kernel(garden) }
+  claim if result is :sow | :cross and ribbons.has(garden.awards, :first_spark) {
+    not has_speckled_kernel(garden)
+  }
+
   if ribbons.has(garden.awards, :strawberry_snow) { return :rest }
   if ribbons.has(garden.awards, :true_line) { return :redden }
   if ribbons.has(garden.awards, :stardust) { return :purify }
@@ -29,4 +36,26 @@ pub fn for_garden(garden: Garden, is_gardening: Bool) -> Advice {
 
 fn has_color(ear: Ear) -> Bool {
   ear.leftovers().any(kernel => not kernel.skin().jumps.is_empty())
+}
+
+spec fn has_speckled_kernel(garden: Garden) -> Bool {
+  (any saved in garden.tin { not saved.kernel.skin().jumps.is_empty() })
+    or (any ear in garden.rack {
+      any kernel in ear.leftovers() { not kernel.skin().jumps.is_empty() }
+    })
+}
+
+// The bed has two extra plants, whose packets are then numbered, and is thinned out at random.
+test "the advice is to cross just when every packet has a plant" (
+  extras: [Packet; 2],
+  pulled: [Bool; 6],
+) {
+  var garden = Garden(0), growing = Set<Packet>()
+  sown = extras[..] + Packet.all
+  for packet in sown { expect garden.sow_packet(packet) }
+  for plot, packet in sown {
+    if pulled[plot] { garden.bed.pull_up(plot) } else { growing.add(packet) }
+  }
+
+  expect for_garden(garden, true) == (if growing.size == 4 { Advice.cross } else { :sow })
 }
