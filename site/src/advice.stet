@@ -1,5 +1,6 @@
 // What to try next, for a gardener at each stage of the story.
-import ./rules/garden { Ear, Garden }
+import ./rules/ear { Kernel }
+import ./rules/garden { Garden }
 import ./rules/packets { Packet }
 import ./rules/ribbons
 
@@ -18,24 +19,27 @@ pub fn for_garden(garden: Garden, is_gardening: Bool) -> Advice {
   // Nobody is told to work with speckled kernels that they haven't got, or to start again if they
   // have.
   claim if result is :save | :inbreed | :purify | :redden { has_speckled_kernel(garden) }
-  claim if result is :sow | :cross and ribbons.has(garden.awards, :first_spark) {
-    not has_speckled_kernel(garden)
-  }
+  claim if result is :admire | :sow | :cross { not has_speckled_kernel(garden) }
 
   if ribbons.has(garden.awards, :strawberry_snow) { return :rest }
-  if ribbons.has(garden.awards, :true_line) { return :redden }
-  if ribbons.has(garden.awards, :stardust) { return :purify }
-  if ribbons.has(garden.awards, :first_spark) {
-    if garden.tin.any(saved => not saved.kernel.skin().jumps.is_empty()) { return :inbreed }
-    if garden.rack.any(has_color) { return :save }
+  has_saved_one = garden.tin.any(saved => is_speckled(saved.kernel))
+  if has_saved_one or garden.rack.any(ear => ear.leftovers().any(is_speckled)) {
+    if ribbons.has(garden.awards, :true_line) { return :redden }
+    if ribbons.has(garden.awards, :stardust) { return :purify }
+    return if has_saved_one { :inbreed } else { :save }
   }
 
   if garden.summer == 1 and garden.bed.plant_count() == 0 and not is_gardening { return :admire }
-  if Packet.all.all(packet => garden.is_growing(packet.title)) { :cross } else { :sow }
+  if Packet.all.all(packet => garden.has_plant_from(packet)) { :cross } else { :sow }
 }
 
-fn has_color(ear: Ear) -> Bool {
-  ear.leftovers().any(kernel => not kernel.skin().jumps.is_empty())
+// This may be asked of the whole rack at each click, so it grows no skin that has to be plain.
+fn is_speckled(kernel: Kernel) -> Bool {
+  claim result == not kernel.skin().jumps.is_empty()
+
+  kernel.genes.activator_dose() > 0
+    and kernel.genes.blocked_dose() > 0
+    and not kernel.skin().jumps.is_empty()
 }
 
 spec fn has_speckled_kernel(garden: Garden) -> Bool {

@@ -64,6 +64,10 @@ pub fn Garden.is_growing(self, name: Str) -> Bool {
   @bed.plots.any(plot => plot is some(plant) and plant.parent.name == name)
 }
 
+pub fn Garden.has_plant_from(self, packet: Packet) -> Bool {
+  @bed.plots.any(plot => plot is some(plant) and plant.parent.name.starts_with(packet.title))
+}
+
 // A second plant from one packet is numbered, so that a kernel's father can be told by name.
 pub fn Garden.sow_packet(edit self, packet: Packet) -> Bool {
   claim result == (old @bed.plots).has(none)
