@@ -30,6 +30,8 @@ pub Cross is Json
 pub data Kernel { place: Place, father: Size, genes: Genes, seed: Seed }
 
 pub fn Kernel.skin(self) -> Skin {
+  // It's grown from all of this kernel's genes, so it has every jump that they allow.
+  claim result == skin.grow(@genes, @seed)
   claim if not @genes.egg.activator and not @genes.pollen.activator { result.jumps.is_empty() }
   claim if not @genes.egg.blocked_color and not @genes.pollen.blocked_color {
     result.jumps.is_empty()

@@ -61,6 +61,9 @@ pub Garden is Json
 pub fn Garden.new(luck: Seed) -> Garden { Garden { luck } }
 
 pub fn Garden.is_growing(self, name: Str) -> Bool {
+  // The claims about planting, popping and harvesting a saved kernel all rest on this.
+  claim result == (any plot: Plot { @bed.plots[plot]?.parent.name == name })
+
   @bed.plots.any(plot => plot is some(plant) and plant.parent.name == name)
 }
 
@@ -81,8 +84,13 @@ pub fn Garden.sow_packet(edit self, packet: Packet) -> Bool {
       and was_sown(old @bed, @bed, Parent { name: plant.parent.name, genes: packet.genes(@luck) })
   }
 
+  // Nor is it taken for a kernel in the tin, which the harvest would then use up.
+  claim every saved in @tin { @is_growing(saved.name) == (old self).is_growing(saved.name) }
+
   var name: Text = packet.title, number = 1
   while @is_growing(name) {
+    invariant names.number_of(name) is none
+
     number += 1
     name = "{packet.title} {number}"
   }

@@ -25,11 +25,23 @@ data Entry { kernel: Kernel, skin: Skin }
 
 // Returns the awards that these ears win, apart from those that have been won before.
 pub fn judge(ears: [Ear], won: [Award]) -> List<Award> {
+  // No ribbon is won twice.
+  claim every award in result { not has(won, award.ribbon) }
+  claim every later in 0..result.size {
+    every earlier in 0..later { result[earlier].ribbon != result[later].ribbon }
+  }
+
+  claim every award in result { is_from(ears, award) }
+
   var awards = List<Award>()
   for entered in ears {
+    invariant every award in awards { is_from(ears, award) }
+
     entries = entered.cross.kernels().map(kernel => Entry { kernel, skin: kernel.skin() })
     speckled = entries.filter(entry => not entry.skin.jumps.is_empty())
     for ribbon in Ribbon.all {
+      invariant every award in awards { is_from(ears, award) }
+
       if has(won, ribbon) or has(awards, ribbon) { continue }
       best = speckled.find_where(entry => is_prize_kernel(ribbon, entry)) else continue
       if not is_prize_ear(ribbon, entered, speckled) { continue }
@@ -39,6 +51,16 @@ pub fn judge(ears: [Ear], won: [Award]) -> List<Award> {
   }
 
   awards
+}
+
+// Whether the kernel on show is a speckled one, from an ear of the plant and the summer it names.
+spec fn is_from(ears: [Ear], award: Award) -> Bool {
+  not award.kernel.skin().jumps.is_empty()
+    and (any entered in ears {
+      entered.cross.mother.name == award.mother
+        and entered.summer == award.summer
+        and entered.cross.kernels().has(award.kernel)
+    })
 }
 
 pub fn has(awards: [Award], ribbon: Ribbon) -> Bool { awards.any(award => award.ribbon == ribbon) }
