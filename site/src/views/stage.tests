@@ -8,6 +8,7 @@ import ../rules/garden { Ear, Garden }
 import ../rules/keepsake
 import ../shapes/cob { Camera }
 import ../shapes/polygon { Point }
+import ../shapes/tissue
 import ../specimen
 import ../words
 
@@ -60,6 +61,69 @@ test "a drag turns the ear, and a touch that's canceled stops turning it" {
   var camera = resting_camera(13)
   camera.drag(0.0, 200.0)
   expect expect_ear_as_seen_by(tab, camera) > 0
+}
+
+test "a pinch magnifies the ear about the fingers, and chooses no kernel" {
+  set_time_limit(120s)
+  tab = open_garden(Garden(0))
+
+  // The fingers move in turn, which slides the ear to and fro. It has to be magnified to slide.
+  tab.click("Zoom in")
+  wait(100ms)
+  scale = tab.bounding_box(css("#ear")).width / cob.stage_width
+  for (finger, x) in [(1, 520.0), (2, 600.0)] {
+    tab.finger_down(css("#ear"), x * scale, 180.0 * scale, finger: finger)
+  }
+
+  for (finger, x) in [(1, 480.0), (2, 640.0)] {
+    tab.finger_move(css("#ear"), x * scale, 180.0 * scale, finger: finger)
+  }
+
+  for finger in 1..=2 { tab.finger_up(finger: finger) }
+  var camera = Camera()
+  camera.magnify(2.0, 0.0)
+  camera.approach(13, 1.0)
+  camera.magnify(2.0, 560.0)
+  for side in [-1.12, 1.12] {
+    ring = on_kernel(camera.spot_of(13), Point { x: side * tissue.half_width })
+    expect tint_at(tab, "#ear", cob.stage_width, ring) == :highlight
+  }
+
+  expect tab.texts(css(".kernel h2")) == ["Purple patches on pearl"]
+}
+
+// How far down the stage the top of the ring round kernel 13 is.
+fn ring_top(tab: BrowserTab) -> Int {
+  x = resting_camera(13).spot_of(13).at.x
+  List.filled_by(170, y => 90 + y).first_where(y => {
+    tint_at(tab, "#ear", cob.stage_width, Point { x, y: F64(y) }) == :highlight
+  }) else panic("the ring is in sight")
+}
+
+test "a flick spins the ear on until it slows to a stop, and a drag that has paused doesn't" {
+  set_time_limit(120s)
+  tab = open_tab("/")
+  tab.set_frame_rate(5)
+  wait(3s)  // The ear rolls in first.
+
+  // The ear is first turned up, so that the ring stays in sight as it spins down.
+  tab.finger_down(css("#ear"), 400.0, 180.0)
+  tab.finger_move(css("#ear"), 400.0, 100.0)
+  wait(1s)
+  for step in 1..=5 {
+    wait(20ms)
+    tab.finger_move(css("#ear"), 400.0, 100.0 + 8.0 * F64(step))
+  }
+
+  is_flick = each(true, false)
+  if not is_flick { wait(1s) }
+  tab.finger_up()
+  let_go = ring_top(tab)
+  wait(2s)
+  at_rest = ring_top(tab)
+  expect if is_flick { at_rest > let_go + 50 } else { at_rest == let_go }
+  wait(2s)
+  expect ring_top(tab) == at_rest
 }
 
 test "magnifying closes in on the chosen kernel, as far as it can" {
