@@ -23,7 +23,25 @@ only been tried in Chromium.
 - **Ribbons** has seven things to breed for, and **Notebook** explains the genetics. A note at the
   top of the page suggests what to try next.
 
-The garden is saved in the browser. Gran's ear is there to look at, and can't be planted or popped.
+Gran's ear is there to look at, and can't be planted or popped.
+
+The garden is saved in the browser, and every tab shares it. A press does nothing, and says so, if
+another tab has changed the garden since this one showed it or asked about it. If the save can't be
+read, the page says so and offers a new garden. The first change to that replaces the old save, and
+keeps its text in the browser's storage as `garden.unread`.
+
+## Questions for the owner
+
+- **Should a mark's area tell its round exactly?** Its number of cells does. But cells are drawn
+  from about a third to twice their average size, so from round 6 on, about one mark in ten is
+  nearer to the usual area of the round before or after. That makes the quiz a little unfair.
+  Evening them out would move the marks on kernels that people have saved.
+- **Is it enough to replay an ear one kernel at a time?** The other reading of the spec is to grow
+  all 280 at once on the stage.
+- **Should a jump ever be inherited?** None is, so no line can become solid for good.
+- **Should a garden have a backup?** It has no export, and nothing on the page brings back
+  `garden.unread`. A browser that's killed can lose its last minute of saves, and if two tabs save
+  within a few milliseconds, one change may be lost.
 
 ## The rules that it keeps
 
@@ -52,10 +70,16 @@ And these of every garden:
   growing can't be planted again or popped.
 - Popping an ear or a saved kernel removes that one alone. No two ears share an id, no two saved
   kernels share a name, and no ear can be taken for Gran's. A saved garden is checked for those
-  three as it's read, and one that fails gives way to a new garden.
+  three as it's read, and one that fails counts as unreadable.
+- A harvest gives no ribbon that has been won before. The kernel on show is a speckled one, from an
+  ear of the plant and the summer that the ribbon names.
+- Until best in show, the note at the top sends a gardener back to the packets only if they have no
+  speckled kernel, and tells them to work with one only if they have.
 
 It's also proved that the buttons for starting over and for popping a saved kernel do nothing
-without a yes. That proof takes Stet's experimental model of a page on trust.
+without a yes. That proof takes Stet's experimental model of a page on trust. The compiler checks
+that every yes-or-no question goes through `gardener.confirm`, and every save of the garden through
+`gardener.change`. That those two refuse a garden that has changed is only tested.
 
 The proofs stop at the screen. They don't say what's painted, or that a button passes on the plot,
 ear or kernel that it's beside. So these are only tested:
@@ -66,14 +90,16 @@ ear or kernel that it's beside. So these are only tested:
   sample pixels with the cells that should be colored, on Gran's ear and grown ones, the rack, the
   lens when ripe and in mid-replay, the family tree, and the portraits in the tin, at the fair and
   in the notebook. In the pan they only see that the leftovers are there.
-- The page's figures and controls, the father that the lens names, who wins each ribbon, saving, and
-  two tabs that share a garden.
+- That a click chooses the kernel or the cell that's painted there, and that the ear follows a drag,
+  a pinch and a flick.
+- The page's figures and controls, the father that the lens names, which ears deserve each ribbon,
+  saving, a save that can't be read, and two tabs that share a garden.
 - That a garden from the first release still opens, and grows the same kernels.
-- That when one tab starts over, the others drop the old garden's pictures and close its stove, and
-  a yes about the old garden doesn't pop or harvest anything in the new one.
+- That when one tab starts over, the others drop the old garden's pictures, and that a cold stove
+  closes when another tab changes its ear.
 - That a gardener who goes by looks alone can win best in show, in six gardens.
 
-The sound, pinching and flicking have no tests.
+The sound, and magnifying with Ctrl and the wheel, have no tests.
 
 ## Where it's simpler than real corn
 
