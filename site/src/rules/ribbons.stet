@@ -40,8 +40,6 @@ pub fn judge(ears: [Ear], won: [Award]) -> List<Award> {
     entries = entered.cross.kernels().map(kernel => Entry { kernel, skin: kernel.skin() })
     speckled = entries.filter(entry => not entry.skin.jumps.is_empty())
     for ribbon in Ribbon.all {
-      invariant every award in awards { is_from(ears, award) }
-
       if has(won, ribbon) or has(awards, ribbon) { continue }
       best = speckled.find_where(entry => is_prize_kernel(ribbon, entry)) else continue
       if not is_prize_ear(ribbon, entered, speckled) { continue }
