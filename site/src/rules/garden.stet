@@ -177,6 +177,11 @@ pub fn Garden.harvest(edit self) {
     and @saved_count == old @saved_count
     and @popped_count == old @popped_count
 
+  // Each new ribbon is one that hadn't been won, and goes to a kernel of this crop.
+  claim every award in @awards[old @awards.size..] {
+    not ribbons.has(old @awards, award.ribbon) and ribbons.is_from(old @crop(), award)
+  }
+
   ears = @crop()
   if ears.is_empty() { return }
   @awards = @awards + ribbons.judge(ears, @awards)

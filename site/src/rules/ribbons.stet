@@ -52,7 +52,7 @@ pub fn judge(ears: [Ear], won: [Award]) -> List<Award> {
 }
 
 // Whether the kernel on show is a speckled one, from an ear of the plant and the summer it names.
-spec fn is_from(ears: [Ear], award: Award) -> Bool {
+pub spec fn is_from(ears: [Ear], award: Award) -> Bool {
   not award.kernel.skin().jumps.is_empty()
     and (any entered in ears {
       entered.cross.mother.name == award.mother
