@@ -15,8 +15,8 @@ only been tried in Chromium.
 
 - **Bench.** Drag the ear to turn it. Magnify it with the buttons, a pinch, or Ctrl and the wheel.
   Choose a kernel, by a click or the arrow keys, to put it under the lens. There you can read any
-  mark, replay the growth cell by cell, or test your eye. Save the kernels that you want to plant,
-  and pop the leftovers.
+  mark, or test your eye. Replay the whole ear's growth cell by cell, save the kernels that you want
+  to plant, and pop the leftovers.
 - **Garden.** Plant up to six kernels, bag their ears, carry pollen from tassel to silks, and
   harvest. One of Gran's plain packets hides the activator, the gene that sets off the jumping.
   Which one differs from garden to garden.
@@ -30,18 +30,36 @@ another tab has changed the garden since this one showed it or asked about it. I
 read, the page says so and offers a new garden. The first change to that replaces the old save, and
 keeps its text in the browser's storage as `garden.unread`.
 
-## Questions for the owner
+### The replay
 
-- **Should a mark's area tell its round exactly?** Its number of cells does. But cells are drawn
-  from about a third to twice their average size, so from round 6 on, about one mark in ten is
-  nearer to the usual area of the round before or after. That makes the quiz a little unfair.
-  Evening them out would move the marks on kernels that people have saved.
-- **Is it enough to replay an ear one kernel at a time?** The other reading of the spec is to grow
-  all 280 at once on the stage.
-- **Should a jump ever be inherited?** None is, so no line can become solid for good.
-- **Should a garden have a backup?** It has no export, and nothing on the page brings back
-  `garden.unread`. A browser that's killed can lose its last minute of saves, and if two tabs save
-  within a few milliseconds, one change may be lost.
+- The ear and the lens show one moment, and each kernel on the ear has just the color that the lens
+  would show for it then. Every control of the replay moves both, and "Test my eye" ripens both. The
+  ear has a play button of its own, so that it's in view on a phone.
+- A line under the ear counts the kernels that show color, on the far side too. Saved kernels are
+  empty sockets, and are in neither number. A cob has no such line if it grew no kernels, or if all
+  of them have been saved.
+- Turning, magnifying, lighting up a father, choosing a kernel and saving seed keep the moment, and
+  don't stop the replay. An ear comes to the bench ripe and paused, also after a reload or a visit to
+  another screen.
+- The rack, tally, tin, stove, ribbons and each kernel's description go by the ripe kernel. A replay
+  never changes the garden.
+
+### The quiz
+
+"Test my eye" asks in which round a mark's blocker jumped, and only the exact round is right. Cells
+are what count: one for round 10, and twice as many for each round earlier. While it asks, and once
+it's answered, the mark is shown enlarged beside the whole kernel, where up to 16 cells can be
+counted by eye. That picture is always of the ripe mark, even if the replay is moved.
+
+## What the owner has settled
+
+- **Marks stay where they are.** A mark's cells tell its round exactly, and its area only roughly,
+  since cells are drawn from about a third to twice their average size.
+- **The whole ear replays,** and not just the kernel under the lens.
+- **No jump is inherited,** so no line can become solid for good.
+- **A garden has no backup.** It has no export, and nothing on the page brings back `garden.unread`.
+  It's lost if the browser's storage is cleared. A browser that's killed can lose its last minute of
+  saves, and if two tabs save within a few milliseconds, one change may be lost.
 
 ## The rules that it keeps
 
