@@ -109,7 +109,7 @@ ear or kernel that it's beside. So these are only tested:
   lens when ripe and in mid-replay, the family tree, and the portraits in the tin, at the fair and
   in the notebook. In the pan they only see that the leftovers are there.
 - That a click chooses the kernel or the cell that's painted there, and that the ear follows a drag,
-  a pinch and a flick.
+  a pinch and a flick. A plain wheel scrolls the page, and leaves the ear alone.
 - The page's figures and controls, the father that the lens names, which ears deserve each ribbon,
   saving, a save that can't be read, and two tabs that share a garden.
 - That a garden from the first release still opens, and grows the same kernels.

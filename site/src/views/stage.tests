@@ -1,5 +1,5 @@
 import json
-import test_tabs { BrowserTab, css, open_tab, wait }
+import test_tabs { BrowserTab, TestColor, css, open_tab, wait }
 import ../helpers {
   Tint, after_test_cross, click_at, expect_ear, on_kernel, open_garden, point_at, on_screen,
   resting_camera, telling_cells, tint_at, tint_by_descent,
@@ -137,6 +137,30 @@ test "magnifying closes in on the chosen kernel, as far as it can" {
   expect tab.color_at(css("#ear"), above_the_ear.x, above_the_ear.y).a == 255
   tab.click("Show all")
   expect tab.color_at(css("#ear"), above_the_ear.x, above_the_ear.y).a == 0
+}
+
+// Pixels from all over the ear, some of which change if it's turned, slid or magnified.
+fn glimpse(tab: BrowserTab) -> List<TestColor> {
+  List.filled_by(40, i => tab.color_at(css("#ear"), 150.0 + 12.0 * F64(i), 100.0 + 4.0 * F64(i)))
+}
+
+test "a plain wheel over the ear scrolls the page, and leaves the ear alone" {
+  set_time_limit(120s)
+  tab = open_garden(Garden(0))
+  tab.resize(1280, 600)
+  unmagnified = glimpse(tab)
+  if each(false, true) {
+    tab.click("Zoom in")
+    wait(100ms)
+    expect glimpse(tab) != unmagnified
+  }
+
+  (top, before) = (tab.bounding_box(css("#ear")).y, glimpse(tab))
+  for (turn, scrolled) in [(100.0, 100.0), (-60.0, 40.0)] {
+    tab.scroll_by(css("#ear"), 0.0, turn)
+    wait(1s)
+    expect tab.bounding_box(css("#ear")).y == top - scrolled and glimpse(tab) == before
+  }
 }
 
 test "a magnified kernel has color on the descendants of its jumps, and nowhere else" {
