@@ -115,9 +115,10 @@ ear or kernel that it's beside. So these are only tested:
 - That a garden from the first release still opens, and grows the same kernels.
 - That when one tab starts over, the others drop the old garden's pictures, and that a cold stove
   closes when another tab changes its ear.
+- That the stove asks the speaker for notes with Sound on, and for none with it off.
 - That a gardener who goes by looks alone can win best in show, in six gardens.
 
-The sound, and magnifying with Ctrl and the wheel, have no tests.
+What the browser plays for a note, and magnifying with Ctrl and the wheel, have no tests.
 
 ## Where it's simpler than real corn
 

@@ -3,12 +3,15 @@ import widgets/tabs
 import widgets/toasts
 import ./gardener
 import ./screens { Screen }
+import ./views/crackle { BrowserSpeaker, Speaker }
 import ./views/fair { Fair }
 import ./views/garden { GardenScreen }
 import ./views/guide { Guide }
 import ./views/notebook { Notebook }
 import ./views/stove
 import ./views/workbench { Workbench }
+
+with Speaker = BrowserSpeaker {}
 
 // Neither the garden nor a saved kernel is thrown away unless the gardener was asked, and said yes.
 claim before gardener.start_over() { dialog.confirm returned true }

@@ -1,11 +1,24 @@
 // The sound of popping.
 import browser
 
+// A test can't hear the browser, so it listens at this port.
+pub port Speaker {
+  start_note()
+}
+
+pub fn pop() { Speaker.start_note() }
+
+pub data BrowserSpeaker {}
+
+pub BrowserSpeaker is Speaker {
+  fn start_note(self) { start_browser_note() }
+}
+
 // A browser allows sound only after a click or a key press, so this is made for the first pop.
 var audio: AudioContext? = none
 
 // A pop is a very short note whose pitch falls steeply.
-pub fn pop() {
+fn start_browser_note() {
   if @audio is none and window.supports("AudioContext") { @audio = AudioContext() }
   context = @audio else return
   start = context.current_time + F64(Random.below(16)) / 1000.0

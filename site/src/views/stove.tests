@@ -1,5 +1,6 @@
-import test_tabs { BrowserTab, css, open_tab, wait }
+import test_tabs { BrowserTab, becomes_true, css, open_tab, wait }
 import ../helpers { after_test_cross, open_garden, tint_at }
+import ./crackle { Speaker }
 
 with test_tabs
 
@@ -40,6 +41,40 @@ test "the leftovers pop into a heap, and the saved kernel stays in the tin" {
   tab.click("Pop Poppy")
   tab.click("Pop it")
   expect tab.is_visible("280 kernels popped so far.") and tab.count(css(".saved")) == 0
+}
+
+type QuietSpeaker {}
+
+QuietSpeaker is Speaker {
+  fn start_note(self) {}
+}
+
+test "every kernel pops, and notes are started only with Sound on" with Speaker = QuietSpeaker {} {
+  set_time_limit(120s)
+  tab = open_stove()
+  tab.set_reduced_motion(each(false, true))
+  tab.set_frame_rate(4)
+  is_on = each(false, true)
+  if not is_on { tab.click("Sound") }
+  expect tab.is_checked("Sound") == is_on
+  tab.click("Light the stove")
+  wait(8s)
+  expect tab.is_visible("279 of 279 popped")
+  expect (Speaker.start_note.calls.size > 0) == is_on
+}
+
+test "turning Sound off silences a stove that's already popping" with Speaker = QuietSpeaker {} {
+  set_time_limit(120s)
+  tab = open_stove()
+  tab.set_reduced_motion(false)
+  tab.set_frame_rate(4)
+  tab.click("Light the stove")
+  expect becomes_true(8s, () => Speaker.start_note.calls.size > 0)
+  tab.click("Sound")
+  heard = Speaker.start_note.calls.size
+  expect not tab.is_visible("279 of 279 popped")
+  wait(8s)
+  expect tab.is_visible("279 of 279 popped") and Speaker.start_note.calls.size == heard
 }
 
 test "leaving in the middle of the popping still counts the whole ear, once" {
