@@ -63,6 +63,8 @@ pub fn carry_pollen(tab: BrowserTab, from: Str, to: Str) {
   tab.click("Dust the silks of {to}")
 }
 
+pub fn progress(tab: BrowserTab) -> Text { tab.texts(css(".progress"))[0] }
+
 // A garden in its second summer, where Sleeping Pearl was bagged and dusted by all three strangers.
 pub fn after_test_cross(luck: u32) -> Garden {
   var garden = Garden(luck)
@@ -108,16 +110,22 @@ fn yellow_dose_of(color: TestColor) -> Int {
   [80, 57, 36].count(percent => color.b * 100 < color.r * percent)
 }
 
-// Compares a painting of a ripe kernel with its skin and its starch, in the middle of each cell of
-// one round that's all one color. `color_of` reads a point of the kernel's tissue. Returns how many
-// of those cells had pigment.
+// The cells that the blocker has left when a kernel has this many cells. Each division adds one.
+pub fn jumps_by(kernel: Kernel, cell_count: Int) -> List<Cell> {
+  kernel.skin().jumps.filter(jump => jump / 2 < cell_count)
+}
+
+// Compares a painting of a kernel of `cell_count` cells with its skin and its starch, in the middle
+// of each cell of one round that's all one color. `color_of` reads a point of the kernel's tissue.
+// Returns how many of those cells had pigment.
 fn expect_skin(
   kernel: Kernel,
   layouts: [Tissue],
   round: Int,
+  cell_count: Int,
   color_of: fn(Point) -> TestColor,
 ) -> Int {
-  jumps = kernel.skin().jumps
+  jumps = jumps_by(kernel, cell_count)
   layout = layouts[specimen.of(kernel).layout()]
   var colored = 0
   for cell in 1 << round..2 << round {
@@ -148,12 +156,12 @@ pub fn on_kernel(spot: Spot, inside: Point) -> Point {
 
 // Compares the nearest kernels on a painting of an ear with their own skins, and returns how many
 // colored cells it saw.
-pub fn expect_ear(tab: BrowserTab, canvas: Str, cross: Cross, camera: Camera, round: Int) -> Int {
+pub fn expect_ear(tab: BrowserTab, canvas: Str, cross: Cross, camera: Camera, round: Int, cell_count: Int = 1024) -> Int {
   (kernels, layouts) = (cross.kernels(), specimen.layouts())
   scale = tab.bounding_box(css(canvas)).width / cob.stage_width
   var colored = 0
   for spot in camera.spots().filter(spot => spot.facing > 0.97 and spot.place % 20 < 16) {
-    colored += expect_skin(kernels[spot.place], layouts, round, inside => {
+    colored += expect_skin(kernels[spot.place], layouts, round, cell_count, inside => {
       point = on_kernel(spot, inside)
       tab.color_at(css(canvas), point.x * scale, point.y * scale)
     })
@@ -166,7 +174,7 @@ pub fn expect_ear(tab: BrowserTab, canvas: Str, cross: Cross, camera: Camera, ro
 pub fn expect_portrait(tab: BrowserTab, canvas: Str, kernel: Kernel) -> Int {
   box = tab.bounding_box(css(canvas))
   scale = box.width / 1.8
-  expect_skin(kernel, specimen.layouts(), 8, inside => {
+  expect_skin(kernel, specimen.layouts(), 8, 1024, inside => {
     tab.color_at(
       css(canvas),
       box.width / 2.0 + inside.x * scale,

@@ -23,6 +23,9 @@ pub fn Replay.cell_count(self) -> Cell { @count.floor().to_int_clamped(1, ripe_c
 
 pub fn Replay.wall_part(self) -> F64 { @count - @count.floor() }
 
+// The same cells without the wall that's being built, so it only changes when a cell divides.
+pub fn Replay.whole_cells(self) -> Replay { at_count(@cell_count()) }
+
 pub fn Replay.elapsed_rounds(self) -> F64 { @count.log2() }
 
 pub fn Replay.is_ripe(self) -> Bool { @cell_count() == ripe_count }

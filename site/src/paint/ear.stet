@@ -1,5 +1,6 @@
 // Paints a whole ear on the stage.
 import browser
+import ../replay { Replay }
 import ../shapes/cob { Camera, Spot }
 import ../shapes/tissue
 import ../specimen { Specimen }
@@ -15,18 +16,20 @@ const widest_copy = 66.0
 // With a `spotlight`, the kernels of every other pollen parent are in shadow.
 pub data Scene {
   camera: Camera,
+  moment: Replay,
   selected: Place? = none,
   spotlight: Size? = none,
   emptied: Set<Place> = Set(),
 }
 
+// Any `sprites` have to be showing the scene's moment.
 pub fn paint_ear(pen: Pen, scene: Scene, specimens: [Specimen], sprites: Sprites? = none) {
   paint_behind_kernels(pen, scene.camera)
   for spot in scene.camera.spots() {
     pen.save()
     move_to(pen, spot)
     if specimens.get(spot.place) is some(specimen) and not scene.emptied.has(spot.place) {
-      paint_kernel(pen, specimen, spot, sprites)
+      paint_kernel(pen, specimen, scene.moment, spot, sprites)
       if scene.spotlight is some(father) and father != specimen.kernel.father { paint_veil(pen) }
     } else {
       paint_socket(pen, spot)
@@ -66,11 +69,11 @@ fn paint_socket(pen: Pen, spot: Spot) {
   fill_shape(pen, kernel.rim)
 }
 
-fn paint_kernel(pen: Pen, specimen: Specimen, spot: Spot, sprites: Sprites?) {
+fn paint_kernel(pen: Pen, specimen: Specimen, moment: Replay, spot: Spot, sprites: Sprites?) {
   if sprites is some(sheet) and spot.width <= widest_copy {
     sheet.paint(pen, spot.place)
   } else {
-    kernel.paint_kernel(pen, specimen)
+    kernel.paint_kernel(pen, specimen, moment)
   }
 
   brightness = brightness_of(spot)

@@ -1,5 +1,6 @@
-// Paints one ripe kernel about the origin, in the units of its tissue.
+// Paints one kernel about the origin, at its ripe size and in the units of its tissue.
 import browser
+import ../replay { Replay }
 import ../rules/genes { Genes }
 import ../shapes/polygon { Point }
 import ../shapes/tissue { Tissue }
@@ -27,11 +28,14 @@ pub fn pigment_color(genes: Genes) -> Str {
 }
 
 // Each patch is the outline of the cell that the blocker left, which its descendants fill.
-pub fn paint_kernel(pen: Pen, specimen: Specimen) {
+pub fn paint_kernel(pen: Pen, specimen: Specimen, moment: Replay) {
   pen.fill_style = starch_color(specimen.kernel.genes)
   fill_shape(pen, rim)
   pen.begin_path()
-  for jump in specimen.skin.jumps { trace(pen, @layouts[specimen.layout()].outline(jump)) }
+  for jump in moment.jumps_so_far(specimen.skin) {
+    trace(pen, @layouts[specimen.layout()].outline(jump))
+  }
+
   pen.fill_style = pigment_color(specimen.kernel.genes)
   pen.fill()
   paint_roundness(pen)
@@ -59,6 +63,6 @@ pub fn paint_glint(pen: Pen, height: F64, strength: F64) {
 pub fn paint_portrait(canvas: HTMLCanvasElement, specimen: Specimen) {
   portrait = pen.fresh(canvas, 1.8)
   portrait.translate(0.9, 0.9 * F64(canvas.height) / F64(canvas.width))
-  paint_kernel(portrait, specimen)
+  paint_kernel(portrait, specimen, replay.ripe())
   paint_glint(portrait, -0.45, 0.8)
 }

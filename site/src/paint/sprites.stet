@@ -1,6 +1,7 @@
 // An ear has thousands of patches, too many to trace for each frame of a turn. So each kernel is
 // painted once on a sheet, and copied from there unless it's magnified.
 import browser
+import ../replay { Replay }
 import ../rules/ear { Place, row_count, row_length }
 import ../specimen { Specimen }
 import ./kernel
@@ -11,22 +12,37 @@ const tile_pixels = 96
 // A tile reaches this far from its kernel's center, so that no neighbor bleeds into it.
 const reach = 1.05
 
-pub type Sprites { sheet: HTMLCanvasElement }
+pub type Sprites { sheet: HTMLCanvasElement, sheet_pen: Pen, moment: Replay }
 
+// The kernels start out ripe.
 pub fn Sprites.new(specimens: [Specimen]) -> Sprites {
   sheet = document.create_element("canvas")
   sheet.width = row_length * tile_pixels
   sheet.height = row_count * tile_pixels
   sheet_pen = pen.fresh(sheet, F64(row_length) * 2.0 * reach)
-  for specimen in specimens {
-    (column, row) = tile_of(specimen.kernel.place)
-    sheet_pen.save()
-    sheet_pen.translate(F64(2 * column + 1) * reach, F64(2 * row + 1) * reach)
-    kernel.paint_kernel(sheet_pen, specimen)
-    sheet_pen.restore()
-  }
+  sprites = Sprites { sheet, sheet_pen, moment: replay.ripe() }
+  for specimen in specimens { sprites.paint_tile(specimen) }
+  sprites
+}
 
-  Sprites { sheet }
+// Goes to another moment. Only the kernels that look different then are painted again.
+pub fn Sprites.show(edit self, specimens: [Specimen], moment: Replay) {
+  if moment == @moment { return }
+  before = replace(edit @moment, moment)
+  for specimen in specimens {
+    if moment.jumps_so_far(specimen.skin) != before.jumps_so_far(specimen.skin) {
+      @paint_tile(specimen)
+    }
+  }
+}
+
+fn Sprites.paint_tile(self, specimen: Specimen) {
+  (column, row) = tile_of(specimen.kernel.place)
+  @sheet_pen.save()
+  @sheet_pen.translate(F64(2 * column + 1) * reach, F64(2 * row + 1) * reach)
+  @sheet_pen.clear_rect(-reach, -reach, 2.0 * reach, 2.0 * reach)
+  kernel.paint_kernel(@sheet_pen, specimen, @moment)
+  @sheet_pen.restore()
 }
 
 fn tile_of(place: Place) -> (Int, Int) { (place % row_length, place / row_length) }

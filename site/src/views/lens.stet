@@ -13,11 +13,10 @@ import ../words
 import ./player { player }
 import ./reading { Focus, Reading }
 
-pub view Lens(specimen: Specimen) {
+pub view Lens(specimen: Specimen, film: player) {
   var canvas: HTMLCanvasElement? = none
   var focus = Focus.whole_kernel
-  live film = player()
-  live scene = Scene { moment: @film.moment, outlined: @focus.jump() }
+  live scene = Scene { moment: film.moment, outlined: @focus.jump() }
 
   task paint {
     restart on @canvas is none, @scene
@@ -26,19 +25,19 @@ pub view Lens(specimen: Specimen) {
   }
 
   fn choose_at(event: PointerEvent) {
-    point = lens.to_tissue(pen.point_of(event, lens.width), @film.moment)
-    choose(kernel.layouts[specimen.layout()].cell_at(point, @film.moment.cell_count()))
+    point = lens.to_tissue(pen.point_of(event, lens.width), film.moment)
+    choose(kernel.layouts[specimen.layout()].cell_at(point, film.moment.cell_count()))
   }
 
   fn choose(cell: Cell?) {
     @focus = :whole_kernel
-    if cell is some(found) and @film.moment.is_born(found) {
+    if cell is some(found) and film.moment.is_born(found) {
       @focus = :reading(specimen.skin.founder_of(found) else return)
     }
   }
 
   fn choose_next(step: Int) {
-    jumps = @film.moment.jumps_so_far(specimen.skin)
+    jumps = film.moment.jumps_so_far(specimen.skin)
     if jumps.is_empty() { return }
     current = jumps.find_where(jump => @focus.jump() == jump) else (if step > 0 { -1 } else { 0 })
     @focus = :reading(jumps[(current + step).floor_mod(jumps.size)])
@@ -51,7 +50,7 @@ pub view Lens(specimen: Specimen) {
     var rng = random.new(Random.below(1_000_000))
     round = rng.choice(Set.of(jumps.map(cells.round_of)).keys()) else return
     @focus = :asking(rng.choice(jumps.filter(jump => cells.round_of(jump) == round)) else return)
-    @film.stop_at(replay.ripe())
+    film.stop_at(replay.ripe())
   }
 
   fn guess(round: Round) {
@@ -71,14 +70,14 @@ pub view Lens(specimen: Specimen) {
       on.keydown.left.prevent={choose_next(-1)}
       on.keydown.right.prevent={choose_next(1)}
     ></canvas>
-    <p class="progress">{words.progress(@film.moment, specimen.skin)}</p>
-    <Controls film={@film}/>
+    <p class="progress">{words.progress(film.moment, specimen.skin)}</p>
+    <Controls film={film}/>
     <Reading
       skin={specimen.skin}
       focus={@focus}
       on.quiz={ask()}
       on.guess={guess(value)}
-      on.rewind={@film.stop_at(replay.birth_of(value))}
+      on.rewind={film.stop_at(replay.birth_of(value))}
     />
     <FamilyTree
       specimen={specimen}

@@ -1,6 +1,6 @@
 import test_tabs { BrowserTab, css, open_tab, wait }
 import ../helpers {
-  Tint, after_test_cross, click_at, open_garden, resting_camera, telling_cells, tint_at,
+  Tint, after_test_cross, click_at, open_garden, progress, resting_camera, telling_cells, tint_at,
   tint_by_descent, tint_of,
 }
 import ../rules/garden { Garden }
@@ -23,8 +23,6 @@ fn under_lens(cell: Cell, scale: F64 = 146.0) -> Point {
   middle = specimen.layouts()[opening.layout()].center(cell)
   Point { x: 200.0 + middle.x * scale, y: 160.0 + middle.y * scale }
 }
-
-fn progress(tab: BrowserTab) -> Text { tab.texts(css(".progress"))[0] }
 
 fn story(tab: BrowserTab) -> Text { tab.texts(css(".story"))[0] }
 
@@ -101,7 +99,7 @@ test "a replay starts from one cell, can be paused and scrubbed, and stops when 
   expect progress(tab) == "Ripe: 1,024 cells, 231 colored" and tab.is_visible("Replay")
 }
 
-test "choosing another kernel stops the replay, and names that kernel's own father" {
+test "choosing another kernel keeps the replay playing, and names that kernel's own father" {
   tab = open_tab("/")
   tab.set_frame_rate(5)
   wait(2s)  // The ear rolls in first.
@@ -109,9 +107,10 @@ test "choosing another kernel stops the replay, and names that kernel's own fath
   tab.click("Replay")
   click_at(tab, "#ear", cob.stage_width, resting_camera(13).spot_of(11).at)
   expect tab.texts(css(".kernel h2")) == ["Red freckles on pearl"]
-  expect tab.is_visible("Pollen parent: Ember") and tab.is_visible("Replay")
+  expect tab.is_visible("Pollen parent: Ember") and tab.is_visible("Pause")
   tab.press_in(css("#ear"), "left")
   expect tab.texts(css(".kernel h2")) == ["Plain butter"]
+  wait(13s)
   expect progress(tab) == "Ripe: 1,024 cells, 0 colored"
 }
 

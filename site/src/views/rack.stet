@@ -4,6 +4,7 @@ import ../bench
 import ../gardener
 import ../paint/ear { Scene, paint_ear }
 import ../paint/pen
+import ../replay
 import ../rules/garden { Ear }
 import ../rules/keepsake
 import ../shapes/cob { Camera }
@@ -39,6 +40,6 @@ pub view Rack() {
 // The ears take turns, so that a long rack doesn't hold up the page.
 fn paint_thumbnail(canvas: HTMLCanvasElement, ear: Ear, position: Int) {
   await sleep(120ms * (position + 1))
-  scene = Scene { camera: Camera() }
+  scene = Scene { camera: Camera(), moment: replay.ripe() }
   paint_ear(pen.fresh(canvas, cob.stage_width), scene, specimen.all_of(ear.cross))
 }

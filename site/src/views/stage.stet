@@ -6,15 +6,17 @@ import ../bench
 import ../paint/ear { Scene, paint_ear }
 import ../paint/pen
 import ../paint/sprites { Sprites }
+import ../replay { Replay }
 import ../shapes/cob
 import ./turntable { turntable }
 
-pub view Stage() {
+pub view Stage(moment: Replay) {
   var canvas: HTMLCanvasElement? = none
   var sprites = Sprites(bench.specimens)
   live table = turntable()
   live scene = Scene {
     camera: @table.camera,
+    moment,
     selected: bench.chosen?.kernel.place,
     spotlight: bench.spotlight,
     emptied: bench.ear.picked,
@@ -26,6 +28,7 @@ pub view Stage() {
   task paint {
     restart on @canvas is none, @scene
 
+    @sprites.show(bench.specimens, moment)
     paint_ear(pen.fresh(@canvas else return, cob.stage_width), @scene, bench.specimens, @sprites)
   }
 

@@ -8,6 +8,7 @@ import ../rules/keepsake
 import ../specimen { Specimen }
 import ../words
 import ./lens { Lens }
+import ./player { player }
 import ./rack { Rack }
 import ./stage { Stage }
 import ./stove { Stove }
@@ -26,22 +27,29 @@ pub view Workbench() {
   }
   <div class="two-up workbench" class.has-rack={not gardener.garden.rack.is_empty()} tabindex="-1">
     if not gardener.garden.rack.is_empty() { <Rack/> }
-    <EarCard key={bench.ear.id} ear={bench.ear} on.pop={pop_leftovers()}/>
-    if bench.chosen is some(specimen) {
-      <KernelCard key={(bench.ear.id, bench.place)} specimen={specimen}/>
-      <Tally/>
-    } else {
-      <section class="sheet kernel">
-        <h2>"No kernels"</h2>
-        <p>
-          "The bag kept the wind out, and no pollen was carried in. Each kernel needs a grain of its own."
-        </p>
-      </section>
-    }
+    <EarAndKernel key={bench.ear.id} on.pop={pop_leftovers()}/>
+    if bench.chosen is not none { <Tally/> }
   </div>
 }
 
-view EarCard(ear: Ear, on.pop) {
+// The two share one replay, which lasts for as long as this ear is on the bench.
+view EarAndKernel(on.pop) {
+  live film = player()
+
+  <EarCard ear={bench.ear} film={@film} on.pop={on.pop()}/>
+  if bench.chosen is some(specimen) {
+    <KernelCard key={bench.place} specimen={specimen} film={@film}/>
+  } else {
+    <section class="sheet kernel">
+      <h2>"No kernels"</h2>
+      <p>
+        "The bag kept the wind out, and no pollen was carried in. Each kernel needs a grain of its own."
+      </p>
+    </section>
+  }
+}
+
+view EarCard(ear: Ear, film: player, on.pop) {
   <section class="sheet ear" aria-label="The ear">
     <header>
       <hgroup>
@@ -62,11 +70,11 @@ view EarCard(ear: Ear, on.pop) {
         </button>
       }
     </header>
-    <Stage/>
+    <Stage moment={film.moment.whole_cells()}/>
   </section>
 }
 
-view KernelCard(specimen: Specimen) {
+view KernelCard(specimen: Specimen, film: player) {
   <section class="sheet kernel" aria-label="The kernel">
     <header>
       <hgroup>
@@ -75,7 +83,7 @@ view KernelCard(specimen: Specimen) {
       </hgroup>
       if bench.ear != keepsake.last_ear { <SaveButton/> }
     </header>
-    <Lens specimen={specimen}/>
+    <Lens specimen={specimen} film={film}/>
     <p class="inference">{words.inference(specimen)}</p>
   </section>
 }

@@ -1,0 +1,184 @@
+// The replay, as the ear and the lens share it.
+import json
+import test_tabs { BrowserTab, css, open_tab, wait }
+import ../helpers {
+  after_test_cross, click_at, expect_ear, jumps_by, on_kernel, open_garden, progress,
+  resting_camera, telling_cells, tint_at, tint_by_descent,
+}
+import ../rules/cells
+import ../rules/ear { Place }
+import ../rules/garden { Garden }
+import ../rules/keepsake
+import ../shapes/cob { Camera }
+import ../shapes/polygon { Point }
+import ../specimen
+
+with test_tabs
+
+fn go_to(tab: BrowserTab, round: Int, steps: Int = 0) {
+  tab.type("Growth", "{10 * round}")
+  for _ in 0..steps { tab.click("One cell on") }
+}
+
+// How many cells the lens says that there are.
+fn cell_count(tab: BrowserTab) -> Int {
+  progress(tab).cut(':').1?.words().list()[0].replace(",", "").to_int() else panic("it counts them")
+}
+
+fn take_down(tab: BrowserTab, title: Str) { tab.click(css(".rack span", text: title)) }
+
+// Checks the near side of Gran's ear, and returns how many colored cells it saw.
+fn expect_grans_ear(tab: BrowserTab, cell_count: Int, camera: Camera = resting_camera(13)) -> Int {
+  expect_ear(tab, "#ear", keepsake.cross, camera, round: 5, cell_count: cell_count)
+}
+
+fn zoom_right_in(tab: BrowserTab, place: Place) -> Camera {
+  for _ in 0..3 { tab.click("Zoom in") }
+  wait(100ms)
+  var camera = Camera()
+  camera.magnify(cob.most_zoom, 0.0)
+  camera.approach(place, 1.0)
+  camera
+}
+
+// Checks a magnified kernel of Gran's ear, in every mark that it has or is still to get.
+fn expect_marks(tab: BrowserTab, camera: Camera, place: Place, cell_count: Int) {
+  shown = specimen.all_of(keepsake.cross)[place]
+  layout = specimen.layouts()[shown.layout()]
+  so_far = jumps_by(shown.kernel, cell_count)
+  for cell in telling_cells(shown.skin.jumps) {
+    inside = layout.center(cell)
+    if inside.x.hypot(inside.y) > 0.8 { continue }  // Neighbors overlap the rim.
+    expect tint_at(tab, "#ear", cob.stage_width, on_kernel(camera.spot_of(place), inside))
+      == tint_by_descent(cell, so_far)
+  }
+}
+
+test "the ear has just the color of the jumps so far, whichever way the replay is moved" {
+  set_time_limit(120s)
+  tab = open_garden(Garden(0))
+  seen = [(0, 0), (2, 1), (5, 3), (3, 0), (10, 0)].map(((round, steps)) => {
+    go_to(tab, round, steps: steps)
+    expect_grans_ear(tab, (1 << round) + steps)
+  })
+
+  expect 0 == seen[0] < seen[1] < seen[3] < seen[2] == seen[4]
+}
+
+test "the far side of the ear is at the same moment when it's turned into view" {
+  set_time_limit(120s)
+  tab = open_garden(Garden(0))
+  go_to(tab, 4)
+  var camera = resting_camera(13)
+  for _ in 0..4 {
+    tab.click("Turn down")
+    camera.roll(2.0 * cob.row_angle)
+  }
+
+  expect expect_grans_ear(tab, 16, camera: camera) > 0
+}
+
+test "a playing replay grows the ear, and Pause stops it with the lens" {
+  set_time_limit(120s)
+  tab = open_garden(Garden(0))
+  tab.set_frame_rate(5)
+  tab.click("Replay")
+  wait(4s)
+  tab.click("Pause")
+  wait(2s)
+  expect cell_count(tab) == 10 and expect_grans_ear(tab, 10) > 0
+}
+
+test "rewinding to a jump leaves that one band on the ringed kernel, and the quiz ripens it" {
+  set_time_limit(120s)
+  tab = open_garden(Garden(0))
+  camera = zoom_right_in(tab, 13)
+  in_band = Point { x: 200.0 + 0.17 * 146.0, y: 160.0 - 0.55 * 146.0 }
+  click_at(tab, "#lens", 400.0, in_band)
+  tab.click("Rewind to that jump")
+  expect progress(tab) == "Round 3: 7 cells, 1 colored"
+  expect jumps_by(keepsake.cross.kernels()[13], 7) == [12]
+  expect_marks(tab, camera, 13, 7)
+  tab.click("One cell back")
+  expect progress(tab) == "Round 3: 6 cells, 0 colored"
+  expect_marks(tab, camera, 13, 6)
+  tab.click("Test my eye")
+  expect_marks(tab, camera, 13, 1024)
+}
+
+test "another kernel, a turn, a zoom and a father's light all keep the moment" {
+  set_time_limit(120s)
+  tab = open_garden(Garden(0))
+  go_to(tab, 7)
+  expect progress(tab) == "Round 7: 128 cells, 27 colored"
+  tab.press_in(css("#ear"), "right")
+  expect tab.texts(css(".kernel h2")) == ["Purple freckles on pearl"]
+  expect progress(tab) == "Round 7: 128 cells, 4 colored"
+  tab.click("Turn down")
+  camera = zoom_right_in(tab, 14)
+  expect_marks(tab, camera, 14, 128)
+  for father in ["Ember", "Harlequin"] {
+    tab.click(father)
+    expect progress(tab) == "Round 7: 128 cells, 4 colored"
+  }
+
+  expect_marks(tab, camera, 14, 128)  // It's Harlequin's, so it's out of the shadow again.
+}
+
+test "a playing replay keeps its pace whatever else is done on the bench" {
+  set_time_limit(120s)
+  tab = open_garden(after_test_cross(5))
+  tab.set_frame_rate(5)
+  take_down(tab, "Sleeping Pearl × 3 plants")
+  is_busy = each(false, true)
+  tab.click("Replay")
+  counts = ["Turn down", "Zoom in", "Moonshine", "Save seed", css("#ear")].map(target => {
+    if is_busy { tab.click(target) }
+    wait(1s)
+    cell_count(tab)
+  })
+
+  // The cells double every 1.2 seconds.
+  expect counts == [1, 3, 5, 10, 17] and tab.is_visible("Pause")
+}
+
+type Arrival = from_the_rack | after_popping | after_a_reload | from_another_screen
+
+test "an ear comes to the bench ripe and paused" {
+  set_time_limit(120s)
+
+  // With one ear on the rack, each of these ways leads to Gran's.
+  var garden = after_test_cross(5)
+  for _ in 0..3 { garden.pop_ear(garden.rack[0].id) }
+  tab = open_garden(garden)
+  tab.set_frame_rate(5)
+  arrival = each(Arrival.all)
+  if arrival is :from_the_rack | :after_popping { take_down(tab, "Buttercup, open to the wind") }
+  tab.click("Replay")
+  wait(2s)
+  expect cell_count(tab) == 3
+  match arrival {
+    :from_the_rack => take_down(tab, "Gran’s last ear")
+    :after_popping => for label in ["Pop the leftovers", "Light the stove", "Done"] {
+      tab.click(label)
+    }
+    :after_a_reload => tab.reload()
+    :from_another_screen => for label in ["Notebook", "Bench"] { tab.click(label) }
+  }
+
+  expect progress(tab).starts_with("Ripe") and tab.is_visible("Replay")
+  expect tab.texts(css(".ear h2")) == ["Gran’s last ear"] and expect_grans_ear(tab, 1024) > 0
+}
+
+test "the rack, the tally and the kernel's description stay ripe, and nothing is saved" {
+  set_time_limit(120s)
+  garden = after_test_cross(5)
+  tab = open_garden(garden)
+  go_to(tab, 0)
+  wait(1s)
+  expect expect_ear(tab, ".rack li:last-child canvas", keepsake.cross, Camera(), round: 3) > 0
+  expect tab.texts(css(".tally td"))[..6] == ["Harlequin", "146", "46", "36", "46", "18"]
+  expect tab.texts(css(".kernel h2")) == ["Purple patches on pearl"]
+  expect tab.has_text(css(".inference"), "a single dose of the activator")
+  expect tab.stored(:local, "garden") == json.encode(garden)
+}
