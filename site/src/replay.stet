@@ -43,6 +43,8 @@ pub fn Replay.jumps_so_far(self, skin: Skin) -> List<Cell> {
   skin.jumps.filter(jump => @is_born(jump))
 }
 
+pub fn Replay.shows_color(self, skin: Skin) -> Bool { skin.jumps.any(jump => @is_born(jump)) }
+
 // How many of the cells that are alive now have color.
 pub fn Replay.colored_count(self, skin: Skin) -> Int {
   List.filled_by(@cell_count(), i => @cell_count() + i).count(cell => skin.is_colored(cell))

@@ -1,6 +1,7 @@
-// Counts an ear's kernels by pollen parent and by pattern.
+// Counts an ear's kernels by pollen parent, by pattern, and by whether they show color yet.
 import fields
-import ./rules/ear { Cross }
+import ./replay { Replay }
+import ./rules/ear { Cross, Place }
 import ./rules/marks { Pattern }
 import ./specimen { Specimen }
 
@@ -36,4 +37,14 @@ pub fn rows(cross: Cross, specimens: [Specimen]) -> List<Row> {
 
 fn count(specimens: [Specimen], father: Size, pattern: Pattern) -> Int {
   specimens.count(it => it.kernel.father == father and marks.pattern_of(it.skin) == pattern)
+}
+
+pub data ColorCount { colored: Int, kernels: Int }
+
+// Counts the kernels that are still on the ear, and those of them that show color at this moment.
+pub fn color_count(specimens: [Specimen], picked: Set<Place>, moment: Replay) -> ColorCount {
+  ColorCount {
+    colored: specimens.count(it => not picked.has(it.kernel.place) and moment.shows_color(it.skin)),
+    kernels: specimens.count(it => not picked.has(it.kernel.place)),
+  }
 }

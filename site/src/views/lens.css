@@ -14,7 +14,6 @@ canvas { display: block; width: 100%; cursor: crosshair; outline-offset: -3px; b
 
 .controls { display: flex; align-items: center; gap: 0.25rem; padding: 0.4rem 0.6rem 0.6rem }
 .controls input { flex: 1; min-width: 0 }
-.play { min-width: 6rem }
 
 figure { margin: 0 }
 figcaption { margin: 0; padding: 0.1rem 0.5rem 0.5rem; text-align: center; font-size: 0.75rem; color: inherit; opacity: 0.8 }

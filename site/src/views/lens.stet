@@ -10,7 +10,7 @@ import ../replay { Replay }
 import ../rules/cells { Cell, Round }
 import ../specimen { Specimen }
 import ../words
-import ./player { player }
+import ./player { PlayButton, player }
 import ./reading { Focus, Reading }
 
 pub view Lens(specimen: Specimen, film: player) {
@@ -121,15 +121,7 @@ view Controls(film: player) {
   live tenths = (film.moment.elapsed_rounds() * 10.0).round().to_int_clamped(0, 100)
 
   <div class="controls">
-    <button class="play" on.click={film.toggle()}>
-      if film.is_playing {
-        <Icon name={icons.pause}/>
-        "Pause"
-      } else {
-        <Icon name={icons.play}/>
-        if film.moment.is_ripe() { "Replay" } else { "Play" }
-      }
-    </button>
+    <PlayButton film={film}/>
     <button class="icon ghost" aria-label="One cell back" on.click={film.step_back()}>
       <Icon name={icons.step_back}/>
     </button>

@@ -1,4 +1,5 @@
 // Plays, pauses and steps a replay.
+import icons { Icon }
 import ../replay { Replay }
 import ./frames { Stopwatch }
 
@@ -31,4 +32,14 @@ pub helper player() {
   pub fn step_back() { stop_at(replay.at_count(@moment.cell_count() - 1)) }
 
   pub fn step_on() { stop_at(replay.at_count(@moment.cell_count() + 1)) }
+}
+
+// A `subject` follows the verb, as in "Pause the ear".
+pub view PlayButton(film: player, subject: Str? = none) {
+  verb = if film.is_playing { "Pause" } else if film.moment.is_ripe() { "Replay" } else { "Play" }
+
+  <button class.has-subject={subject is not none} on.click={film.toggle()}>
+    <Icon name={if film.is_playing { icons.pause } else { icons.play }}/>
+    if subject is some(noun) { "{verb} {noun}" } else { {verb} }
+  </button>
 }

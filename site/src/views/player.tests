@@ -2,8 +2,8 @@
 import json
 import test_tabs { BrowserTab, css, open_tab, wait }
 import ../helpers {
-  after_test_cross, click_at, expect_ear, jumps_by, on_kernel, open_garden, progress,
-  resting_camera, telling_cells, tint_at, tint_by_descent,
+  after_test_cross, click_at, expect_ear, expect_portrait, jumps_by, on_kernel, open_garden, plant,
+  progress, resting_camera, telling_cells, tint_at, tint_by_descent,
 }
 import ../rules/cells
 import ../rules/ear { Place }
@@ -23,6 +23,10 @@ fn go_to(tab: BrowserTab, round: Int, steps: Int = 0) {
 // How many cells the lens says that there are.
 fn cell_count(tab: BrowserTab) -> Int {
   progress(tab).cut(':').1?.words().list()[0].replace(",", "").to_int() else panic("it counts them")
+}
+
+fn expect_count(tab: BrowserTab, colored: Int, kernels: Int = 280) {
+  expect tab.texts(css(".color-count")) == ["{colored} of {kernels} kernels show color"]
 }
 
 fn take_down(tab: BrowserTab, title: Str) { tab.click(css(".rack span", text: title)) }
@@ -99,11 +103,14 @@ test "rewinding to a jump leaves that one band on the ringed kernel, and the qui
   expect progress(tab) == "Round 3: 7 cells, 1 colored"
   expect jumps_by(keepsake.cross.kernels()[13], 7) == [12]
   expect_marks(tab, camera, 13, 7)
+  expect_count(tab, 66)
   tab.click("One cell back")
   expect progress(tab) == "Round 3: 6 cells, 0 colored"
   expect_marks(tab, camera, 13, 6)
+  expect_count(tab, 58)
   tab.click("Test my eye")
   expect_marks(tab, camera, 13, 1024)
+  expect_count(tab, 234)
 }
 
 test "another kernel, a turn, a zoom and a father's light all keep the moment" {
@@ -120,6 +127,7 @@ test "another kernel, a turn, a zoom and a father's light all keep the moment" {
   for father in ["Ember", "Harlequin"] {
     tab.click(father)
     expect progress(tab) == "Round 7: 128 cells, 4 colored"
+    expect_count(tab, 232)
   }
 
   expect_marks(tab, camera, 14, 128)  // It's Harlequin's, so it's out of the shadow again.
@@ -181,4 +189,95 @@ test "the rack, the tally and the kernel's description stay ripe, and nothing is
   expect tab.texts(css(".kernel h2")) == ["Purple patches on pearl"]
   expect tab.has_text(css(".inference"), "a single dose of the activator")
   expect tab.stored(:local, "garden") == json.encode(garden)
+}
+
+test "the line by Gran's ear counts the kernels that show color, while the tally stays ripe" {
+  set_time_limit(120s)
+  tab = open_tab("/")
+  tab.set_frame_rate(5)
+  expect_count(tab, 234)
+  for (round, colored) in [(0, 0), (1, 9), (3, 75), (6, 136), (7, 232)] {
+    go_to(tab, round)
+    expect_count(tab, colored)
+    expect tab.texts(css(".tally td"))[..6] == ["Harlequin", "146", "46", "36", "46", "18"]
+  }
+}
+
+test "a kernel that's saved in mid-replay leaves both numbers, and is ripe in the tin" {
+  set_time_limit(120s)
+  garden = after_test_cross(5)
+  tab = open_garden(garden)
+  take_down(tab, "Sleeping Pearl × 3 plants")
+  expect_count(tab, 55)
+  go_to(tab, 3)
+  expect_count(tab, 34)
+  tab.click("Save seed")
+  expect_count(tab, 33, kernels: 279)
+  expect cell_count(tab) == 8
+
+  kernels = garden.rack[0].cross.kernels()
+  poppy = kernels.first_where(it => not it.skin().jumps.is_empty()) else panic("it has one")
+  socket = resting_camera(poppy.place).spot_of(poppy.place).at
+  for round in [0, 10, 3] {
+    go_to(tab, round)
+    expect tint_at(tab, "#ear", cob.stage_width, socket) == :other
+  }
+
+  tab.click("Garden")
+  expect tab.has_text(css(".saved"), "Poppy")
+    and tab.has_text(css(".saved"), "Purple patches on cream")
+  expect expect_portrait(tab, ".saved canvas", poppy) > 0
+  tab.click("Bench")
+  expect_count(tab, 54, kernels: 279)
+  expect progress(tab).starts_with("Ripe")
+}
+
+test "a plain ear shows no color at any moment, and replaying saves nothing" {
+  set_time_limit(120s)
+  tab = open_garden(after_test_cross(5))
+  tab.set_frame_rate(4)
+  saved = tab.stored(:local, "garden")
+  tab.click("Replay")
+  wait(2s)
+  take_down(tab, "Moonshine, open to the wind")
+  wait(1s)
+  expect progress(tab).starts_with("Ripe")
+  tab.click("Replay")
+  for _ in 0..52 {
+    expect_count(tab, 0)
+    wait(250ms)
+  }
+
+  expect progress(tab).starts_with("Ripe") and tab.stored(:local, "garden") == saved
+}
+
+test "a cob that grew no kernels, or has had them all saved, has no count" {
+  set_time_limit(120s)
+  var garden = Garden(0)
+  expect garden.sow_packet(:moonshine)
+  garden.bed.set_bagged(0, each(true, false))
+  garden.harvest()
+  ear = garden.rack[0]
+  for kernel in ear.cross.kernels() { expect garden.pick(ear.id, kernel.place) is not none }
+  tab = open_garden(garden)
+  expect tab.is_visible(css(".color-count")) and tab.is_visible("Replay the ear")
+  tab.click(css(".rack li:first-child button"))
+  expect not tab.is_visible(css(".color-count")) and not tab.is_visible("Replay the ear")
+}
+
+test "on a phone, the replay is started and paused with all of the ear in view" {
+  set_time_limit(120s)
+  tab = open_garden(Garden(0))
+  tab.set_frame_rate(5)
+  (width, height) = each((390, 660), (320, 480))
+  tab.resize(width, height)
+  tab.click("Replay the ear")
+  expect_count(tab, 0)
+  wait(4s)
+  tab.click("Pause the ear")
+  wait(1s)
+  expect cell_count(tab) == 10 and tab.is_visible("Play the ear") and tab.is_visible("Play")
+  for box in tab.bounding_boxes(css("#ear, .color-count, .growth button")) {
+    expect box.y >= 0.0 and box.y + box.height <= F64(height) and box.x + box.width <= F64(width)
+  }
 }

@@ -6,9 +6,10 @@ import ../gardener
 import ../rules/garden { Ear }
 import ../rules/keepsake
 import ../specimen { Specimen }
+import ../tally as counts
 import ../words
 import ./lens { Lens }
-import ./player { player }
+import ./player { PlayButton, player }
 import ./rack { Rack }
 import ./stage { Stage }
 import ./stove { Stove }
@@ -50,6 +51,9 @@ view EarAndKernel(on.pop) {
 }
 
 view EarCard(ear: Ear, film: player, on.pop) {
+  live moment = film.moment.whole_cells()
+  live count = counts.color_count(bench.specimens, ear.picked, @moment)
+
   <section class="sheet ear" aria-label="The ear">
     <header>
       <hgroup>
@@ -70,7 +74,13 @@ view EarCard(ear: Ear, film: player, on.pop) {
         </button>
       }
     </header>
-    <Stage moment={film.moment.whole_cells()}/>
+    <Stage moment={@moment}/>
+    if @count.kernels > 0 {
+      <div class="growth">
+        <p class="color-count">"{@count.colored} of {@count.kernels} kernels show color"</p>
+        <PlayButton film={film} subject="the ear"/>
+      </div>
+    }
   </section>
 }
 
