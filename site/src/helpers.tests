@@ -156,7 +156,14 @@ pub fn on_kernel(spot: Spot, inside: Point) -> Point {
 
 // Compares the nearest kernels on a painting of an ear with their own skins, and returns how many
 // colored cells it saw.
-pub fn expect_ear(tab: BrowserTab, canvas: Str, cross: Cross, camera: Camera, round: Int, cell_count: Int = 1024) -> Int {
+pub fn expect_ear(
+  tab: BrowserTab,
+  canvas: Str,
+  cross: Cross,
+  camera: Camera,
+  round: Int,
+  cell_count: Int = 1024,
+) -> Int {
   (kernels, layouts) = (cross.kernels(), specimen.layouts())
   scale = tab.bounding_box(css(canvas)).width / cob.stage_width
   var colored = 0

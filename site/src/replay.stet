@@ -1,6 +1,6 @@
 // How far a replay of a kernel's growth has got. The cells divide in the order of their numbers, so
 // when there are n of them, they're cells n to 2n - 1, and cell n is the next to divide.
-import ./rules/cells { Cell, Round, ripe_count, rounds }
+import ./rules/cells { Cell, Round, descends, ripe_count, rounds }
 import ./rules/skin { Skin }
 
 const seconds_per_round = 1.2
@@ -40,10 +40,42 @@ pub fn Replay.later(self, seconds: F64) -> Replay {
 }
 
 pub fn Replay.jumps_so_far(self, skin: Skin) -> List<Cell> {
+  spec count = @cell_count()
+
+  // A jump has happened once its cell's mother has divided.
+  claim every jump in skin.jumps { result.has(jump) == (jump / 2 < count) }
+  claim every jump in result { skin.jumps.has(jump) }
+
+  // The ear paints these jumps' patches, and the lens the living cells that have color. They agree.
+  claim every cell in count..2 * count {
+    skin.is_colored(cell) == result.any(jump => descends(cell, jump))
+  }
+
   skin.jumps.filter(jump => @is_born(jump))
 }
 
-pub fn Replay.shows_color(self, skin: Skin) -> Bool { skin.jumps.any(jump => @is_born(jump)) }
+pub fn Replay.shows_color(self, skin: Skin) -> Bool {
+  spec count = @cell_count()
+  claim result == any cell in count..2 * count { skin.is_colored(cell) }
+
+  prove every jump in skin.jumps {
+    not @is_born(jump) or any cell in count..2 * count { skin.is_colored(cell) }
+  } by {
+    if @is_born(jump) { color_lives_on(skin, jump, count) }
+  }
+
+  skin.jumps.any(jump => @is_born(jump))
+}
+
+// A colored cell that has been born is either alive, or has left a colored daughter.
+proof fn color_lives_on(skin: Skin, born: Cell, count: Cell) {
+  require skin.is_colored(born) and born < 2 * count and count <= ripe_count
+  claim any cell in count..2 * count { skin.is_colored(cell) }
+
+  decreases 2 * ripe_count - born
+
+  if born < count { color_lives_on(skin, 2 * born, count) }
+}
 
 // How many of the cells that are alive now have color.
 pub fn Replay.colored_count(self, skin: Skin) -> Int {

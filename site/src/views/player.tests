@@ -5,7 +5,6 @@ import ../helpers {
   after_test_cross, click_at, expect_ear, expect_portrait, jumps_by, on_kernel, open_garden, plant,
   progress, resting_camera, telling_cells, tint_at, tint_by_descent,
 }
-import ../rules/cells
 import ../rules/ear { Place }
 import ../rules/garden { Garden }
 import ../rules/keepsake
