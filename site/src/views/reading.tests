@@ -1,7 +1,10 @@
 // The quiz, taken by looking at the page and counting.
-import test_tabs { BrowserTab, TestColor, css }
-import ../helpers { open_garden, tint_of }
+import test_tabs { BoundingBox, BrowserTab, TestColor, css, wait }
+import ../helpers { click_at, open_garden, resting_camera, tint_of }
 import ../rules/garden { Garden }
+import ../rules/keepsake
+import ../shapes/cob
+import ../specimen
 
 with test_tabs
 
@@ -71,4 +74,51 @@ test "each small mark of Gran's first kernel shows as many cells as its round sa
 
   expect marks.map(mark => mark.0).sorted() == [3, 5, 6, 6, 7, 7, 7, 8, 9, 9, 9, 9, 10, 10, 10]
   expect marks.filter_map(mark => mark.1).sorted() == [1, 1, 1, 2, 2, 2, 2, 4, 8, 8, 8, 16, 16]
+}
+
+// Each layout puts the cells in other places. These kernels are thick with marks, purple or red.
+test "on a phone, counting cells gives the round of a small mark on any kernel" {
+  set_time_limit(300s)
+  layout = each(0..specimen.layouts().size)
+  near_side = specimen.all_of(keepsake.cross).filter(it => {
+    it.layout() == layout and resting_camera(13).spot_of(it.kernel.place).facing > 0.5
+  })
+
+  thickest = near_side.max_by(it => it.skin.jumps.size) else panic("each layout is in sight")
+  tab = open_garden(Garden(0))
+  click_at(tab, "#ear", cob.stage_width, resting_camera(13).spot_of(thickest.kernel.place).at)
+  expect tab.has_text(css(".story"), "{thickest.skin.jumps.size} jumps left")
+  tab.resize(390, 800)
+  var counted = Set<Int>()
+  while counted.size < 3 {
+    tab.click("Test my eye")
+    tab.click("Round 0")
+    round = true_round(tab)
+    if round < 6 or counted.has(round) { continue }
+    expect count_cells(tab) == 1 << (10 - round)
+    counted.add(round)
+  }
+}
+
+test "the question says to count, with the whole kernel and the enlarged mark in view beside it" {
+  set_time_limit(120s)
+  tab = open_garden(Garden(0))
+  (width, height) = each((1280, 720), (390, 660), (320, 568))
+  tab.resize(width, height)
+  tab.click("Test my eye")
+  wait(100ms)
+  expect tab.has_text(
+    css(".story"),
+    "Its cells are what count: one for round 10, and twice as many for each round earlier.",
+  )
+
+  // A ripe kernel takes up the middle 63% of the lens.
+  lens = tab.bounding_box(css("#lens"))
+  kernel = BoundingBox { ..lens, x: lens.x + 0.185 * lens.width, width: 0.63 * lens.width }
+  (glass, close_up) = (tab.bounding_box(css(".glass")), tab.bounding_box(css("#close-up")))
+  expect not kernel.overlaps(close_up)
+  for box in [kernel, close_up, tab.bounding_box(css(".story")), tab.bounding_box("Round 10")] {
+    expect glass.x <= box.x and box.x + box.width <= glass.x + glass.width <= F64(width)
+    expect 0.0 <= box.y and box.y + box.height <= F64(height)
+  }
 }
