@@ -49,7 +49,9 @@ keeps its text in the browser's storage as `garden.unread`.
 "Test my eye" asks in which round a mark's blocker jumped, and only the exact round is right. Cells
 are what count: one for round 10, and twice as many for each round earlier. While it asks, and once
 it's answered, the mark is shown enlarged beside the whole kernel, where up to 16 cells can be
-counted by eye. That picture is always of the ripe mark, even if the replay is moved.
+counted by eye. Only its own cells have walls and their full color there. A small mark whose cells
+are slivers is also stretched sideways. That picture is always of the ripe mark, even if the replay
+is moved.
 
 ## What the owner has settled
 

@@ -53,6 +53,26 @@ pub proof fn patch_size_counts_descendants(ancestor: Cell, ripe: Cell) {
   claim descends(ripe, ancestor) == (ancestor * size <= ripe < ancestor * size + size)
 }
 
+pub fn ripe_descendants(ancestor: Cell) -> List<Cell> {
+  claim every cell: Cell {
+    result.has(cell) == (cell >= ripe_count and descends(cell, ancestor))
+  }
+
+  // There's one for round 10, and twice as many for each round earlier.
+  claim result.size == 1 << (rounds - round_of(ancestor))
+
+  size = patch_size(ancestor)
+  first = ancestor * size
+  run: List<Cell> = List.filled_by(size, i => first + i)
+  prove every cell in ripe_count..2 * ripe_count {
+    not descends(cell, ancestor) or run[cell - first] == cell
+  } by {
+    patch_size_counts_descendants(ancestor, cell)
+  }
+
+  run
+}
+
 pub proof fn earlier_jumps_leave_broader_patches(early: Cell, late: Cell) {
   claim (round_of(early) < round_of(late)) == (patch_size(early) > patch_size(late))
 }

@@ -10,6 +10,13 @@
 
 canvas { display: block; width: 100%; cursor: crosshair; outline-offset: -3px; border-radius: inherit }
 
+/* In the quiz, the lens gives up its empty sides and a third of its size to the enlarged mark. */
+#pictures, .whole { border-radius: inherit }
+.quiz { display: grid; grid-template-columns: 45% 54%; align-items: center; padding-block: 1% 0.3rem }
+.quiz .whole { overflow: hidden }
+.quiz #lens { width: 144%; max-width: none; margin-inline: -22% }
+#close-up { cursor: auto; background: #1d120d }
+
 .progress { margin: 0; text-align: center; font-size: 0.85rem; font-variant-numeric: tabular-nums }
 
 .controls { display: flex; align-items: center; gap: 0.25rem; padding: 0.4rem 0.6rem 0.6rem }

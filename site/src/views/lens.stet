@@ -2,12 +2,14 @@
 import browser
 import icons { Icon }
 import random
+import ../paint/close_up as enlarged { paint_close_up }
 import ../paint/family_tree { paint_family_tree }
 import ../paint/kernel
 import ../paint/lens { Scene, paint_lens }
 import ../paint/pen
 import ../replay { Replay }
 import ../rules/cells { Cell, Round }
+import ../shapes/close_up
 import ../specimen { Specimen }
 import ../words
 import ./player { PlayButton, player }
@@ -22,6 +24,14 @@ pub view Lens(specimen: Specimen, film: player) {
     restart on @canvas is none, @scene
 
     paint_lens(pen.fresh(@canvas else return, lens.width), specimen, @scene)
+  }
+
+  // The enlarged mark pushes the question down. If they don't both fit, the pictures come first.
+  task show_question {
+    run while @focus is :asking(_)
+
+    await next_draw()
+    for id in ["reading", "pictures"] { Window.scroll_into_view(id) }
   }
 
   fn choose_at(event: PointerEvent) {
@@ -58,18 +68,23 @@ pub view Lens(specimen: Specimen, film: player) {
   }
 
   <div class="glass dark">
-    <canvas
-      id="lens"
-      width="800"
-      height="640"
-      tabindex="0"
-      role="application"
-      aria-label="The kernel, magnified. The left and right arrows choose a mark."
-      on.mount={@canvas = element}
-      on.pointerup={choose_at(event)}
-      on.keydown.left.prevent={choose_next(-1)}
-      on.keydown.right.prevent={choose_next(1)}
-    ></canvas>
+    <div id="pictures" class.quiz={@focus.quizzed() is not none}>
+      <div class="whole">
+        <canvas
+          id="lens"
+          width="800"
+          height="640"
+          tabindex="0"
+          role="application"
+          aria-label="The kernel, magnified. The left and right arrows choose a mark."
+          on.mount={@canvas = element}
+          on.pointerup={choose_at(event)}
+          on.keydown.left.prevent={choose_next(-1)}
+          on.keydown.right.prevent={choose_next(1)}
+        ></canvas>
+      </div>
+      if @focus.quizzed() is some(jump) { <CloseUp key={jump} specimen={specimen} jump={jump}/> }
+    </div>
     <p class="progress">{words.progress(film.moment, specimen.skin)}</p>
     <Controls film={film}/>
     <Reading
@@ -86,6 +101,17 @@ pub view Lens(specimen: Specimen, film: player) {
       on.choose={choose(value)}
     />
   </div>
+}
+
+view CloseUp(specimen: Specimen, jump: Cell) {
+  <canvas
+    id="close-up"
+    width="660"
+    height="1200"
+    role="img"
+    aria-label="The outlined mark, ripe and enlarged"
+    on.mount={paint_close_up(pen.fresh(element, close_up.width), specimen, jump)}
+  ></canvas>
 }
 
 view FamilyTree(specimen: Specimen, scene: Scene, is_covered: Bool, on.choose: Cell?) {

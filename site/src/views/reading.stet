@@ -16,8 +16,13 @@ pub fn Focus.jump(self) -> Cell? {
   }
 }
 
+// The mark that the quiz is asking about, or has just had an answer for.
+pub fn Focus.quizzed(self) -> Cell? {
+  if self is :asking(jump) | :answered(jump, _) { jump } else { none }
+}
+
 pub view Reading(skin: Skin, focus: Focus, on.quiz, on.guess: Round, on.rewind: Cell) {
-  <div class="reading" tabindex="-1">
+  <div id="reading" class="reading" tabindex="-1">
     <p class="story" role="status">
       match focus {
         :whole_kernel => {
@@ -27,7 +32,7 @@ pub view Reading(skin: Skin, focus: Focus, on.quiz, on.guess: Round, on.rewind: 
         :reading(jump) => "{words.story_of(jump)}"
         :asking(
           _
-        ) => "In which round did the outlined mark’s blocker jump? Round 1 colors half of the kernel, and round 10 one cell."
+        ) => "In which round did the outlined mark’s blocker jump? Its cells are what count: one for round 10, and twice as many for each round earlier."
         :answered(jump, guess) => {
           <b>{words.verdict(jump, guess)}</b>
           " {words.story_of(jump)}"

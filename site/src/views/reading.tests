@@ -1,9 +1,11 @@
 // The quiz, taken by looking at the page and counting.
 import test_tabs { BoundingBox, BrowserTab, TestColor, css, wait }
-import ../helpers { click_at, open_garden, resting_camera, tint_of }
+import ../helpers { click_at, open_garden, progress, resting_camera, tint_by_descent, tint_of }
 import ../rules/garden { Garden }
 import ../rules/keepsake
+import ../shapes/close_up
 import ../shapes/cob
+import ../shapes/polygon { Point }
 import ../specimen
 
 with test_tabs
@@ -115,10 +117,47 @@ test "the question says to count, with the whole kernel and the enlarged mark in
   // A ripe kernel takes up the middle 63% of the lens.
   lens = tab.bounding_box(css("#lens"))
   kernel = BoundingBox { ..lens, x: lens.x + 0.185 * lens.width, width: 0.63 * lens.width }
-  (glass, close_up) = (tab.bounding_box(css(".glass")), tab.bounding_box(css("#close-up")))
-  expect not kernel.overlaps(close_up)
-  for box in [kernel, close_up, tab.bounding_box(css(".story")), tab.bounding_box("Round 10")] {
+  (glass, mark) = (tab.bounding_box(css(".glass")), tab.bounding_box(css("#close-up")))
+  expect not kernel.overlaps(mark)
+  for box in [kernel, mark, tab.bounding_box(css(".story")), tab.bounding_box("Round 10")] {
     expect glass.x <= box.x and box.x + box.width <= glass.x + glass.width <= F64(width)
     expect 0.0 <= box.y and box.y + box.height <= F64(height)
   }
+}
+
+test "where marks touch, only the asked one's cells have full color, even in a rewound replay" {
+  set_time_limit(300s)
+  tab = open_garden(Garden(0))
+  tab.press_in(css("#ear"), "left")
+  shown = specimen.all_of(keepsake.cross)[12]
+  layout = specimen.layouts()[shown.layout()]
+  var others_seen = 0
+  for _ in 0..6 {
+    for label in ["Test my eye", "Round 0", "Rewind to that jump"] { tab.click(label) }
+
+    // Rewinding stops just after the jump's mother has divided. No two jumps here are sisters.
+    [jump] = shown.skin.jumps.filter(it => progress(tab).contains(": {it / 2 + 1} cells,"))
+      else panic("one jump has just happened")
+    frame = close_up.frame_of(layout, jump)
+    scale = tab.bounding_box(css("#close-up")).width / close_up.width
+    for cell in 1024..2048 {
+      at = frame.place(layout.center(cell))
+      if not (0.0 < at.x < close_up.width and 0.0 < at.y < close_up.height) { continue }
+      is_own = tint_by_descent(cell, [jump]) == :purple
+      expect is_full_color(tab.color_at(css("#close-up"), at.x * scale, at.y * scale)) == is_own
+      if not is_own and shown.skin.is_colored(cell) { others_seen += 1 }
+    }
+  }
+
+  expect others_seen > 0
+}
+
+test "choosing a mark on the kernel beside the enlarged one ends the quiz" {
+  set_time_limit(120s)
+  tab = open_garden(Garden(0))
+  expect not tab.is_visible(css("#close-up"))
+  tab.click("Test my eye")
+  expect tab.is_visible(css("#close-up"))
+  click_at(tab, "#lens", 400.0, Point { x: 200.0 + 0.17 * 146.0, y: 160.0 - 0.55 * 146.0 })
+  expect tab.has_text(css(".story"), "This broad patch") and not tab.is_visible(css("#close-up"))
 }
