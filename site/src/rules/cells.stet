@@ -66,8 +66,6 @@ pub fn ripe_descendants(ancestor: Cell) -> List<Cell> {
   run: List<Cell> = List.filled_by(size, i => first + i)
   prove every cell in ripe_count..2 * ripe_count {
     not descends(cell, ancestor) or run[cell - first] == cell
-  } by {
-    patch_size_counts_descendants(ancestor, cell)
   }
 
   run
