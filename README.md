@@ -75,6 +75,12 @@ These are proved of every kernel and every cross:
 - A broad patch means that the activator came in the pollen alone, and a streak that it came from
   just one parent. When the lens says either of those, it's true.
 - A skin that's handed to a painting, the lens or the tally is the one that its kernel's genes grew.
+- At every moment of a replay, the jumps that a kernel on the ear is painted from are exactly those
+  so far, and their descendants are exactly the living cells that the lens colors. The count under
+  the ear is of just the kernels that have such a cell and haven't been saved. That the page gives
+  the ear, the count and the lens the same moment is only tested.
+- The list of cells that the quiz enlarges is exactly its jump's ripe descendants: one for round 10,
+  and twice as many for each round earlier. Painting them is only tested.
 
 And these of every garden:
 
@@ -108,8 +114,13 @@ ear or kernel that it's beside. So these are only tested:
   fathers.
 - The drawings. Tests check that a cell's outline holds its descendants and no others. They compare
   sample pixels with the cells that should be colored, on Gran's ear and grown ones, the rack, the
-  lens when ripe and in mid-replay, the family tree, and the portraits in the tin, at the fair and
-  in the notebook. In the pan they only see that the leftovers are there.
+  lens, the family tree, and the portraits in the tin, at the fair and in the notebook. Gran's ear
+  and the lens are also compared in mid-replay. In the pan they only see that the leftovers are
+  there.
+- What keeps a replay's moment and what ripens it, and that replaying leaves the saved garden alone.
+- That the quiz's cells can be counted. Tests count them from the pixels, on a phone too, and check
+  that every mark that a kernel could have fits the picture, with room for each cell if it has up to
+  16.
 - That a click chooses the kernel or the cell that's painted there, and that the ear follows a drag,
   a pinch and a flick. A plain wheel scrolls the page, and leaves the ear alone.
 - The page's figures and controls, the father that the lens names, which ears deserve each ribbon,
