@@ -22,8 +22,11 @@ only been tried in Chromium.
   Which one differs from garden to garden.
 - **Ribbons** has seven things to breed for, and **Notebook** explains the genetics. A note at the
   top of the page suggests what to try next.
+- **Stud book** traces each line, and says what has been shown of its genes.
 
-Gran's ear is there to look at, and can't be planted or popped.
+The bench opens on the rack's first ear, or on Gran's if the rack is empty. Gran's ear is there to
+look at, and can't be planted or popped. In the tin, the packets stay in reach however many kernels
+are saved, and messages keep clear of the Plant buttons.
 
 The garden is saved in the browser, and every tab shares it. A press does nothing, and says so, if
 another tab has changed the garden since this one showed it or asked about it. If the save can't be
@@ -52,6 +55,39 @@ it's answered, the mark is shown enlarged beside the whole kernel, where up to 1
 counted by eye. Only its own cells have walls and their full color there. A small mark whose cells
 are slivers is also stretched sideways. That picture is always of the ripe mark, even if the replay
 is moved.
+
+### The stud book
+
+- A kernel gets an entry when it's saved, and keeps it as a plant. A packet's plant gets one at
+  harvest, named like "Moonshine, summer 2". Gran's ear gives none.
+- The list is newest first, and a harvest's plants are in the order of their plots. The search goes
+  by an entry's own name, and not by its parents'.
+- An entry has its pedigree back to the great-grandparents, and the saved kernels that it mothered
+  or fathered. Pressing one of those, or a kernel in the tin, opens its entry. A saved kernel is
+  under the lens there, and a harvested plant shows its ear's title and tally.
+- A pedigree names the very plant that bore each kernel, and the one whose pollen fathered it.
+  Nothing but starting over changes that, or a recorded tally. So popping loses nothing from the
+  book, and starting over warns that it empties it.
+
+Each entry says "Carries", "Lacks" or "Not known" of the blocked gene and of the activator, with a
+reason for the first two. The tin has the same findings. They go by looks and parentage alone, are
+never false, and are never taken back. Just these rules are used, until nothing more follows, on
+saved kernels and on every kernel of every harvested ear:
+
+1. Sleeping Pearl carries the blocked gene, gives it to every child, and lacks the activator. The
+   other packets lack the blocked gene.
+2. A packet and all of its plants share their findings. Once one packet carries the activator, the
+   others lack it.
+3. A marked kernel carries both genes. Being plain proves nothing.
+4. A broad patch, or a solid kernel, shows that the father carries the activator.
+5. If a kernel carries a gene that one parent lacks, the other carries it. If its parents are one
+   plant, or from one packet, they carry it.
+6. A kernel lacks a gene that both of its parents lack.
+
+A garden from before the book opens with nothing lost. Its book starts with the tin's kernels and
+every plant that the rack's ears name, and whatever the save doesn't tell reads "Not recorded". A
+tin kernel whose ear has gone keeps its parents' names, unlinked. Those names still count toward
+the findings, since a name tells the packet or the kernel, if not the summer.
 
 ## What the owner has settled
 
