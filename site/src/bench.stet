@@ -8,8 +8,12 @@ import ./specimen { Specimen }
 // This kernel of Gran's ear has a mark of every size.
 const opening_place = 13
 
-var ear_id = keepsake.last_ear.id
-pub var place: Place = opening_place
+// A gardener who comes back finds the rack's first ear on the bench.
+var ear_id = gardener.garden.rack.first()?.id else keepsake.last_ear.id
+pub var place: Place = first_place(gardener.garden.rack.first() else keepsake.last_ear)
+
+// The luck of the garden whose ears these are.
+var luck = gardener.garden.luck
 
 // The pollen parent whose kernels are lit up. It doesn't carry over to an ear that stands in.
 var lit_father: Size? = none
@@ -24,11 +28,16 @@ pub live specimens = specimen.all_of(@cross)
 pub live chosen: Specimen? = @specimens.get(@place)
 
 // An ear comes to the bench with its first speckled kernel under the lens, if it has one.
+fn first_place(next: Ear) -> Place {
+  if next.id == keepsake.last_ear.id { return opening_place }
+  next.cross.kernels().first_where(kernel => not kernel.skin().jumps.is_empty())?.place
+    else opening_place
+}
+
 pub fn show(next: Ear) {
   @ear_id = next.id
   @lit_father = none
-  speckled = @specimens.find_where(it => not it.skin.jumps.is_empty())
-  @place = if next.id == keepsake.last_ear.id { opening_place } else { speckled else opening_place }
+  @place = first_place(next)
 }
 
 // The next ear on the rack takes the place of the one that's popped. Returns false if none was.
@@ -44,6 +53,8 @@ pub fn pop(id: Int) -> ignorable Bool {
 task clear_for_a_new_garden {
   restart on gardener.garden.luck
 
+  if @luck == gardener.garden.luck { return }
+  @luck = gardener.garden.luck
   show(keepsake.last_ear)
 }
 

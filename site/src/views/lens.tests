@@ -204,6 +204,7 @@ fn expect_family_tree(tab: BrowserTab, founders: [Cell]) {
 test "the lens starts afresh for the same place on another ear" {
   set_time_limit(120s)
   tab = open_garden(after_test_cross(0))
+  tab.click(css(".rack span", text: "Gran’s last ear"))
   expect_family_tree(tab, jumps)
   in_patch = under_lens(12 * 128 + 40)
   click_at(tab, "#lens", 400.0, in_patch)

@@ -154,13 +154,13 @@ type Arrival = from_the_rack | after_popping | after_a_reload | from_another_scr
 test "an ear comes to the bench ripe and paused" {
   set_time_limit(120s)
 
-  // With one ear on the rack, each of these ways leads to Gran's.
+  // With one ear on the rack, each of these ways leads to Gran's, but a reload opens on that one.
   var garden = after_test_cross(5)
   for _ in 0..3 { garden.pop_ear(garden.rack[0].id) }
   tab = open_garden(garden)
   tab.set_frame_rate(5)
   arrival = each(Arrival.all)
-  if arrival is :from_the_rack | :after_popping { take_down(tab, "Buttercup, open to the wind") }
+  if arrival is :after_a_reload | :from_another_screen { take_down(tab, "Gran’s last ear") }
   tab.click("Replay")
   wait(2s)
   expect cell_count(tab) == 3
@@ -174,13 +174,19 @@ test "an ear comes to the bench ripe and paused" {
   }
 
   expect progress(tab).starts_with("Ripe") and tab.is_visible("Replay")
-  expect tab.texts(css(".ear h2")) == ["Gran’s last ear"] and expect_grans_ear(tab, 1024) > 0
+  if arrival == :after_a_reload {
+    expect tab.texts(css(".ear h2")) == ["Buttercup, open to the wind"]
+    _ = expect_ear(tab, "#ear", garden.rack[0].cross, resting_camera(13), round: 5)
+  } else {
+    expect tab.texts(css(".ear h2")) == ["Gran’s last ear"] and expect_grans_ear(tab, 1024) > 0
+  }
 }
 
 test "the rack, the tally and the kernel's description stay ripe, and nothing is saved" {
   set_time_limit(120s)
   garden = after_test_cross(5)
   tab = open_garden(garden)
+  take_down(tab, "Gran’s last ear")
   go_to(tab, 0)
   wait(1s)
   expect expect_ear(tab, ".rack li:last-child canvas", keepsake.cross, Camera(), round: 3) > 0
@@ -259,6 +265,7 @@ test "a cob that grew no kernels, or has had them all saved, has no count" {
   ear = garden.rack[0]
   for kernel in ear.cross.kernels() { expect garden.pick(ear.id, kernel.place) is not none }
   tab = open_garden(garden)
+  take_down(tab, "Gran’s last ear")
   expect tab.is_visible(css(".color-count")) and tab.is_visible("Replay the ear")
   tab.click(css(".rack li:first-child button"))
   expect not tab.is_visible(css(".color-count")) and not tab.is_visible("Replay the ear")

@@ -79,3 +79,21 @@ test "each picture on the rack is of its own ear" {
 
   expect colored > 0
 }
+
+test "a gardener who comes back finds the rack's first ear, with a speckled kernel to save" {
+  var garden = after_test_cross(5)
+  tab = open_garden(garden)
+  expect ear_title(tab) == "Sleeping Pearl × 3 plants"
+  expect tab.texts(css(".guide b, .kernel h2"))
+    == ["Save a speckled kernel.", "Purple patches on cream"]
+  expect tab.is_enabled("Save seed")
+  for title in [
+    "Miller’s Gold, open to the wind",
+    "Moonshine, open to the wind",
+    "Buttercup, open to the wind",
+    "Gran’s last ear",
+  ] {
+    garden.pop_ear(garden.rack[0].id)
+    expect ear_title(open_garden(garden)) == title
+  }
+}

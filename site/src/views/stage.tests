@@ -229,7 +229,8 @@ test "however the bench changes, the kernel under the lens is ringed and faces t
   tab = open_garden(garden)
   interruption = each(Interruption.all)
   moonshine = css(".rack span", text: "Moonshine, open to the wind")
-  if interruption != :started_over_elsewhere { tab.click(moonshine) }
+  grans = css(".rack span", text: "Gran’s last ear")
+  tab.click(if interruption == :started_over_elsewhere { grans } else { moonshine })
 
   // Gran's ear and Moonshine's both open on kernel 13, and this goes to the far side, to 153.
   for _ in 0..7 { tab.press_in(css("#ear"), "down") }
@@ -239,7 +240,7 @@ test "however the bench changes, the kernel under the lens is ringed and faces t
       (garden.rack[2].cross, 153)
     }
     :another_ear => {
-      tab.click(css(".rack span", text: "Gran’s last ear"))
+      tab.click(grans)
       (keepsake.cross, 13)
     }
     :popped_elsewhere => {

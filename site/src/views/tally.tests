@@ -26,6 +26,7 @@ fn expected_cells(cross: Cross) -> List<Text> {
 test "the table counts each father's kernels, and follows the ear on the bench" {
   garden = after_test_cross(0)
   tab = open_garden(garden)
+  tab.click(css(".rack span", text: "Gran’s last ear"))
   expect tab.texts(css(".tally th"))
     == ["Pollen parent", "Kernels", "Plain", "Freckled", "Streaked", "Patched"]
   expect tab.texts(css(".tally td")) == expected_cells(keepsake.cross)
