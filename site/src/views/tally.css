@@ -1,4 +1,5 @@
-.tally { gap: 0.3rem; padding-block: 0.4rem 0.6rem }
+.tally { gap: 0.3rem; padding-block: 0.4rem 0.6rem; --row-background: var(--sheet) }
+.tally :global(:is(th, td)) { padding-inline: 0.6rem }
 button[aria-pressed="true"] { background: var(--primary); color: var(--primary-foreground) }
 
 /* All six columns have to fit a phone, since the last ones are those that give the answer. */

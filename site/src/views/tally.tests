@@ -50,3 +50,12 @@ test "a father's name lights up his kernels, and shades their neighbors" {
   tab.click("Ember")
   expect lit_kernels(tab) == [7, 8]
 }
+
+test "the tally keeps clear of its edges" {
+  tab = open_garden(Garden(0))
+  tab.set_dark_mode(true)
+  table = tab.bounding_box(css(".tally table"))
+  for name in tab.bounding_boxes(css(".tally td button")) { expect name.x >= table.x + 8.0 }
+  last = tab.bounding_box(css(".tally th:last-child button"))
+  expect last.x + last.width < table.x + table.width
+}
