@@ -3,6 +3,10 @@ li { display: flex; align-items: center; gap: 0.6rem; margin: 0 }
 li div { display: grid; flex: 1; line-height: 1.25 }
 b { font-family: var(--font-heading); font-size: 1.05rem }
 
+/* The saved kernels scroll by themselves, so that they push neither the packets nor the bed away. */
+.kernels { max-height: 24rem; overflow-y: auto; margin-inline: -0.3rem; padding-inline: 0.3rem }
+.kernels:has(li) { padding-block: 0.7rem 0.2rem; border-top: 1px solid var(--rule) }
+
 canvas { flex: none; width: 2.6rem; filter: drop-shadow(0 1px 1px #0006) }
 
 /* A paper packet with a colored flap, and a picture of its kernel. */

@@ -21,8 +21,7 @@ pub view Tin() {
         }
       </p>
     </hgroup>
-    <ul tabindex="-1">
-      for saved in gardener.garden.tin { <SavedRow saved={saved} is_bed_full={is_full}/> }
+    <ul aria-label="Packets">
       for packet in Packet.all {
         <li>
           <span class="packet {packet.name}"></span>
@@ -36,6 +35,9 @@ pub view Tin() {
           </button>
         </li>
       }
+    </ul>
+    <ul class="kernels" aria-label="Saved kernels" tabindex="-1">
+      for saved in gardener.garden.tin { <SavedRow saved={saved} is_bed_full={is_full}/> }
     </ul>
   </section>
 }

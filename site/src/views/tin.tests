@@ -102,3 +102,19 @@ test "the kernel that's planted from the tin is the mother of its ear" {
   expect after.rack[0].cross.mother.genes == chosen.kernel.genes
   expect after.tin == garden.tin.filter(saved => saved != chosen)
 }
+
+test "the packets stay on the screen beside ten saved kernels, and each of those can be planted" {
+  var garden = after_test_cross(5)
+  for place in 0..10 { expect garden.pick(garden.rack[0].id, place) is not none }
+  tab = open_garden(garden)
+  (width, height) = each((1280, 800), (390, 800))
+  tab.resize(width, height)
+  tab.click("Garden")
+  for packet in Packet.all {
+    button = tab.bounding_box("Plant {packet.title}")
+    expect button.y >= 0.0 and button.y + button.height <= F64(height)
+  }
+
+  for name in ["Poppy", "Tansy", "Buttercup"] { tab.click("Plant {name}") }
+  expect tab.texts(css(".plot h3")) == ["Poppy", "Tansy", "Buttercup"]
+}
