@@ -51,3 +51,11 @@ html, body { background: var(--paper) }
 main > [role="tabpanel"] { display: grid; grid-template-columns: minmax(0, 1fr); gap: 0.7rem; margin: 0; padding: 0 }
 
 .masthead hgroup p { margin: 0 }
+
+/* Messages keep to the left, since the tin’s Plant buttons run down the right at every width. */
+.toasts { --toasts-inset: 1rem auto auto 1rem }
+
+/* On a narrow screen, the top left has the tabs. */
+@media (max-width: 60rem) {
+  .toasts { --toasts-inset: auto auto 1rem 0.75rem; width: min(21rem, 100vw - 9rem) }
+}

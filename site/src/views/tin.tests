@@ -118,3 +118,21 @@ test "the packets stay on the screen beside ten saved kernels, and each of those
   for name in ["Poppy", "Tansy", "Buttercup"] { tab.click("Plant {name}") }
   expect tab.texts(css(".plot h3")) == ["Poppy", "Tansy", "Buttercup"]
 }
+
+test "messages can't cover a Plant button, however the page is scrolled" {
+  set_time_limit(120s)
+  tab = open_test_ear()
+  tab.resize(each(1280, 970, 800, 390, 320), 800)
+  for _ in 0..3 {
+    tab.press_in(css("#ear"), "down")
+    tab.click("Save seed")
+  }
+
+  plant(tab, ["Poppy"])
+  messages = tab.bounding_boxes(css(".toast"))
+  buttons = tab.bounding_boxes(css(".tin [aria-label^=Plant]"))
+  expect messages.size == 3 and buttons.size == 7
+  for message in messages {
+    expect message.x >= 0.0 and buttons.all(button => message.x + message.width < button.x)
+  }
+}
