@@ -23,14 +23,14 @@ pub live spotlight: Size? = if @ear.id == @ear_id { @lit_father } else { none }
 pub live ear: Ear = gardener.garden.ear(@ear_id) else keepsake.last_ear
 
 // The kernels are only grown again when the cross itself changes.
-live cross = @ear.cross
+pub live cross = @ear.cross
 pub live specimens = specimen.all_of(@cross)
 pub live chosen: Specimen? = @specimens.get(@place)
 
 // An ear comes to the bench with its first speckled kernel under the lens, if it has one.
 fn first_place(next: Ear) -> Place {
   if next.id == keepsake.last_ear.id { return opening_place }
-  next.cross.kernels().first_where(kernel => not kernel.skin().jumps.is_empty())?.place
+  next.cross.kernels().first_where(kernel => kernel.pattern() != :plain)?.place
     else opening_place
 }
 

@@ -3,7 +3,7 @@
 import json { Json }
 import ./dice { Seed }
 import ./genes { Genes, can_give }
-import ./marks
+import ./marks { Pattern }
 import ./skin { Skin }
 
 pub const row_count = 14
@@ -47,6 +47,13 @@ pub fn Kernel.skin(self) -> Skin {
   }
 
   skin.grow(@genes, @seed)
+}
+
+// This is far quicker than growing the skin.
+pub fn Kernel.pattern(self) -> Pattern {
+  claim result == marks.pattern_of(@skin())
+
+  marks.pattern_from(skin.first_jump(@genes, @seed))
 }
 
 // Returns none if no pollen reached the ear.

@@ -46,3 +46,7 @@ test "a hybrid that pollinates itself gives Mendel's nine to seven" {
   speckled = ears.flat_map(ear => ear.kernels()).count(kernel => not kernel.skin().jumps.is_empty())
   expect 580 < speckled < 680  // Nine sixteenths of 1,120 is 630.
 }
+
+test "a kernel's pattern is that of its whole skin" (kernel: Kernel) {
+  expect kernel.pattern() == marks.pattern_of(kernel.skin())
+}

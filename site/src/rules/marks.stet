@@ -34,7 +34,11 @@ pub fn pattern_of(skin: Skin) -> Pattern {
   claim if result == :streaked { skin.jumps.any(jump => mark_of(jump) == :streak) }
   claim if result == :freckled { skin.jumps.all(jump => cells.round_of(jump) >= 7) }
 
-  match mark_of(skin.jumps.first() else return :plain) {
+  pattern_from(skin.jumps.first())
+}
+
+pub fn pattern_from(first_jump: Cell?) -> Pattern {
+  match mark_of(first_jump else return :plain) {
     :patch => :patched
     :streak => :streaked
     :freckle | :speck => :freckled

@@ -83,6 +83,18 @@ pub fn grow(genes: Genes, seed: Seed) -> Skin {
   Skin { jumps, colored }
 }
 
+// Finds the earliest jump without growing the rest of the skin.
+pub fn first_jump(genes: Genes, seed: Seed) -> Cell? {
+  claim result == grow(genes, seed).jumps.first()
+
+  if genes.activator_dose() == 0 or genes.blocked_dose() == 0 { return none }
+  for cell in 1..2 * ripe_count {
+    if is_tempted(genes, seed, cell) { return cell }
+  }
+
+  none
+}
+
 pub fn Skin.is_colored(self, cell: Cell) -> Bool {
   claim result == @jumps.any(jump => descends(cell, jump))
 

@@ -2,12 +2,12 @@
 import extra/data_table { column }
 import ../bench
 import ../rules/marks { Pattern }
-import ../tally { Row }
+import ../rules/tally { Row }
 
 pub view Tally() {
   live columns = [column("name", "Pollen parent"), column("kernels", "Kernels", numeric: true)]
     + Pattern.all.map(pattern => column(pattern.name, pattern.label, numeric: true))
-  live rows = tally.rows(bench.ear.cross, bench.specimens)
+  live rows = tally.rows(bench.cross)
   live table = data_table.table(@rows, row => "{row.father}", @columns)
 
   <section class="sheet tally" aria-label="Who fathered what">

@@ -2,11 +2,11 @@
 import icons { Icon }
 import widgets/toasts
 import ../bench
+import ../color_count as counts
 import ../gardener
 import ../rules/garden { Ear }
 import ../rules/keepsake
 import ../specimen { Specimen }
-import ../tally as counts
 import ../words
 import ./lens { Lens }
 import ./player { PlayButton, player }
