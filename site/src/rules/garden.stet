@@ -1,6 +1,7 @@
 // Everything that's saved between visits, and the steps that take it from summer to summer.
 import json { Json }
 import ./bed { Bed, Plot, plot_count, was_sown }
+import ./book { Birth, Book, KernelRecord }
 import ./dice { Seed }
 import ./ear { Cross, Kernel, Parent, Place }
 import ./names
@@ -39,7 +40,10 @@ pub type Garden {
   pub readonly saved_count: Size = 0,
   pub readonly popped_count: Int = 0,
   pub readonly awards: List<Award> = [],
+  pub readonly book: Book = Book(),
 }
+  // Whatever a gardener does, no pedigree or tally in the book is changed or lost.
+  claim every method { @book.keeps(old @book) }
   // Ears are picked and popped by id, so no two share one, and none has the 0 of Gran's ear.
   // allow(slow-guard): a summer adds at most six ears, and each costs far more to paint.
   claim every later in 0..@rack.size {
@@ -182,8 +186,13 @@ pub fn Garden.harvest(edit self) {
     not ribbons.has(old @awards, award.ribbon) and ribbons.is_from(old @crop(), award)
   }
 
+  // Each plant goes in the book, with its ear's tally.
+  claim @book.plants == old @book.plants + (old @crop()).map(book.plant_of)
+  claim @book.kernels == old @book.kernels
+
   ears = @crop()
   if ears.is_empty() { return }
+  @book.add_harvest(ears)
   @awards = @awards + ribbons.judge(ears, @awards)
   @tin = @tin.filter(saved => not @is_growing(saved.name))
   @rack = ears + @rack
@@ -210,6 +219,14 @@ pub fn Garden.pick(edit self, ear_id: Int, place: Place) -> Text? {
       and @tin[0].father == ear.cross.pollen[@tin[0].kernel.father].father.name
   }
 
+  // The book has that same kernel and its parents, with the summer that they grew in.
+  claim if result is some(name) and source is some(ear) {
+    (kernel, mother, father) = (@tin[0].kernel, @tin[0].mother, @tin[0].father)
+    birth = Birth { kernel, mother, father, summer: ear.summer }
+    @book.kernels == old @book.kernels + [KernelRecord { name, saved_in: @summer, birth }]
+  }
+
+  claim @book.plants == old @book.plants
   claim if result is not none { @ear(ear_id) is some(ear) and ear.picked.has(place) }
 
   // No other kernel leaves an ear, and none that was picked before comes back.
@@ -224,15 +241,23 @@ pub fn Garden.pick(edit self, ear_id: Int, place: Place) -> Text? {
     }
   }
 
-  claim identical(self, Garden { ..old self, rack: @rack, tin: @tin, saved_count: @saved_count })
+  claim identical(self, Garden {
+    ..old self,
+    rack: @rack,
+    tin: @tin,
+    saved_count: @saved_count,
+    book: @book,
+  })
 
   index = try @rack.find_where(ear => ear.id == ear_id)
   if @rack[index].picked.has(place) { return none }
   cross = @rack[index].cross
   kernel = try cross.kernel_at(place)
   name = names.of_saved(@saved_count)
-  father = cross.pollen[kernel.father].father.name
-  @tin.insert(0, Saved { name, kernel, mother: cross.mother.name, father })
+  (mother, father) = (cross.mother.name, cross.pollen[kernel.father].father.name)
+  birth = Birth { kernel, mother, father, summer: @rack[index].summer }
+  @book.add_kernel(KernelRecord { name, saved_in: @summer, birth })
+  @tin.insert(0, Saved { name, kernel, mother, father })
   @rack[index].picked.add(place)
   @saved_count += 1
   name
