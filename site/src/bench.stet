@@ -30,8 +30,7 @@ pub live chosen: Specimen? = @specimens.get(@place)
 // An ear comes to the bench with its first speckled kernel under the lens, if it has one.
 fn first_place(next: Ear) -> Place {
   if next.id == keepsake.last_ear.id { return opening_place }
-  next.cross.kernels().first_where(kernel => kernel.pattern() != :plain)?.place
-    else opening_place
+  next.cross.kernels().first_where(kernel => kernel.pattern() != :plain)?.place else opening_place
 }
 
 pub fn show(next: Ear) {

@@ -3,14 +3,13 @@
 // tests fails, then what people have saved would change, so mend the code and not the figure.
 import json
 import test_tabs { css, open_blank_tab }
+import ./helpers { first_release_text }
 import ./rules/ear { Cross }
 import ./rules/names
 import ./rules/packets
 import ./specimen
 
-const saved_bytes: [u8] = embed "golden/first-release.json"
-
-fn saved_garden() -> Garden { json.decode<Garden>(saved_bytes.utf8_lossy()) }
+fn saved_garden() -> Garden { json.decode<Garden>(first_release_text()) }
 
 // Any change to a kernel's father, genes or jumps changes this number.
 fn fingerprint(cross: Cross) -> Int {
@@ -62,7 +61,7 @@ test "kernels are still named in the same order" {
 test "the page opens a garden that the first release saved, with nothing lost" with test_tabs {
   tab = open_blank_tab()
   tab.set_reduced_motion(true)
-  tab.store(:local, "garden", saved_bytes.utf8_lossy())
+  tab.store(:local, "garden", first_release_text())
   tab.visit("/")
   expect tab.is_visible("560 kernels popped so far.")
   expect tab.texts(css(".rack span")) == [

@@ -189,3 +189,33 @@ pub fn expect_portrait(tab: BrowserTab, canvas: Str, kernel: Kernel) -> Int {
     )
   })
 }
+
+const first_release_bytes: [u8] = embed "golden/first-release.json"
+
+pub fn first_release_text() -> Text { first_release_bytes.utf8_lossy() }
+
+// The text that a release from before the stud book would have saved for this garden.
+pub fn without_book(garden: Garden) -> Text {
+  (before, _) = json.encode(garden).cut_text(`,"book":`)
+  before.replace(`"stet_version":2,`, "") + "}"
+}
+
+// Case 4 of the stud book's ticket. Poppy fathers Barbara on itself, and Pip on a second Moonshine.
+pub fn after_poppys_summer() -> Garden {
+  var garden = after_test_cross(5)
+  expect garden.pick(garden.rack[0].id, 8) == "Poppy"
+  expect garden.sow_saved("Poppy") and garden.sow_packet(:moonshine)
+  for plot in 0..2 {
+    garden.bed.set_bagged(plot, true)
+    garden.bed.dust(0, plot)
+  }
+
+  garden.harvest()
+  expect garden.pick(garden.rack[0].id, 0) == "Barbara"
+  expect garden.pick(garden.rack[1].id, 0) == "Pip"
+  garden
+}
+
+pub fn pop_every_ear(edit garden: Garden) {
+  for id in garden.rack.map(ear => ear.id) { garden.pop_ear(id) }
+}

@@ -2,7 +2,8 @@
 // was harvested. No two plants of one summer share a name, so a name and a summer pick out one.
 import json { Json }
 import ./ear { Kernel }
-import ./garden { Ear }
+import ./garden { Ear, Saved }
+import ./names
 import ./tally { Row }
 
 // `summer` is the one that its parents grew in. An older garden's save may not tell it.
@@ -47,4 +48,51 @@ pub fn plant_of(ear: Ear) -> PlantRecord {
     summer: ear.summer,
     ear: EarRecord { was_bagged: ear.was_bagged, tally: tally.rows(ear.cross) },
   }
+}
+
+// Starts the book of a garden that was saved without one, from all that its rack and its tin tell.
+pub fn begin(rack: [Ear], tin: [Saved], summer: Int) -> Book {
+  plants = plants_named_by(rack)
+  grown = plants.filter(plant => names.number_of(plant.name) is not none)
+  records = tin.map(saved => KernelRecord {
+    name: saved.name,
+    saved_in: latest_saving(saved.name, grown) else summer,
+    birth: birth_of(saved, rack),
+  })
+    + grown.map(plant => KernelRecord {
+      name: plant.name,
+      saved_in: latest_saving(plant.name, grown) else summer,
+      birth: none,
+    })
+
+  Book { kernels: records.sorted_by(record => names.number_of(record.name) else 0), plants }
+}
+
+// The save doesn't tell when a kernel was saved. But they're named in order, so it was by the first
+// summer in which this one or a later one was grown.
+fn latest_saving(name: Str, grown: [PlantRecord]) -> Int? {
+  number = try names.number_of(name)
+  grown.first_where(plant => names.number_of(plant.name) is some(other) and other >= number)?.summer
+}
+
+// An ear's fathers grew in the same summer as its mother, though their own ears may have gone.
+fn plants_named_by(rack: [Ear]) -> List<PlantRecord> {
+  var plants = Map.of(rack, ear => ((ear.cross.mother.name, ear.summer), plant_of(ear)))
+  for ear in rack {
+    for pollen in ear.cross.pollen {
+      (name, summer) = (pollen.father.name, ear.summer)
+      _ = plants.get_or_insert((name, summer), PlantRecord { name, summer, ear: none })
+    }
+  }
+
+  plants.values().sorted_by(plant => plant.summer)
+}
+
+// Many ears may have parents of these names, but only one has a socket where this very kernel grew.
+fn birth_of(saved: Saved, rack: [Ear]) -> Birth {
+  place = saved.kernel.place
+  summer = rack.first_where(
+    ear => ear.picked.has(place) and ear.cross.kernel_at(place) == saved.kernel
+  )?.summer
+  Birth { kernel: saved.kernel, mother: saved.mother, father: saved.father, summer }
 }

@@ -1,3 +1,5 @@
+import ../helpers { without_book }
+
 // Sleeping Pearl is bagged, and gets the pollen of all three strangers.
 fn test_cross(luck: Seed) -> Garden {
   var garden = Garden(luck)
@@ -155,7 +157,7 @@ test "whatever a gardener does, every kernel is accounted for and the garden rea
 test "a saved garden in which two ears or two kernels could be confused isn't read" {
   var garden = test_cross(1)
   expect garden.pick(6, 0) == "Poppy" and garden.pick(6, 1) == "Barbara"
-  text = json.encode(garden)
+  text = each(json.encode(garden), without_book(garden))
   (right, wrong) = each((`"id":7`, `"id":6`), (`"id":7`, `"id":0`), ("Barbara", "Poppy"))
   expect json.try_decode<Garden>(text) == garden
   expect json.try_decode<Garden>(text.replace(right, wrong)) is none
