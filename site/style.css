@@ -52,6 +52,12 @@ main > [role="tabpanel"] { display: grid; grid-template-columns: minmax(0, 1fr);
 
 .masthead hgroup p { margin: 0 }
 
+/* All five tabs have to fit a phone. */
+@media (max-width: 27rem) {
+  .masthead [role="tablist"] { gap: 0.7rem }
+  .masthead [role="tab"] { font-size: 0.9rem }
+}
+
 /* Messages keep to the left, since the tin’s Plant buttons run down the right at every width. */
 .toasts { --toasts-inset: 1rem auto auto 1rem }
 

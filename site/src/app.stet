@@ -9,6 +9,7 @@ import ./views/garden { GardenScreen }
 import ./views/guide { Guide }
 import ./views/notebook { Notebook }
 import ./views/stove
+import ./views/stud_book { StudBook }
 import ./views/workbench { Workbench }
 
 with Speaker = BrowserSpeaker {}
@@ -58,6 +59,7 @@ view Page() {
           :garden => <GardenScreen/>
           :ribbons => <Fair/>
           :notebook => <Notebook/>
+          :stud_book => <StudBook/>
         }
       </tabs.Panel>
     </main>

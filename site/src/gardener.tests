@@ -2,8 +2,8 @@
 // order of the rolls. The garden and the figures here came from the first release. If one of these
 // tests fails, then what people have saved would change, so mend the code and not the figure.
 import json
-import test_tabs { css, open_blank_tab }
-import ./helpers { first_release_text }
+import test_tabs { css }
+import ./helpers { first_release_text, open_first_release }
 import ./rules/ear { Cross }
 import ./rules/names
 import ./rules/packets
@@ -59,10 +59,7 @@ test "kernels are still named in the same order" {
 }
 
 test "the page opens a garden that the first release saved, with nothing lost" with test_tabs {
-  tab = open_blank_tab()
-  tab.set_reduced_motion(true)
-  tab.store(:local, "garden", first_release_text())
-  tab.visit("/")
+  tab = open_first_release()
   expect tab.is_visible("560 kernels popped so far.")
   expect tab.texts(css(".rack span")) == [
     "Poppy × itself",

@@ -219,3 +219,19 @@ pub fn after_poppys_summer() -> Garden {
 pub fn pop_every_ear(edit garden: Garden) {
   for id in garden.rack.map(ear => ear.id) { garden.pop_ear(id) }
 }
+
+// Case 2 of that ticket: Poppy, Barbara and Pip of Sleeping Pearl's ear, and Maisie of Moonshine's.
+pub fn with_four_saved() -> Garden {
+  var garden = after_test_cross(5)
+  for place in [8, 5, 4] { expect garden.pick(garden.rack[0].id, place) is not none }
+  expect garden.pick(garden.rack[2].id, 2) == "Maisie"
+  garden
+}
+
+pub fn open_first_release() -> BrowserTab {
+  tab = open_blank_tab()
+  tab.set_reduced_motion(true)
+  tab.store(:local, "garden", first_release_text())
+  tab.visit("/")
+  tab
+}

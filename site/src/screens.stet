@@ -5,6 +5,7 @@ pub table Screen | title: Str {
   garden         | "Garden"
   ribbons        | "Ribbons"
   notebook       | "Notebook"
+  stud_book      | "Stud book"
 }
 
 pub var current = Screen.bench

@@ -1,10 +1,12 @@
 // How the page describes kernels and their marks.
 import ./replay { Replay }
 import ./rules/cells { Cell, Round, ripe_count }
+import ./rules/entries { Entry, Status }
 import ./rules/garden { Ear }
 import ./rules/keepsake
 import ./rules/genes { Genes }
 import ./rules/marks { Mark }
+import ./rules/packets
 import ./rules/skin { Skin }
 import ./specimen { Specimen }
 
@@ -99,4 +101,28 @@ pub fn inference(specimen: Specimen) -> Str {
     :streaked => "Streaks mean one or two doses of the activator, so it came from just one parent."
     :freckled => "Only late jumps: a sign of three doses of the activator, and the thicker they lie, the surer."
   }
+}
+
+// What the stud book says of whatever an older garden's save doesn't tell.
+pub const not_recorded = "Not recorded"
+
+pub fn status(now: Status) -> Text {
+  match now {
+    :in_the_tin => "In the tin"
+    :growing => "Growing"
+    :grown(summer) => "Grown in summer {summer}"
+    :popped => "Popped"
+  }
+}
+
+pub fn parents(entry: Entry) -> Text {
+  if packets.of_plant(entry.name()) is some(packet) { return "From Gran’s {packet.title} packet" }
+  (mother, father) = entries.parents_of(entry.birth else return "Parents: {not_recorded}")
+  "{mother.title()} × {father.title()}"
+}
+
+// A packet's plant was never a kernel under the lens, so it has no looks to tell.
+pub fn looks_of(entry: Entry) -> Text? {
+  if entry.id is not :kernel(_) { return none }
+  looks(specimen.of((entry.birth else return "Looks: {not_recorded}").kernel))
 }

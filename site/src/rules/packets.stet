@@ -19,6 +19,9 @@ pub fn carrier(luck: Seed) -> Packet {
   strangers[dice.below(luck, -1, strangers.size)]
 }
 
+// The packet that a plant of this name was sown from, or none if it grew from a saved kernel.
+pub fn of_plant(name: Str) -> Packet? { Packet.all.first_where(it => name.starts_with(it.title)) }
+
 pub fn Packet.genes(self, luck: Seed) -> Genes {
   claim (result.activator_dose() > 0) == (self == carrier(luck))
   claim (result.blocked_dose() > 0) == (self == :sleeping_pearl)

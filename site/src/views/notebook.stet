@@ -70,7 +70,7 @@ pub view Notebook() {
 fn start_over() {
   is_sure = await gardener.confirm(
     "Start a new garden?",
-    detail: "Your plants, ears, saved seed and ribbons will be lost, and the activator may be in another packet.",
+    detail: "Your plants, ears, saved seed and ribbons will be lost, and the stud book will be emptied. The activator may be in another packet.",
     accept: "Start over",
     is_destructive: true,
   )

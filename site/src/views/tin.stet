@@ -1,11 +1,10 @@
 // The seed tin, from which the bed is sown.
-import browser
 import ../gardener
-import ../paint/kernel
 import ../rules/garden { Saved }
 import ../specimen
 import ../words
 import ../rules/packets { Packet }
+import ./portrait { Portrait }
 
 pub view Tin() {
   is_full = gardener.garden.bed.free_plot() is none
@@ -24,7 +23,7 @@ pub view Tin() {
     <ul aria-label="Packets">
       for packet in Packet.all {
         <li>
-          <span class="packet {packet.name}"></span>
+          <Portrait name={packet.title} kernel={none}/>
           <div><b>{packet.title}</b><small>{packet.note}</small></div>
           <button
             aria-label="Plant {packet.title}"
@@ -47,12 +46,7 @@ view SavedRow(saved: Saved, is_bed_full: Bool) {
   is_growing = gardener.garden.is_growing(saved.name)
 
   <li class="saved">
-    <canvas
-      width="104"
-      height="120"
-      aria-hidden="true"
-      on.mount={kernel.paint_portrait(element, @seed)}
-    ></canvas>
+    <Portrait name={saved.name} kernel={saved.kernel}/>
     <div>
       <b>{saved.name}</b>
       <small>{words.looks(@seed)}</small>

@@ -1,0 +1,66 @@
+// The stud book as it's read. An entry joins a kernel's record to that of the plant it became.
+import ./book { Birth, Book, PlantRecord }
+import ./garden { Garden }
+import ./packets
+
+// A saved kernel's name is its own for good, but packets' plants reuse theirs each summer.
+pub type Id = kernel(name: Text) | packet_plant(name: Text, summer: Int)
+
+// The entry of the plant that had this name in this summer.
+pub fn id_of(name: Str, summer: Int) -> Id {
+  if packets.of_plant(name) is none { :kernel(name) } else { :packet_plant(name, summer) }
+}
+
+pub fn Id.title(self) -> Text {
+  match self {
+    :kernel(name) => name
+    :packet_plant(name, summer) => "{name}, summer {summer}"
+  }
+}
+
+// Someone whom the book names. A parent whose summer isn't recorded has no entry to link to.
+pub data Relative { name: Text, id: Id? }
+
+pub fn relative(name: Str, summer: Int?) -> Relative {
+  Relative { name, id: summer.map(it => id_of(name, it)) }
+}
+
+pub fn Relative.title(self) -> Text { @id?.title() else @name }
+
+// The mother, and then the father.
+pub fn parents_of(birth: Birth) -> (Relative, Relative) {
+  (relative(birth.mother, birth.summer), relative(birth.father, birth.summer))
+}
+
+// It has a `plant` once it has been harvested.
+pub data Entry { id: Id, birth: Birth?, plant: PlantRecord? }
+
+pub fn Entry.name(self) -> Str {
+  :kernel(name) | :packet_plant(name, _) = @id
+  name
+}
+
+// Newest first, with each harvest's plants in the order of their plots.
+pub fn all_of(book: Book) -> List<Entry> {
+  plants = Map.of(book.plants, plant => (id_of(plant.name, plant.summer), plant))
+  var dated = List<(Int, Entry)>()
+  for id, plant in plants {
+    if id is :packet_plant(_, _) { dated.push((plant.summer, Entry { id, birth: none, plant })) }
+  }
+
+  for record in book.kernels.reversed() {
+    id = Id.kernel(record.name)
+    dated.push((record.saved_in, Entry { id, birth: record.birth, plant: plants.get(id) }))
+  }
+
+  // The sort is stable, so a harvest stays ahead of the kernels that were saved before it.
+  dated.sorted_by(((summer, _)) => -summer).map(((_, entry)) => entry)
+}
+
+pub type Status = in_the_tin | growing | grown(summer: Int) | popped
+
+pub fn Entry.status(self, garden: Garden) -> Status {
+  if @plant is some(plant) { return :grown(plant.summer) }
+  if garden.is_growing(@name()) { return :growing }
+  if garden.tin.any(saved => saved.name == @name()) { :in_the_tin } else { :popped }
+}
