@@ -235,3 +235,16 @@ pub fn open_first_release() -> BrowserTab {
   tab.visit("/")
   tab
 }
+
+pub fn open_book(garden: Garden) -> BrowserTab {
+  tab = open_garden(garden)
+  tab.click("Stud book")
+  tab
+}
+
+pub fn open_entry(tab: BrowserTab, title: Str) {
+  if tab.is_visible("All entries") { tab.click("All entries") }
+  tab.type("Search by name", title)
+  tab.click(css(".entry-row b", text: title))
+  expect tab.texts(css("#entry")) == [title]
+}

@@ -64,3 +64,13 @@ pub fn Entry.status(self, garden: Garden) -> Status {
   if garden.is_growing(@name()) { return :growing }
   if garden.tin.any(saved => saved.name == @name()) { :in_the_tin } else { :popped }
 }
+
+pub fn find(entries: [Entry], id: Id) -> read Entry? { entries.first_where(entry => entry.id == id) }
+
+// The saved kernels that this entry's plant mothered or fathered, each once.
+pub fn children_of(entries: [Entry], id: Id) -> List<Entry> {
+  entries.filter(entry => {
+    (mother, father) = parents_of(entry.birth else return false)
+    mother.id == id or father.id == id
+  })
+}

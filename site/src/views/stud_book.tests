@@ -1,17 +1,11 @@
 import test_tabs { BrowserTab, css }
 import ../helpers {
-  after_poppys_summer, after_test_cross, expect_portrait, open_first_release, open_garden, plant,
-  with_four_saved,
+  after_poppys_summer, after_test_cross, expect_portrait, open_first_release, open_book, open_entry,
+  plant, with_four_saved,
 }
 import ../rules/garden { Garden }
 
 with test_tabs
-
-fn open_book(garden: Garden) -> BrowserTab {
-  tab = open_garden(garden)
-  tab.click("Stud book")
-  tab
-}
 
 fn listed(tab: BrowserTab) -> List<Text> { tab.texts(css(".entry-row b")) }
 
@@ -89,6 +83,7 @@ test "the search goes by an entry's own name, however it's typed" {
 
 test "starting over warns that it empties the book, and does" {
   tab = open_book(with_four_saved())
+  open_entry(tab, "Moonshine, summer 1")
   tab.type("Search by name", "Poppy")
   tab.click("Notebook")
   tab.click("Start a new garden")
@@ -99,7 +94,7 @@ test "starting over warns that it empties the book, and does" {
   plant(tab, ["Moonshine"])
   tab.click("Ripen and harvest")
   tab.click("Stud book")
-  expect listed(tab) == ["Moonshine, summer 1"]
+  expect listed(tab) == ["Moonshine, summer 1"] and tab.count(css("#entry")) == 0
 }
 
 test "the first release's garden has seven entries" {

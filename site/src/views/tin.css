@@ -1,6 +1,8 @@
 ul { display: grid; gap: 0.55rem; margin: 0; padding: 0; outline: none; list-style: none }
 li { display: flex; align-items: center; gap: 0.6rem; margin: 0 }
-li div { display: grid; flex: 1; line-height: 1.25 }
+li div, .seed > span { display: grid; flex: 1; line-height: 1.25 }
+.seed { display: flex; flex: 1; align-items: center; gap: inherit; text-align: start }
+.seed:hover b { text-decoration: underline }
 b { font-family: var(--font-heading); font-size: 1.05rem }
 
 /* The saved kernels scroll by themselves, so that they push neither the packets nor the bed away. */

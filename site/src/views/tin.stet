@@ -1,5 +1,6 @@
 // The seed tin, from which the bed is sown.
 import ../gardener
+import ../reader
 import ../rules/garden { Saved }
 import ../specimen
 import ../words
@@ -46,12 +47,18 @@ view SavedRow(saved: Saved, is_bed_full: Bool) {
   is_growing = gardener.garden.is_growing(saved.name)
 
   <li class="saved">
-    <Portrait name={saved.name} kernel={saved.kernel}/>
-    <div>
-      <b>{saved.name}</b>
-      <small>{words.looks(@seed)}</small>
-      <small class="muted">"{saved.mother} × {saved.father}"</small>
-    </div>
+    <button
+      class="plain seed"
+      title="Open in the stud book"
+      on.click={reader.open(:kernel(saved.name))}
+    >
+      <Portrait name={saved.name} kernel={saved.kernel}/>
+      <span>
+        <b>{saved.name}</b>
+        <small>{words.looks(@seed)}</small>
+        <small class="muted">"{saved.mother} × {saved.father}"</small>
+      </span>
+    </button>
     if not is_growing {
       <button class="ghost small" aria-label="Pop {saved.name}" on.click={await pop(saved.name)}>
         "Pop"
