@@ -34,16 +34,15 @@ pub fn looks(specimen: Specimen) -> Text {
 
 pub fn title(ear: Ear) -> Text {
   if ear == keepsake.last_ear { return "Gran’s last ear" }
-  mother = ear.cross.mother.name
-  if not ear.was_bagged { return "{mother}, open to the wind" }
-  match ear.cross.pollen {
+  cross_title(ear.cross.mother.name, ear.cross.pollen.map(it => it.father.name), ear.was_bagged)
+}
+
+pub fn cross_title(mother: Str, fathers: [Text], was_bagged: Bool) -> Text {
+  if not was_bagged { return "{mother}, open to the wind" }
+  match fathers {
     [] => "{mother}, bare"
-    [only] => if only.father.name == mother {
-      "{mother} × itself"
-    } else {
-      "{mother} × {only.father.name}"
-    }
-    else => "{mother} × {ear.cross.pollen.size} plants"
+    [only] => if only == mother { "{mother} × itself" } else { "{mother} × {only}" }
+    else => "{mother} × {fathers.size} plants"
   }
 }
 

@@ -2,10 +2,16 @@
 import icons { Icon }
 import ../gardener
 import ../reader
+import ../rules/book { PlantRecord }
+import ../rules/ear { Kernel }
 import ../rules/entries { Entry, Relative }
+import ../specimen
 import ../words
+import ./lens { Lens }
 import ./pedigree { Pedigree, RelativeCard }
+import ./player { player }
 import ./portrait { Portrait }
+import ./tally { RecordedTally }
 
 pub view EntryPage(entry: Entry, on.close) {
   <article class="entry" aria-labelledby="entry">
@@ -18,6 +24,8 @@ pub view EntryPage(entry: Entry, on.close) {
       <h3>"Children"</h3>
       <Children entry={entry}/>
     </section>
+    if entry.birth is some(birth) { <UnderTheLens kernel={birth.kernel}/> }
+    if entry.plant is some(plant) { <ItsEar plant={plant}/> }
   </article>
 }
 
@@ -31,7 +39,9 @@ view Heading(entry: Entry, on.close) {
       if @looks is some(text) { <p>{text}</p> }
       <p class="fate">{words.status(entry.status(gardener.garden))}</p>
     </hgroup>
-    <button class="small" on.click={on.close()}><Icon name={icons.arrow_left}/>"All entries"</button>
+    <button class="small" on.click={on.close()}>
+      <Icon name={icons.arrow_left}/>"All entries"
+    </button>
   </header>
 }
 
@@ -47,4 +57,33 @@ view Children(entry: Entry) {
       }
     </ul>
   }
+}
+
+view UnderTheLens(kernel: Kernel) {
+  live film = player()
+  live seed = specimen.of(kernel)
+
+  <section class="sheet kernel" aria-label="The kernel">
+    <h3>"Under the lens"</h3>
+    <Lens specimen={@seed} film={@film}/>
+  </section>
+}
+
+view ItsEar(plant: PlantRecord) {
+  <section class="sheet its-ear" aria-label="Its ear">
+    <h3>"Its ear"</h3>
+    if plant.ear is some(ear) {
+      <p><b>{words.cross_title(plant.name, ear.tally.map(row => row.name), ear.was_bagged)}</b></p>
+      if ear.tally.is_empty() {
+        <p class="muted">"A bare cob. It was bagged, and no pollen was carried in."</p>
+      } else {
+        <RecordedTally
+          rows={ear.tally}
+          on.choose={reader.open(entries.id_of(value.name, plant.summer))}
+        />
+      }
+    } else {
+      <p class="muted">{words.not_recorded}</p>
+    }
+  </section>
 }

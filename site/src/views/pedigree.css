@@ -20,6 +20,7 @@ li li:only-child::before { border-left-width: 0 }
 .relative {
   display: flex;
   align-items: center;
+  justify-content: start;
   gap: 0.45rem;
   width: 100%;
   padding: 0.3rem 0.45rem;
@@ -39,4 +40,5 @@ b { font-size: 0.82rem; font-weight: 600 }
 /* On a phone, three columns only fit with each name below its portrait. */
 @container (max-width: 26rem) {
   .relative { flex-direction: column; gap: 0.2rem; padding-inline: 0.2rem; text-align: center }
+  b { font-size: 0.76rem }
 }

@@ -7,6 +7,7 @@ ul { max-height: max(20rem, 100dvh - 17rem); overflow-y: auto; margin: 0 -0.4rem
 button {
   display: flex;
   align-items: center;
+  justify-content: start;
   gap: 0.7rem;
   width: 100%;
   padding: 0.45rem 0.4rem;
@@ -22,7 +23,7 @@ b { font-family: var(--font-heading); font-size: 1.05rem }
 .fate { color: var(--primary-text); font-weight: 600 }
 
 @media (min-width: 60.01rem) {
-  .book:has(ul) { grid-template-columns: 20rem minmax(0, 1fr) }
+  .book:has(ul) { grid-template-columns: 18.5rem minmax(0, 1fr) }
 }
 
 /* A narrow screen has room for the list or for an entry. */

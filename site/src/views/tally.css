@@ -1,10 +1,12 @@
 .tally { gap: 0.3rem; padding-block: 0.4rem 0.6rem; --row-background: var(--sheet) }
 .tally :global(:is(th, td)) { padding-inline: 0.6rem }
+.recorded { display: grid; grid-template-columns: minmax(0, 1fr); padding-block: 0 }
 button[aria-pressed="true"] { background: var(--primary); color: var(--primary-foreground) }
 
 /* All six columns have to fit a phone, since the last ones are those that give the answer. */
 @media (max-width: 34rem) {
   .tally { padding-inline: 0.5rem }
+  .recorded { padding-inline: 0 }
   .tally :global(:is(th, td)) { padding-inline: 0.15rem; font-size: 0.7rem; white-space: normal }
   .tally :global(th button) { gap: 0; margin-inline: 0; padding-inline: 0; font-size: inherit }
   .tally :global(th svg) { display: none }

@@ -5,19 +5,37 @@ import ../rules/marks { Pattern }
 import ../rules/tally { Row }
 
 pub view Tally() {
-  live columns = [column("name", "Pollen parent"), column("kernels", "Kernels", numeric: true)]
-    + Pattern.all.map(pattern => column(pattern.name, pattern.label, numeric: true))
   live rows = tally.rows(bench.cross)
-  live table = data_table.table(@rows, row => "{row.father}", @columns)
 
   <section class="sheet tally" aria-label="Who fathered what">
-    <data_table.Table table={@table} label="Kernels by pollen parent" cards={false}>
-      view cell(row, field) {
-        if field == "name" { <Spotlight row={row}/> } else { {@table.cell_text(row, field)} }
-      }
-    </data_table.Table>
+    <TallyTable rows={@rows}>
+      view father(row) { <Spotlight row={row}/> }
+    </TallyTable>
     <small class="muted">"Press a name to light up that plant’s kernels on the ear."</small>
   </section>
+}
+
+// The tally that a plant's entry has kept, whose names open their own entries.
+pub view RecordedTally(rows: List<Row>, on.choose: Row) {
+  <div class="tally recorded">
+    <TallyTable rows={rows}>
+      view father(row) {
+        <button class="small" on.click={on.choose(row)}>{row.name}</button>
+      }
+    </TallyTable>
+  </div>
+}
+
+view TallyTable(rows: List<Row>, father: view(Row)) {
+  live columns = [column("name", "Pollen parent"), column("kernels", "Kernels", numeric: true)]
+    + Pattern.all.map(pattern => column(pattern.name, pattern.label, numeric: true))
+  live table = data_table.table(rows, row => "{row.father}", @columns)
+
+  <data_table.Table table={@table} label="Kernels by pollen parent" cards={false}>
+    view cell(row, field) {
+      if field == "name" { father(row) } else { {@table.cell_text(row, field)} }
+    }
+  </data_table.Table>
 }
 
 view Spotlight(row: Row) {
