@@ -248,3 +248,23 @@ pub fn open_entry(tab: BrowserTab, title: Str) {
   tab.click(css(".entry-row b", text: title))
   expect tab.texts(css("#entry")) == [title]
 }
+
+// Case 6 of that ticket, before its second summer: two plain kernels of a lone Miller's Gold.
+pub fn with_two_plain_saved() -> Garden {
+  var garden = Garden(5)
+  expect garden.sow_packet(:millers_gold)
+  garden.harvest()
+  for place in [12, 13] { expect garden.pick(garden.rack[0].id, place) is not none }
+  garden
+}
+
+// The same, once Sleeping Pearl has dusted both of them.
+pub fn after_testing_both() -> Garden {
+  var garden = with_two_plain_saved()
+  expect garden.sow_saved("Poppy") and garden.sow_saved("Barbara")
+  expect garden.sow_packet(:sleeping_pearl)
+  for plot in 0..3 { garden.bed.set_bagged(plot, true) }
+  for plot in 0..2 { garden.bed.dust(2, plot) }
+  garden.harvest()
+  garden
+}

@@ -2,7 +2,9 @@
 // was harvested. No two plants of one summer share a name, so a name and a summer pick out one.
 import json { Json }
 import ./ear { Kernel }
+import ./findings { Findings, Sighting }
 import ./garden { Ear, Saved }
+import ./marks { Pattern }
 import ./names
 import ./tally { Row }
 
@@ -48,6 +50,32 @@ pub fn plant_of(ear: Ear) -> PlantRecord {
     summer: ear.summer,
     ear: EarRecord { was_bagged: ear.was_bagged, tally: tally.rows(ear.cross) },
   }
+}
+
+pub fn Book.findings(self) -> Findings { findings.deduce(findings.steps_for(@sightings())) }
+
+pub fn Book.sightings(self) -> List<Sighting> {
+  @kernels.filter_map(sighting_of) + @plants.flat_map(sightings_on)
+}
+
+fn sighting_of(record: KernelRecord) -> Sighting? {
+  Birth { kernel, mother, father, summer } = try record.birth
+  Sighting { name: record.name, mother, father, summer, pattern: kernel.pattern() }
+}
+
+// Of one father's kernels on an ear, the one with the biggest mark shows all that the rest could.
+fn sightings_on(plant: PlantRecord) -> List<Sighting> {
+  ear = plant.ear else return []
+  ear.tally.filter_map(row => {
+    pattern = try biggest_pattern(row)
+    Sighting { name: none, mother: plant.name, father: row.name, summer: plant.summer, pattern }
+  })
+}
+
+fn biggest_pattern(row: Row) -> Pattern? {
+  if row.patched > 0 { return :patched }
+  if row.streaked > 0 { return :streaked }
+  if row.freckled > 0 { :freckled } else { none }
 }
 
 // Starts the book of a garden that was saved without one, from all that its rack and its tin tell.
