@@ -65,7 +65,9 @@ pub fn Entry.status(self, garden: Garden) -> Status {
   if garden.tin.any(saved => saved.name == @name()) { :in_the_tin } else { :popped }
 }
 
-pub fn find(entries: [Entry], id: Id) -> read Entry? { entries.first_where(entry => entry.id == id) }
+pub fn find(entries: [Entry], id: Id) -> read Entry? {
+  entries.first_where(entry => entry.id == id)
+}
 
 // The saved kernels that this entry's plant mothered or fathered, each once.
 pub fn children_of(entries: [Entry], id: Id) -> List<Entry> {
