@@ -4,8 +4,9 @@ import ./gardener
 import ./rules/entries { Entry, Id, Relative }
 import ./screens
 
-// The entries are only worked out again when the book itself changes.
+// The entries and the findings are only worked out again when the book itself changes.
 live book = gardener.garden.book
+pub live findings = @book.findings()
 pub live all = entries.all_of(@book)
 
 pub fn entry_of(relative: Relative) -> Entry? { entries.find(@all, try relative.id) }

@@ -115,7 +115,7 @@ pub fn status(now: Status) -> Text {
 }
 
 pub fn parents(entry: Entry) -> Text {
-  if packets.of_plant(entry.name()) is some(packet) { return "From Gran’s {packet.title} packet" }
+  if packets.of_plant(entry.name()) is some(packet) { return "From the {packet.title} packet" }
   (mother, father) = entries.parents_of(entry.birth else return "Parents: {not_recorded}")
   "{mother.title()} × {father.title()}"
 }

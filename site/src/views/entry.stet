@@ -7,6 +7,7 @@ import ../rules/ear { Kernel }
 import ../rules/entries { Entry, Relative }
 import ../specimen
 import ../words
+import ./findings { Findings }
 import ./lens { Lens }
 import ./pedigree { Pedigree, RelativeCard }
 import ./player { player }
@@ -17,6 +18,8 @@ pub view EntryPage(entry: Entry, on.close) {
   <article class="entry" aria-labelledby="entry">
     <section class="sheet about">
       <Heading entry={entry} on.close={on.close()}/>
+      <h3>"What’s been shown"</h3>
+      <Findings name={entry.name()} gives_reasons={true}/>
     </section>
     <section class="sheet family">
       <h3>"Pedigree"</h3>

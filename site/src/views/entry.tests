@@ -41,6 +41,7 @@ test "popping every ear and a kernel loses nothing from the book" {
   expect tab.is_visible("8 entries, newest first")
   expect ear_of(tab, "Sleeping Pearl, summer 1") == test_cross_ear
   expect ear_of(tab, "Barbara").is_empty() and tab.texts(css(".entry .fate")) == ["Popped"]
+  expect tab.texts(css(".verdict")) == ["Carries", "Not known"]
   expect progress(tab) == "Ripe: 1,024 cells, 0 colored"
 }
 

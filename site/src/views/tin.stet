@@ -5,6 +5,7 @@ import ../rules/garden { Saved }
 import ../specimen
 import ../words
 import ../rules/packets { Packet }
+import ./findings { Findings }
 import ./portrait { Portrait }
 
 pub view Tin() {
@@ -25,7 +26,9 @@ pub view Tin() {
       for packet in Packet.all {
         <li>
           <Portrait name={packet.title} kernel={none}/>
-          <div><b>{packet.title}</b><small>{packet.note}</small></div>
+          <div>
+            <b>{packet.title}</b><small>{packet.note}</small><Findings name={packet.title}/>
+          </div>
           <button
             aria-label="Plant {packet.title}"
             disabled={is_full}
@@ -71,6 +74,7 @@ view SavedRow(saved: Saved, is_bed_full: Bool) {
     >
       if is_growing { "Growing" } else { "Plant" }
     </button>
+    <div class="shown"><Findings name={saved.name}/></div>
   </li>
 }
 
