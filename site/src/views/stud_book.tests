@@ -1,7 +1,7 @@
-import test_tabs { BrowserTab, css }
+import test_tabs { BrowserTab, css, wait }
 import ../helpers {
-  after_poppys_summer, after_test_cross, expect_portrait, open_first_release, open_book, open_entry,
-  plant, with_four_saved,
+  after_fifty_summers, after_poppys_summer, carry_pollen, after_test_cross, expect_portrait,
+  open_first_release, open_garden, open_book, open_entry, plant, with_four_saved,
 }
 import ../rules/garden { Garden }
 
@@ -105,4 +105,32 @@ test "the first release's garden has seven entries" {
   expect row_of(tab, "Poppy")
     == ["Looks: Not recorded", "Parents: Not recorded", "Grown in summer 2"]
   expect row_of(tab, "Pip")[1..] == ["Sleeping Pearl, summer 1 × Buttercup, summer 1", "Growing"]
+}
+
+// A test's clock can't time the page, so this checks that the long lists only draw what's in view.
+test "a garden of fifty summers is saved, opens again, and can be read to its first entry" {
+  set_time_limit(180s)
+  is_replanted = each(true, false)
+  tab = open_garden(after_fifty_summers(is_replanted))
+  tab.click("Save seed")
+  plant(tab, ["Moonshine", "Wren 9"])
+  carry_pollen(tab, "Moonshine", "Wren 9")
+  expect tab.count(css(".saved")) < 40
+  expect (tab.stored(:local, "garden") else panic("it was saved")).size < 400_000
+
+  tab.reload()
+  tab.click("Stud book")
+  expect tab.is_visible("{if is_replanted { 305 } else { 501 }} entries, newest first")
+  expect listed(tab).size < 40 and listed(tab)[0] == "Wren 9"
+  tab.scroll_by(css("#entries"), 0.0, 100_000.0)
+  wait(1s)
+  tab.click(css(".entry-row b", text: "Sleeping Pearl, summer 1"))
+  expect tab.count(css(".its-ear tbody tr")) == 6
+
+  // On a phone the list is hidden meanwhile, and has to find its place again.
+  tab.resize(390, 800)
+  tab.click("All entries")
+  wait(1s)
+  expect tab.is_focused(css("#entry-{if is_replanted { 299 } else { 495 }}"))
+  expect row_of(tab, "Wren 9")[2] == "Growing"
 }

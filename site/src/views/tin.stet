@@ -26,9 +26,7 @@ pub view Tin() {
       for packet in Packet.all {
         <li>
           <Portrait name={packet.title} kernel={none}/>
-          <div>
-            <b>{packet.title}</b><small>{packet.note}</small><Findings name={packet.title}/>
-          </div>
+          <div><b>{packet.title}</b><small>{packet.note}</small></div>
           <button
             aria-label="Plant {packet.title}"
             disabled={is_full}
@@ -36,11 +34,14 @@ pub view Tin() {
           >
             "Plant"
           </button>
+          <div class="shown"><Findings name={packet.title}/></div>
         </li>
       }
     </ul>
     <ul class="kernels" aria-label="Saved kernels" tabindex="-1">
-      for saved in gardener.garden.tin { <SavedRow saved={saved} is_bed_full={is_full}/> }
+      for saved in gardener.garden.tin row_height 80 {
+        <SavedRow saved={saved} is_bed_full={is_full}/>
+      }
     </ul>
   </section>
 }

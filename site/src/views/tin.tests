@@ -76,8 +76,9 @@ fn with_three_saved() -> Garden {
 }
 
 fn colored_in_portraits(tab: BrowserTab, tin: [Saved]) -> List<Bool> {
-  List.filled_by(tin.size, i => {
-    expect_portrait(tab, ".saved:nth-child({i + 1}) canvas", tin[i].kernel) > 0
+  expect tab.texts(css(".saved b")) == tin.map(saved => saved.name)
+  tin.map(saved => {
+    expect_portrait(tab, ".saved:has([aria-label='Plant {saved.name}']) canvas", saved.kernel) > 0
   })
 }
 
