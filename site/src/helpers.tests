@@ -269,8 +269,9 @@ pub fn after_testing_both() -> Garden {
   garden
 }
 
-// Case 8 of that ticket. Each summer has six open plants and four saved kernels, and all of its ears
-// are popped but the last of all. If `is_replanted`, those kernels are four of the next summer's six.
+// Case 8 of that ticket. Each summer has six open plants and four saved kernels, and all of its
+// ears are popped but the last of all. If `is_replanted`, those kernels are four of the next
+// summer's six.
 pub fn after_fifty_summers(is_replanted: Bool) -> Garden {
   var garden = Garden(5)
   for summer in 0..50 {
@@ -279,7 +280,10 @@ pub fn after_fifty_summers(is_replanted: Bool) -> Garden {
       for name in garden.tin.map(saved => saved.name) { expect garden.sow_saved(name) }
     }
 
-    for plot in garden.bed.plant_count()..6 { expect garden.sow_packet(Packet.all[(summer + plot) % 4]) }
+    for plot in garden.bed.plant_count()..6 {
+      expect garden.sow_packet(Packet.all[(summer + plot) % 4])
+    }
+
     garden.harvest()
     for i in 0..4 { expect garden.pick(garden.rack[i].id, summer) is not none }
   }

@@ -14,9 +14,8 @@ pub fn entry_of(relative: Relative) -> Entry? { entries.find(@all, try relative.
 pub var search = ""
 
 // A keyboard's apostrophe has to find Miller’s Gold.
-pub live found: List<Entry> = @all.filter(
-  entry => text_search.contains(entry.id.title(), @search.trim().replace("'", "’"))
-)
+pub live found: List<Entry> =
+  @all.filter(entry => text_search.contains(entry.id.title(), @search.trim().replace("'", "’")))
 
 pub fn search_for(text: Str) { @search = text }
 

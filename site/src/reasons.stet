@@ -13,12 +13,9 @@ pub fn explain(step: Step) -> Text {
       return "Only one packet has the activator, and {other.title} has been shown to carry it."
     :child_of_sleeping_pearl => "Sleeping Pearl is one of its parents, and gives it to every child."
     :marked => "It’s marked, and a mark takes both genes."
-    :fathered_a_patch(seen) =>
-      "{witness(seen)} has a broad patch, which only comes of an activator in the pollen. Its father is {father(seen)}."
-    :mother_lacks(seen) =>
-      "{carrier(seen)}, but its mother, {mother(seen)}, lacks it. So it came from its father, {father(seen)}."
-    :father_lacks(seen) =>
-      "{carrier(seen)}, but its father, {father(seen)}, lacks it. So it came from its mother, {mother(seen)}."
+    :fathered_a_patch(seen) => "{witness(seen)} has a broad patch, which only comes of an activator in the pollen. Its father is {father(seen)}."
+    :mother_lacks(seen) => "{carrier(seen)}, but its mother, {mother(seen)}, lacks it. So it came from its father, {father(seen)}."
+    :father_lacks(seen) => "{carrier(seen)}, but its father, {father(seen)}, lacks it. So it came from its mother, {mother(seen)}."
     :on_both_sides(seen) => if seen.mother == seen.father {
       "{carrier(seen)}, and has {mother(seen)} on both sides."
     } else {
@@ -32,7 +29,11 @@ pub fn explain(step: Step) -> Text {
   }
 
   // The plant that showed it may not be the one whose entry this is.
-  if step.shows.subject is :packet(_) { "{reason} A packet’s plants are all alike." } else { reason }
+  if step.shows.subject is :packet(_) {
+    "{reason} A packet’s plants are all alike."
+  } else {
+    reason
+  }
 }
 
 fn grans_word(fact: Fact) -> Text {

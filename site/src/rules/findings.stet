@@ -39,7 +39,7 @@ pub type Reason =
 pub data Step { given: List<Fact> = [], shows: Fact, reason: Reason }
 
 // Rules 1 and 2.
-fn packet_steps(packet: Packet) -> List<Step> {
+pub fn packet_steps(packet: Packet) -> List<Step> {
   subject = Subject.packet(packet)
   if packet == :sleeping_pearl {
     return [
@@ -103,7 +103,7 @@ fn parent_steps(seen: Sighting, gene: Gene) -> List<Step> {
   [Step { shows: carries(father, gene), reason: :fathered_a_patch(seen) }] + steps
 }
 
-fn sighting_steps(seen: Sighting) -> List<Step> {
+pub fn sighting_steps(seen: Sighting) -> List<Step> {
   Gene.all.flat_map(gene => kernel_steps(seen, gene) + parent_steps(seen, gene))
 }
 
@@ -114,13 +114,35 @@ pub fn steps_for(sightings: [Sighting]) -> List<Step> {
 // Each fact that has been shown, with the step that first showed it.
 pub type Findings = Map<Fact, Step>
 
+// Whether these steps lead from these facts to no others.
+pub spec fn is_finished(facts: [Fact], steps: [Step]) -> Bool {
+  every step in steps {
+    facts.has(step.shows) or not step.given.all(fact => facts.has(fact))
+  }
+}
+
 // Takes the steps until nothing more follows. A step only rests on earlier ones, so no reason goes
 // round in a circle.
 pub fn deduce(steps: [Step]) -> Findings {
+  claim is_finished(result.keys(), steps)
+
+  // Nothing is shown that any other finished set of findings could do without.
+  claim every other: List<Fact> {
+    not is_finished(other, steps) or (every fact, _ in result { other.has(fact) })
+  }
+
+  // Each fact comes with a step that shows it, from facts that have been shown too.
+  claim every fact, step in result {
+    step.shows == fact and steps.has(step) and step.given.all(given => result.has(given))
+  }
+
   var shown = Findings()
   loop {
     before = shown.size
-    for step in steps {
+    for at, step in steps {
+      invariant shown.size >= before
+      invariant shown.size > before or is_finished(shown.keys(), steps[..at])
+
       if not shown.has(step.shows) and step.given.all(fact => shown.has(fact)) {
         shown[step.shows] = step
       }

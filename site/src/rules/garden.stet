@@ -7,6 +7,7 @@ import ./ear { Cross, Kernel, Parent, Place }
 import ./names
 import ./packets { Packet }
 import ./ribbons { Award }
+import ./truth
 
 // `picked` has the places whose kernels have been saved for planting.
 pub data Ear {

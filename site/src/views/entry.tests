@@ -3,7 +3,6 @@ import ../helpers {
   after_poppys_summer, open_book, open_entry, open_first_release, pop_every_ear, progress, tint_at,
   tint_by_descent, with_four_saved,
 }
-import ../rules/garden { Garden }
 import ../shapes/polygon { Point }
 
 with test_tabs

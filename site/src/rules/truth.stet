@@ -1,0 +1,107 @@
+// The proofs that the stud book's findings are never false, and are never taken back.
+import ./book { Book }
+import ./dice { Seed }
+import ./ear { Cross, Kernel, Parent }
+import ./findings { Fact, Findings, Gene, Sighting, Step, Subject, is_finished, subject_named }
+import ./genes { Gamete, Genes, can_give }
+import ./marks
+import ./packets { Packet }
+
+// All that's hidden from the gardener: where the activator is, and each saved kernel's genes.
+pub data Truth { luck: Seed, kernels: Map<Text, Genes> }
+
+spec fn Truth.genes(self, subject: Subject) -> Genes {
+  match subject {
+    :packet(packet) => packet.genes(@luck)
+    :kernel(name) => @kernels.get(name) else genes.true_breeding(Gamete {})
+  }
+}
+
+pub spec fn Truth.genes_of(self, name: Str) -> Genes { @genes(subject_named(name)) }
+
+spec fn Truth.bears_out(self, fact: Fact) -> Bool {
+  (egg, pollen) = (@genes(fact.subject).egg, @genes(fact.subject).pollen)
+  fact.is_carried == match fact.gene {
+    :blocked => egg.blocked_color or pollen.blocked_color
+    :activator => egg.activator or pollen.activator
+  }
+}
+
+// Whether this kernel could come of the parents that were seen, and would look as that one did.
+pub spec fn Truth.shows_as(self, kernel: Kernel, seen: Sighting) -> Bool {
+  can_give(@genes_of(seen.mother), kernel.genes.egg)
+    and can_give(@genes_of(seen.father), kernel.genes.pollen)
+    and marks.pattern_of(kernel.skin()) == seen.pattern
+    and (if seen.name is some(name) { @genes_of(name) == kernel.genes })
+}
+
+pub spec fn Truth.explains(self, sightings: [Sighting]) -> Bool {
+  every seen in sightings {
+    any kernel: Kernel { @shows_as(kernel, seen) }
+  }
+}
+
+// Whether none of these steps could lead from true facts to a false one.
+spec fn Truth.allows(self, steps: [Step]) -> Bool {
+  every step in steps {
+    @bears_out(step.shows) or not step.given.all(fact => @bears_out(fact))
+  }
+}
+
+proof fn the_packets_rules_are_sound(truth: Truth, packet: Packet) {
+  claim truth.allows(findings.packet_steps(packet))
+}
+
+proof fn a_sightings_rules_are_sound(truth: Truth, seen: Sighting) {
+  require any kernel: Kernel { truth.shows_as(kernel, seen) }
+  claim truth.allows(findings.sighting_steps(seen))
+}
+
+proof fn the_rules_are_sound(truth: Truth, sightings: [Sighting]) {
+  require truth.explains(sightings)
+  claim truth.allows(findings.steps_for(sightings))
+
+  prove every packet: Packet { truth.allows(findings.packet_steps(packet)) } by {
+    the_packets_rules_are_sound(truth, packet)
+  }
+
+  prove every seen in sightings { truth.allows(findings.sighting_steps(seen)) } by {
+    a_sightings_rules_are_sound(truth, seen)
+  }
+}
+
+proof fn sound_steps_show_only_the_truth(truth: Truth, steps: [Step]) {
+  require truth.allows(steps)
+  claim every fact, _ in findings.deduce(steps) { truth.bears_out(fact) }
+
+  // The true ones among the findings are finished by themselves, so there are no others.
+  prove is_finished(findings.deduce(steps).keys().filter(fact => truth.bears_out(fact)), steps)
+}
+
+// This holds for any genes at all that could have grown what the book has seen.
+pub proof fn no_finding_is_false(book: Book, truth: Truth) {
+  require truth.explains(book.sightings())
+  claim every fact, _ in book.findings() { truth.bears_out(fact) }
+
+  the_rules_are_sound(truth, book.sightings())
+  sound_steps_show_only_the_truth(truth, findings.steps_for(book.sightings()))
+}
+
+pub proof fn no_finding_is_taken_back(earlier: Book, later: Book) {
+  require later.keeps(earlier)
+  claim every fact, _ in earlier.findings() { later.findings().has(fact) }
+
+  prove every seen in earlier.sightings() { later.sightings().has(seen) }
+  more_sightings_take_nothing_back(earlier.sightings(), later.sightings())
+}
+
+proof fn more_sightings_take_nothing_back(few: [Sighting], more: [Sighting]) {
+  require every seen in few { more.has(seen) }
+
+  spec before = findings.deduce(findings.steps_for(few))
+  spec after = findings.deduce(findings.steps_for(more))
+  claim every fact, _ in before { after.has(fact) }
+
+  prove every step in findings.steps_for(few) { findings.steps_for(more).has(step) }
+  prove is_finished(after.keys(), findings.steps_for(few))
+}
