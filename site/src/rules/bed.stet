@@ -23,6 +23,12 @@ pub type Bed { pub readonly plots: List<Plant?> }
       every from in plant.dusted_by { @plots[from] is not none }
     }
   }
+  // Tending never swaps one plant for another, which the stud book's findings rest on.
+  claim every method except [sow] {
+    every plot: Plot {
+      @plots[plot] is none or @plots[plot]?.parent == (old @plots[plot])?.parent
+    }
+  }
 
 pub Bed is Json
 

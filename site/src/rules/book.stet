@@ -58,13 +58,13 @@ pub fn Book.sightings(self) -> List<Sighting> {
   @kernels.filter_map(sighting_of) + @plants.flat_map(sightings_on)
 }
 
-fn sighting_of(record: KernelRecord) -> Sighting? {
+pub fn sighting_of(record: KernelRecord) -> Sighting? {
   Birth { kernel, mother, father, summer } = try record.birth
   Sighting { name: record.name, mother, father, summer, pattern: kernel.pattern() }
 }
 
 // Of one father's kernels on an ear, the one with the biggest mark shows all that the rest could.
-fn sightings_on(plant: PlantRecord) -> List<Sighting> {
+pub fn sightings_on(plant: PlantRecord) -> List<Sighting> {
   ear = plant.ear else return []
   ear.tally.filter_map(row => {
     pattern = try biggest_pattern(row)
@@ -72,7 +72,7 @@ fn sightings_on(plant: PlantRecord) -> List<Sighting> {
   })
 }
 
-fn biggest_pattern(row: Row) -> Pattern? {
+pub fn biggest_pattern(row: Row) -> Pattern? {
   if row.patched > 0 { return :patched }
   if row.streaked > 0 { return :streaked }
   if row.freckled > 0 { :freckled } else { none }

@@ -11,6 +11,18 @@ pub fn id_of(name: Str, summer: Int) -> Id {
   if packets.of_plant(name) is none { :kernel(name) } else { :packet_plant(name, summer) }
 }
 
+// The harm that this rules out is that a pedigree leads to another plant of the same name.
+pub proof fn namesakes_have_their_own_entries(
+  name: Str,
+  summer: Int,
+  other: Str,
+  other_summer: Int,
+) {
+  claim if id_of(name, summer) == id_of(other, other_summer) {
+    name == other and (summer == other_summer or packets.of_plant(name) is none)
+  }
+}
+
 pub fn Id.title(self) -> Text {
   match self {
     :kernel(name) => name
@@ -42,19 +54,39 @@ pub fn Entry.name(self) -> Str {
 
 // Newest first, with each harvest's plants in the order of their plots.
 pub fn all_of(book: Book) -> List<Entry> {
-  plants = Map.of(book.plants, plant => (id_of(plant.name, plant.summer), plant))
-  var dated = List<(Int, Entry)>()
-  for id, plant in plants {
-    if id is :packet_plant(_, _) { dated.push((plant.summer, Entry { id, birth: none, plant })) }
+  // Every saved kernel and every packet's plant has an entry.
+  claim every record in book.kernels {
+    any entry in result {
+      entry.id == :kernel(record.name) and entry.birth == record.birth
+    }
   }
 
-  for record in book.kernels.reversed() {
-    id = Id.kernel(record.name)
-    dated.push((record.saved_in, Entry { id, birth: record.birth, plant: plants.get(id) }))
+  claim every plant in book.plants {
+    id = id_of(plant.name, plant.summer)
+    id is :kernel(_) or (any entry in result { entry.id == id })
   }
+
+  // An entry never has the tally of another plant, such as its namesake of another summer.
+  claim every entry in result {
+    if entry.plant is some(plant) {
+      book.plants.has(plant) and id_of(plant.name, plant.summer) == entry.id
+    }
+  }
+
+  plants = Map.of(book.plants, plant => (id_of(plant.name, plant.summer), plant))
+  from_packets = book.plants
+    .filter(plant => packets.of_plant(plant.name) is not none)
+    .map(plant => {
+      (plant.summer, Entry { id: id_of(plant.name, plant.summer), birth: none, plant })
+    })
+
+  kernels = book.kernels.reversed().map(record => {
+    id = Id.kernel(record.name)
+    (record.saved_in, Entry { id, birth: record.birth, plant: plants.get(id) })
+  })
 
   // The sort is stable, so a harvest stays ahead of the kernels that were saved before it.
-  dated.sorted_by(((summer, _)) => -summer).map(((_, entry)) => entry)
+  (from_packets + kernels).sorted_by(((summer, _)) => -summer).map(((_, entry)) => entry)
 }
 
 pub type Status = in_the_tin | growing | grown(summer: Int) | popped

@@ -7,7 +7,7 @@ import ./ear { Cross, Kernel, Parent, Place }
 import ./names
 import ./packets { Packet }
 import ./ribbons { Award }
-import ./truth
+import ./truth { stays_true }
 
 // `picked` has the places whose kernels have been saved for planting.
 pub data Ear {
@@ -114,6 +114,7 @@ pub fn Garden.has_plant_from(self, packet: Packet) -> Bool {
 
 // A second plant from one packet is numbered, so that a kernel's father can be told by name.
 pub fn Garden.sow_packet(edit self, packet: Packet) -> Bool {
+  claim stays_true(old self, self)
   claim result == (old @bed.plots).has(none)
   claim if not result { identical(self, old self) }
   claim identical(self, Garden { ..old self, bed: @bed })
@@ -131,6 +132,7 @@ pub fn Garden.sow_packet(edit self, packet: Packet) -> Bool {
   var name: Text = packet.title, number = 1
   while @is_growing(name) {
     invariant names.number_of(name) is none
+    invariant packets.of_plant(name) == packet
 
     number += 1
     name = "{packet.title} {number}"
@@ -141,6 +143,7 @@ pub fn Garden.sow_packet(edit self, packet: Packet) -> Bool {
 
 // One kernel only makes one plant.
 pub fn Garden.sow_saved(edit self, name: Str) -> Bool {
+  claim stays_true(old self, self)
   claim if old @is_growing(name) { not result and identical(self, old self) }
   claim result
     == (@tin.any(saved => saved.name == name)
@@ -204,6 +207,7 @@ pub fn Garden.crop(self) -> List<Ear> {
 
 // Ends the summer, unless nothing is growing.
 pub fn Garden.harvest(edit self) {
+  claim stays_true(old self, self)
   claim @rack == old @crop() + old @rack
   claim every saved in old @tin { (old self).is_growing(saved.name) or @tin.has(saved) }
 
@@ -229,6 +233,7 @@ pub fn Garden.harvest(edit self) {
 
   ears = @crop()
   if ears.is_empty() { return }
+  proof truth.a_crops_tallies_are_true(ears)
   @book.add_harvest(ears)
   @awards = @awards + ribbons.judge(ears, @awards)
   @tin = @tin.filter(saved => not @is_growing(saved.name))
@@ -241,6 +246,7 @@ pub fn Garden.ear(self, id: Int) -> read Ear? { @rack.first_where(ear => ear.id 
 
 // Moves a kernel from an ear to the tin, and returns its name. Returns none if it isn't there.
 pub fn Garden.pick(edit self, ear_id: Int, place: Place) -> Text? {
+  claim stays_true(old self, self)
   spec source = old @ear(ear_id)
   claim (result is not none)
     == (source is some(ear) and not ear.cross.pollen.is_empty() and not ear.picked.has(place))
@@ -302,6 +308,7 @@ pub fn Garden.pick(edit self, ear_id: Int, place: Place) -> Text? {
 
 // Takes an ear off the rack, and pops the kernels that are still on it.
 pub fn Garden.pop_ear(edit self, ear_id: Int) {
+  claim stays_true(old self, self)
   claim @rack == (old @rack).filter(ear => ear.id != ear_id)
   claim if old @ear(ear_id) is some(ear) {
     @popped_count == old @popped_count + ear.leftovers().size
@@ -318,6 +325,7 @@ pub fn Garden.pop_ear(edit self, ear_id: Int) {
 
 // Pops one kernel from the tin, unless it has already sprouted.
 pub fn Garden.pop_saved(edit self, name: Str) {
+  claim stays_true(old self, self)
   claim if old @is_growing(name) {
     identical(self, old self)
   } else {

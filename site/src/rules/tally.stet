@@ -44,6 +44,6 @@ fn count(seen: [Seen], father: Size, pattern: Pattern) -> Int {
   seen.count(it => it.father == father and it.pattern == pattern)
 }
 
-spec fn count_by_skin(cross: Cross, father: Int, pattern: Pattern) -> Int {
+pub spec fn count_by_skin(cross: Cross, father: Int, pattern: Pattern) -> Int {
   cross.kernels().count(it => it.father == father and marks.pattern_of(it.skin()) == pattern)
 }

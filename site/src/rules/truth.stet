@@ -3,9 +3,11 @@ import ./book { Book }
 import ./dice { Seed }
 import ./ear { Cross, Kernel, Parent }
 import ./findings { Fact, Findings, Gene, Sighting, Step, Subject, is_finished, subject_named }
+import ./garden { Ear, Garden, Saved }
 import ./genes { Gamete, Genes, can_give }
 import ./marks
 import ./packets { Packet }
+import ./tally
 
 // All that's hidden from the gardener: where the activator is, and each saved kernel's genes.
 pub data Truth { luck: Seed, kernels: Map<Text, Genes> }
@@ -38,6 +40,108 @@ pub spec fn Truth.shows_as(self, kernel: Kernel, seen: Sighting) -> Bool {
 pub spec fn Truth.explains(self, sightings: [Sighting]) -> Bool {
   every seen in sightings {
     any kernel: Kernel { @shows_as(kernel, seen) }
+  }
+}
+
+spec fn Truth.explains_book(self, written: Book) -> Bool {
+  (every record in written.kernels {
+    if book.sighting_of(record) is some(seen) {
+      any kernel: Kernel { @shows_as(kernel, seen) }
+    }
+  }) and (every plant in written.plants { @explains(book.sightings_on(plant)) })
+}
+
+spec fn Truth.knows(self, parent: Parent) -> Bool { @genes_of(parent.name) == parent.genes }
+
+spec fn Truth.knows_cross(self, cross: Cross) -> Bool {
+  @knows(cross.mother) and (every pollen in cross.pollen { @knows(pollen.father) })
+}
+
+pub spec fn Truth.knows_ears(self, ears: [Ear]) -> Bool {
+  every ear in ears { @knows_cross(ear.cross) }
+}
+
+spec fn Truth.knows_tin(self, tin: [Saved]) -> Bool {
+  every saved in tin { @genes_of(saved.name) == saved.kernel.genes }
+}
+
+// Whether these are the real genes of all that's in this garden, and could have grown all that's in
+// its book. That's so of a new garden, and each of a gardener's steps `stays_true`.
+pub spec fn Truth.fits(self, garden: Garden) -> Bool {
+  @luck == garden.luck
+    and (every plot in garden.bed.plots {
+      if plot is some(plant) { @knows(plant.parent) }
+    })
+    and @knows_ears(garden.rack)
+    and @knows_tin(garden.tin)
+    and @explains_book(garden.book)
+}
+
+pub proof fn a_new_garden_fits(truth: Truth) { claim truth.fits(Garden(truth.luck)) }
+
+// Whether any truth that fitted before a step still fits, if it knows the kernel that was just
+// saved.
+pub spec fn stays_true(before: Garden, after: Garden) -> Bool {
+  every truth: Truth {
+    if truth.fits(before) and truth.knows_tin(after.tin) { truth.fits(after) }
+  }
+}
+
+proof fn a_counted_pattern_is_true(truth: Truth, cross: Cross, father: Size, seen: Sighting) {
+  require truth.knows_cross(cross) and father < cross.pollen.size
+  require seen.name is none
+    and seen.mother == cross.mother.name
+    and seen.father == cross.pollen[father].father.name
+  require tally.count_by_skin(cross, father, seen.pattern) > 0
+  claim any kernel: Kernel { truth.shows_as(kernel, seen) }
+
+  prove any kernel in cross.kernels() { truth.shows_as(kernel, seen) }
+}
+
+proof fn an_ears_tally_is_true(truth: Truth, ear: Ear) {
+  require truth.knows_cross(ear.cross)
+  claim truth.explains(book.sightings_on(book.plant_of(ear)))
+
+  prove every father, row in tally.rows(ear.cross) {
+    if book.biggest_pattern(row) is some(pattern) {
+      seen = Sighting {
+        name: none,
+        mother: ear.cross.mother.name,
+        father: row.name,
+        summer: ear.summer,
+        pattern,
+      }
+
+      any kernel: Kernel { truth.shows_as(kernel, seen) }
+    }
+  } by {
+    if book.biggest_pattern(row) is some(pattern) {
+      seen = Sighting {
+        name: none,
+        mother: ear.cross.mother.name,
+        father: row.name,
+        summer: ear.summer,
+        pattern,
+      }
+
+      a_counted_pattern_is_true(truth, ear.cross, father, seen)
+    }
+  }
+}
+
+pub proof fn a_crops_tallies_are_true(ears: [Ear]) {
+  claim every truth: Truth {
+    every ear in ears {
+      if truth.knows_cross(ear.cross) { truth.explains(book.sightings_on(book.plant_of(ear))) }
+    }
+  }
+
+  prove every truth: Truth {
+    every ear in ears {
+      if truth.knows_cross(ear.cross) { truth.explains(book.sightings_on(book.plant_of(ear))) }
+    }
+  } by {
+    if truth.knows_cross(ear.cross) { an_ears_tally_is_true(truth, ear) }
   }
 }
 
@@ -80,7 +184,7 @@ proof fn sound_steps_show_only_the_truth(truth: Truth, steps: [Step]) {
 
 // This holds for any genes at all that could have grown what the book has seen.
 pub proof fn no_finding_is_false(book: Book, truth: Truth) {
-  require truth.explains(book.sightings())
+  require truth.explains_book(book)
   claim every fact, _ in book.findings() { truth.bears_out(fact) }
 
   the_rules_are_sound(truth, book.sightings())
@@ -92,6 +196,7 @@ pub proof fn no_finding_is_taken_back(earlier: Book, later: Book) {
   claim every fact, _ in earlier.findings() { later.findings().has(fact) }
 
   prove every seen in earlier.sightings() { later.sightings().has(seen) }
+
   more_sightings_take_nothing_back(earlier.sightings(), later.sightings())
 }
 
