@@ -244,7 +244,7 @@ test "every screen fits a phone, with all of the tally in view" with test_tabs {
   plant(tab, ["Poppy", "Sleeping Pearl"])
   for screen in Screen.all {
     tab.click(screen.title)
-    expect not tab.overflows_horizontally(css("html"))
+    expect not tab.overflows_horizontally(css("html, #screens"))
   }
 }
 
@@ -252,6 +252,6 @@ test "aimless clicking breaks nothing" with test_tabs {
   set_time_limit(180s)
   tab = open_garden(after_test_cross(0))
   tab.set_frame_rate(4)
-  tab.click(each("Bench", "Garden"))
+  tab.click(each("Bench", "Garden", "Stud book"))
   tab.run_random_steps(80)
 }

@@ -2,7 +2,7 @@
 import ./book { Book }
 import ./dice { Seed }
 import ./ear { Cross, Kernel, Parent }
-import ./findings { Fact, Findings, Gene, Sighting, Step, Subject, is_finished, subject_named }
+import ./findings { Fact, Sighting, Step, Subject, is_finished, subject_named }
 import ./garden { Ear, Garden, Saved }
 import ./genes { Gamete, Genes, can_give }
 import ./marks
@@ -19,7 +19,7 @@ spec fn Truth.genes(self, subject: Subject) -> Genes {
   }
 }
 
-pub spec fn Truth.genes_of(self, name: Str) -> Genes { @genes(subject_named(name)) }
+spec fn Truth.genes_of(self, name: Str) -> Genes { @genes(subject_named(name)) }
 
 spec fn Truth.bears_out(self, fact: Fact) -> Bool {
   (egg, pollen) = (@genes(fact.subject).egg, @genes(fact.subject).pollen)
@@ -30,14 +30,14 @@ spec fn Truth.bears_out(self, fact: Fact) -> Bool {
 }
 
 // Whether this kernel could come of the parents that were seen, and would look as that one did.
-pub spec fn Truth.shows_as(self, kernel: Kernel, seen: Sighting) -> Bool {
+spec fn Truth.shows_as(self, kernel: Kernel, seen: Sighting) -> Bool {
   can_give(@genes_of(seen.mother), kernel.genes.egg)
     and can_give(@genes_of(seen.father), kernel.genes.pollen)
     and marks.pattern_of(kernel.skin()) == seen.pattern
     and (if seen.name is some(name) { @genes_of(name) == kernel.genes })
 }
 
-pub spec fn Truth.explains(self, sightings: [Sighting]) -> Bool {
+spec fn Truth.explains(self, sightings: [Sighting]) -> Bool {
   every seen in sightings {
     any kernel: Kernel { @shows_as(kernel, seen) }
   }
@@ -57,7 +57,7 @@ spec fn Truth.knows_cross(self, cross: Cross) -> Bool {
   @knows(cross.mother) and (every pollen in cross.pollen { @knows(pollen.father) })
 }
 
-pub spec fn Truth.knows_ears(self, ears: [Ear]) -> Bool {
+spec fn Truth.knows_ears(self, ears: [Ear]) -> Bool {
   every ear in ears { @knows_cross(ear.cross) }
 }
 
@@ -67,7 +67,7 @@ spec fn Truth.knows_tin(self, tin: [Saved]) -> Bool {
 
 // Whether these are the real genes of all that's in this garden, and could have grown all that's in
 // its book. That's so of a new garden, and each of a gardener's steps `stays_true`.
-pub spec fn Truth.fits(self, garden: Garden) -> Bool {
+spec fn Truth.fits(self, garden: Garden) -> Bool {
   @luck == garden.luck
     and (every plot in garden.bed.plots {
       if plot is some(plant) { @knows(plant.parent) }
@@ -87,6 +87,7 @@ pub spec fn stays_true(before: Garden, after: Garden) -> Bool {
   }
 }
 
+// A harvest stays true because each pattern that a tally counts is that of a kernel on its ear.
 proof fn a_counted_pattern_is_true(truth: Truth, cross: Cross, father: Size, seen: Sighting) {
   require truth.knows_cross(cross) and father < cross.pollen.size
   require seen.name is none

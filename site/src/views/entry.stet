@@ -52,7 +52,7 @@ view Children(entry: Entry) {
   live children = entries.children_of(reader.all, entry.id)
 
   if @children.is_empty() {
-    <p class="muted">"No kernel in the book is linked to it."</p>
+    <p class="muted">"No saved kernel is recorded as its child."</p>
   } else {
     <ul class="children" aria-label="Children">
       for child in @children key child.id.title() {
