@@ -87,7 +87,10 @@ saved kernels and on every kernel of every harvested ear:
 A garden from before the book opens with nothing lost. Its book starts with the tin's kernels and
 every plant that the rack's ears name, and whatever the save doesn't tell reads "Not recorded". A
 tin kernel whose ear has gone keeps its parents' names, unlinked. Those names still count toward
-the findings, since a name tells the packet or the kernel, if not the summer.
+the findings, since a name tells the packet or the kernel, if not the summer. The save doesn't tell
+when a kernel was saved, so each is listed as if that were as late as it could have been. The old
+save is only replaced at the garden's next change. From then on, a tab that still has an earlier
+release says that it can't read the garden, and should be reloaded.
 
 ## What the owner has settled
 
@@ -138,6 +141,24 @@ And these of every garden:
 - Until best in show, the note at the top sends a gardener back to the packets only if they have no
   speckled kernel, and tells them to work with one only if they have.
 
+And these of the stud book:
+
+- **No "Carries" or "Lacks" is false** in a garden that has had its book from the start. The rules
+  are sound for any genes that could have grown what's recorded, and sowing, tending, harvesting,
+  saving and popping record nothing that the real genes didn't grow. For the book that an older
+  garden starts with, this is only tested.
+- **No finding is taken back,** and no step but starting over changes or drops a kernel's recorded
+  parents or a plant's tally.
+- The findings are all that follows from the rules as they're written in findings.stet, and no more.
+  That file is handed only names, summers and patterns, and never a gene or the garden's luck. That
+  those are the six rules above is only tested, against a plain model that looks at every kernel.
+- A saved kernel is recorded as the one that was chosen, with its own mother and father and the
+  summer of its ear. A harvest records each plant, with a tally that counts its kernels by their own
+  fathers and skins.
+- Every saved kernel and every packet's harvested plant has an entry. Plants of one name from
+  different summers have different entries, and an entry never has another plant's tally. That the
+  pedigree and the children then lead to the right entries is only tested.
+
 It's also proved that the buttons for starting over and for popping a saved kernel do nothing
 without a yes. That proof takes Stet's experimental model of a page on trust. The compiler checks
 that every yes-or-no question goes through `gardener.confirm`, and every save of the garden through
@@ -161,13 +182,22 @@ ear or kernel that it's beside. So these are only tested:
   a pinch and a flick. A plain wheel scrolls the page, and leaves the ear alone.
 - The page's figures and controls, the father that the lens names, which ears deserve each ribbon,
   saving, a save that can't be read, and two tabs that share a garden.
-- That a garden from the first release still opens, and grows the same kernels.
+- That a garden from the first release still opens, and grows the same kernels, and what an older
+  garden's book starts with.
+- The stud book's order and search, what it says became of a kernel, the words of its findings and
+  reasons, its portraits and its lens, and that it can be read on a phone and by the keyboard.
+- That the bench opens on the rack's first ear, that the packets stay on the screen, and that no
+  message can cover a Plant button.
+- That a garden of 50 summers is saved and opens again, and draws only the rows in view.
 - That when one tab starts over, the others drop the old garden's pictures, and that a cold stove
   closes when another tab changes its ear.
 - That the stove asks the speaker for notes with Sound on, and for none with it off.
 - That a gardener who goes by looks alone can win best in show, in six gardens.
 
-What the browser plays for a note, and magnifying with Ctrl and the wheel, have no tests.
+What the browser plays for a note, magnifying with Ctrl and the wheel, and the tally's color in dark
+mode have no tests. Speed was measured by hand, in Chromium on a desktop. A garden of 50 summers is
+about 300 KB, and its book comes up in about 30 ms. Planting, dusting and saving seed each take up
+to 10 ms longer there than in a new garden.
 
 ## Where it's simpler than real corn
 
@@ -184,17 +214,20 @@ In site/src:
 | | |
 |-|-|
 | rules/ | Genes, cells, ears, the bed and the garden, with their claims. Start at skin.stet |
+| rules/book.stet, entries.stet, findings.stet, truth.stet | The stud book: what's written, how it's read, what follows from it, and why that's true |
 | shapes/ | Where cells, kernels and popcorn are, with no browser in it |
 | paint/ | The canvas paintings |
 | views/ | The markup, its styles and the page tests |
-| gardener.stet, bench.stet, screens.stet | The page's state |
+| gardener.stet, bench.stet, reader.stet, screens.stet | The page's state |
 
 An ear is saved as its parents and a seed, and its kernels are grown again from those. So a change
 to the dice or to the odds would change the ears that people have saved. gardener.tests guards
-against that with golden/first-release.json, which should never be made afresh.
+against that with golden/first-release.json, which should never be made afresh. The stud book's
+records are saved with the garden, and its findings are worked out from them.
 
 The page uses Stet's look, tabs, dialogs, toasts, icons, data table, gestures and zoom buttons. It
 leaves out the `Zoomable` frame, since a drag here has to turn the ear, and the canvas is painted
 afresh at each zoom to stay sharp. It leaves out extra/tree_view, since the family tree is a picture
 of 2,047 cells and not an outline to open, and widgets/shortcuts, since its few keys belong to the
-canvas that has the focus.
+canvas that has the focus. A pedigree is also a picture that's always open, so it isn't a tree view
+either. The book's list isn't a data table, since it has no columns and just one order.
