@@ -22,7 +22,7 @@ only been tried in Chromium.
   Which one differs from garden to garden.
 - **Ribbons** has seven things to breed for, and **Notebook** explains the genetics. A note at the
   top of the page suggests what to try next.
-- **Stud book** traces each line, and says what has been shown of its genes.
+- **Stud book** traces each line, and says what has been shown of its genes. Rename a kernel there.
 
 The bench opens on the rack's first ear, or on Gran's if the rack is empty. Gran's ear is there to
 look at, and can't be planted or popped. In the tin, the packets stay in reach however many kernels
@@ -91,6 +91,26 @@ the findings, since a name tells the packet or the kernel, if not the summer. Th
 when a kernel was saved, so each is listed as if that were as late as it could have been. The old
 save is only replaced at the garden's next change. From then on, a tab that still has an earlier
 release says that it can't read the garden, and should be reloaded.
+
+### Names
+
+The page names each kernel as it's saved. "Rename", in its entry, changes that as often as you like,
+whether it's in the tin, growing, grown or popped. Packets and their plants can't be renamed.
+
+- A kernel and its plant go by the new name on every screen, and the search no longer finds the old
+  one. A search that's already typed stays as it is. Renaming changes no kernel's looks, no cross
+  and no entry's place in the list.
+- Spaces at either end are dropped, and then a name has 1 to 24 characters. A letter with its
+  accents counts as one.
+- **No two kernels share a name,** so one is refused if another kernel goes by it, even one that was
+  grown or popped. So is a name that a packet's plant could have, such as "Moonshine", "Moonshine 2"
+  or "Moonshine, summer 1". Capitals, the spaces between words and the kind of apostrophe don't make
+  a name different. A name that a kernel has given up is free for another.
+- Save seed passes over a name that you've already given to a kernel.
+- A refusal says why and changes nothing, and you can try again.
+
+A tab that still has the release from before renaming shows the page's own names, and drops yours
+if it changes the garden. So reload any such tab.
 
 ## What the owner has settled
 
