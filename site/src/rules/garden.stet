@@ -1,10 +1,12 @@
 // Everything that's saved between visits, and the steps that take it from summer to summer.
 import json { Json }
+import unicode
 import ./bed { Bed, Plot, plot_count, was_sown }
 import ./book { Birth, Book, KernelRecord }
 import ./dice { Seed }
 import ./ear { Cross, Kernel, Parent, Place }
 import ./names
+import ./nicknames { Nicknames, Refusal, key_of }
 import ./packets { Packet }
 import ./ribbons { Award }
 import ./truth { stays_true }
@@ -32,6 +34,7 @@ pub data Saved { key name: Text, kernel: Kernel, mother: Text, father: Text }
 pub Saved is Json
 
 // `luck` decides all that's left to chance. The rack has the newest summer's ears first.
+// `saved_count` is how many of the page's names have been given out or passed over.
 pub type Garden {
   pub readonly luck: Seed,
   pub readonly summer: Int = 1,
@@ -42,6 +45,7 @@ pub type Garden {
   pub readonly popped_count: Int = 0,
   pub readonly awards: List<Award> = [],
   pub readonly book: Book = Book(),
+  pub readonly nicknames: Nicknames = Nicknames(),
 }
   // Whatever a gardener does, no pedigree or tally in the book is changed or lost.
   claim every method { @book.keeps(old @book) }
@@ -60,6 +64,21 @@ pub type Garden {
   claim every saved in @tin {
     names.number_of(saved.name) is some(number) and number < @saved_count
   }
+  // No packet's plant has a nickname, and nor has a kernel that's still to be saved.
+  claim every given, _ in @nicknames.chosen { was_given_out(given, @saved_count) }
+  // A nickname is no other kernel's nickname, nor the given name of one that still goes by that.
+  // allow(slow-guard): kernels are renamed by hand, one at a time.
+  claim every given, name in @nicknames.chosen {
+    every other, others_name in @nicknames.chosen { name != others_name or given == other }
+  }
+  // allow(slow-guard): kernels are renamed by hand, one at a time.
+  claim every _, name in @nicknames.chosen {
+    @nicknames.chosen.has(name) or (every record in @book.kernels { record.name != name })
+  }
+
+fn was_given_out(name: Str, saved_count: Size) -> Bool {
+  names.number_of(name) is some(number) and number < saved_count
+}
 
 pub Garden is Json {
   is_saved = true
@@ -284,6 +303,12 @@ pub fn Garden.pick(edit self, ear_id: Int, place: Place) -> Text? {
     }
   }
 
+  // The new kernel goes by the name that's returned, which is like no nickname.
+  claim if result is some(name) {
+    @nicknames.name_of(name) == name
+      and (every _, nickname in @nicknames.chosen { key_of(nickname) != key_of(name) })
+  }
+
   claim identical(self, Garden {
     ..old self,
     rack: @rack,
@@ -296,6 +321,8 @@ pub fn Garden.pick(edit self, ear_id: Int, place: Place) -> Text? {
   if @rack[index].picked.has(place) { return none }
   cross = @rack[index].cross
   kernel = try cross.kernel_at(place)
+  taken = @nicknames.chosen.values().map(nickname => key_of(nickname))
+  while taken.has(key_of(names.of_saved(@saved_count))) { @saved_count += 1 }
   name = names.of_saved(@saved_count)
   (mother, father) = (cross.mother.name, cross.pollen[kernel.father].father.name)
   birth = Birth { kernel, mother, father, summer: @rack[index].summer }
@@ -338,4 +365,33 @@ pub fn Garden.pop_saved(edit self, name: Str) {
   if @is_growing(name) { return }
   _ = @tin.remove(@tin.find_where(saved => saved.name == name) else return)
   @popped_count += 1
+}
+
+// The given names of all that the page speaks of. An older garden's pedigrees and ribbons may name
+// a kernel that has no record of its own.
+fn Garden.given_names(self) -> List<Text> {
+  births = @book.kernels.filter_map(record => record.birth)
+  @book.kernels.map(record => record.name)
+    + @nicknames.chosen.keys()
+    + births.map(birth => birth.mother)
+    + births.map(birth => birth.father)
+    + @awards.map(award => award.mother)
+}
+
+// Why the kernel that has this given name can't be called what was typed, or none if it can.
+pub fn Garden.refusal(self, given: Str, typed: Str) -> Refusal? {
+  name = unicode.trim(typed)
+  if nicknames.fault_of(name) is some(fault) { return fault }
+  key = key_of(name)
+  others = @given_names().filter(other => other != given).map(other => @nicknames.name_of(other))
+  :taken(try others.first_where(other => key_of(other) == key))
+}
+
+// Returns false if the name is refused, or if no saved kernel has this given name.
+pub fn Garden.rename(edit self, given: Str, typed: Str) -> Bool {
+  is_kernel =
+    @book.kernels.any(record => record.name == given) and was_given_out(given, @saved_count)
+  if not is_kernel or @refusal(given, typed) is not none { return false }
+  @nicknames.set(given, unicode.trim(typed))
+  true
 }

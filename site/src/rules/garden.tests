@@ -106,6 +106,7 @@ type Step =
   | pick(ear: Few, place: Few)
   | pop_ear(Few)
   | pop_saved(Few)
+  | rename(kernel: Few, name: Few)
 
 type Steps = List<Step> where it.size <= 30
 
@@ -122,6 +123,8 @@ fn take_step(edit garden: Garden, step: Step) {
     :pick(i, place) => _ = garden.pick(ids.get(i) else 0, place)
     :pop_ear(i) => garden.pop_ear(ids.get(i) else 0)
     :pop_saved(i) => garden.pop_saved(saved.get(i) else "Nobody")
+    :rename(i, name) =>
+      _ = garden.rename(saved.get(i) else "Nobody", ["Poppy", "barbara", "Moonshine Baby"][name])
   }
 }
 
@@ -161,4 +164,24 @@ test "a saved garden in which two ears or two kernels could be confused isn't re
   (right, wrong) = each((`"id":7`, `"id":6`), (`"id":7`, `"id":0`), ("Barbara", "Poppy"))
   expect json.try_decode<Garden>(text) == garden
   expect json.try_decode<Garden>(text.replace(right, wrong)) is none
+}
+
+test "however its kernels are renamed, a garden grows the same, and no two share a name" (
+  steps: Steps,
+) {
+  set_time_limit(120s)
+  var garden = Garden(1)
+  expect garden.sow_packet(:moonshine)
+  garden.harvest()
+  expect garden.pick(garden.rack[0].id, 0) is not none
+  var twin = copy garden
+  for step in steps {
+    take_step(edit garden, step)
+    if step is not :rename(_, _) { take_step(edit twin, step) }
+    shown = garden.book.kernels.map(it => garden.nicknames.name_of(it.name).lower_ascii())
+    expect Set.of(shown).size == shown.size
+  }
+
+  expect garden.tin.map(saved => saved.kernel) == twin.tin.map(saved => saved.kernel)
+  expect garden.rack.map(ear => ear.cross.kernels()) == twin.rack.map(ear => ear.cross.kernels())
 }

@@ -6,7 +6,7 @@ const names = [
   "Basil", "Damson", "Nell",
 ]
 
-// `number` is how many kernels were saved before this one.
+// `number` is how many names came before this one.
 pub fn of_saved(number: Size) -> Text {
   claim number_of(result) == number
 

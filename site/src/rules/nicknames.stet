@@ -1,0 +1,54 @@
+// The names that a gardener chooses for kernels. The bed, the rack, the tin and the book go on
+// knowing a kernel by the name that it was given when it was saved, which is only swapped for its
+// nickname as it's shown. So no record is rewritten, and the screens can't disagree.
+import json { Json }
+import unicode
+import ./bed { plot_count }
+import ./packets { Packet }
+
+pub const most_characters = 24
+
+// One letter can be piled with any number of accents. This has room for 24 of the longest emoji.
+const most_bytes = 1000
+
+// `chosen` has each renamed kernel's nickname, by its given name.
+pub type Nicknames { pub readonly chosen: Map<Text, Text> = Map() }
+
+pub Nicknames is Json
+
+pub fn Nicknames.new() -> Nicknames { Nicknames {} }
+
+// What the page calls the kernel or the plant that has this given name.
+pub fn Nicknames.name_of(self, given: Str) -> Text { @chosen.get(given) else given }
+
+pub fn Nicknames.set(edit self, given: Str, name: Str) { @chosen[given] = name }
+
+// A page draws a run of spaces as one, and keyboards differ in their apostrophes.
+pub fn as_read(name: Str) -> Text { unicode.words(name).join(" ").replace("'", "’") }
+
+// Names that have the same key would be taken for each other.
+pub fn key_of(name: Str) -> Text {
+  unicode.name_key(as_read(unicode.split_where(name, unicode.is_default_ignorable).join("")))
+}
+
+pub type Refusal = blank | too_long | like_a_packets_plant | taken(by: Text)
+
+// Why no kernel could have this name, whatever else is in the garden.
+pub fn fault_of(name: Str) -> Refusal? {
+  claim if result is none { 1 <= unicode.grapheme_count(name) <= 24 }
+
+  length = unicode.grapheme_count(name)
+  if length > most_characters or name.size > most_bytes { return :too_long }
+  if length == 0 or key_of(name).is_empty() { return :blank }
+  if is_like_a_packets_plant(key_of(name)) { :like_a_packets_plant } else { none }
+}
+
+// Such as "moonshine", "moonshine 2" or "moonshine 2, summer 3".
+fn is_like_a_packets_plant(key: Str) -> Bool {
+  (plant, summer) = key.cut_text(", summer ")
+  if summer is some(digits) and digits.parse_digits(10) is none { return false }
+  Packet.all.any(packet => {
+    suffix = plant.strip_prefix(key_of(packet.title)) else return false
+    suffix.is_empty() or List.filled_by(plot_count - 1, extra => " {extra + 2}").has(suffix)
+  })
+}
