@@ -1,6 +1,9 @@
 import json
 import test_tabs { BrowserTab, css, open_blank_tab, open_tab, wait }
-import ./helpers { after_test_cross, expect_ear, expect_portrait, open_garden, plant, with_poppy }
+import ./helpers {
+  after_poppys_summer, after_test_cross, expect_ear, expect_portrait, open_garden, plant,
+  with_poppy,
+}
 import ./rules/garden as garden_rules { Garden }
 import ./shapes/cob { Camera }
 
@@ -254,4 +257,49 @@ test "aimless clicking breaks nothing" with test_tabs {
   tab.set_frame_rate(4)
   tab.click(each("Bench", "Garden", "Stud book"))
   tab.run_random_steps(80)
+}
+
+// Barbara is growing in a bag with no pollen, and has dusted Moonshine. Pip is still in the tin.
+fn with_barbara_growing() -> Garden {
+  var garden = after_poppys_summer()
+  expect garden.sow_saved("Barbara") and garden.sow_packet(:moonshine)
+  garden.bed.set_bagged(0, true)
+  garden.bed.dust(0, 1)
+  garden
+}
+
+// All that's shown on each screen, in each entry and in each question. Controls are pressed by
+// their labels, so those have to have the right names too.
+fn tour(garden: Garden) -> List<Text> {
+  tab = open_garden(garden)
+  (barbara, pip) = (garden.nicknames.name_of("Barbara"), garden.nicknames.name_of("Pip"))
+  presses: List<Text> = [
+    "Bench", css(".rack li:nth-child(2) button"), "Pop the leftovers", "Keep the ear", "Ribbons",
+    "Garden", "Pop {pip}", "Cancel", "Ripen and harvest", "Go back", "Take pollen from {barbara}",
+    "Dust the silks of {barbara}", "Brush {barbara} off Moonshine", "Plant {pip}", "Pull up {pip}",
+    "Bag the ear of {barbara}", "Stud book",
+  ]
+
+  var seen = List<Text>()
+  for target in presses + List.filled_by(8, row => css("#entry-{row}")) {
+    tab.click(target)
+    seen.push(tab.screen())
+  }
+
+  tab.close()
+  seen
+}
+
+// The names go round, so one that's shown as it was given, or is looked up twice, is another's.
+test "a renamed garden reads just as it did, with each name swapped for its nickname"
+    with test_tabs {
+  set_time_limit(180s)
+  var garden = with_barbara_growing()
+  before = tour(garden)
+  expect garden.rename("Pip", "Moonshine Baby")
+  expect garden.rename("Barbara", "Pip") and garden.rename("Poppy", "Barbara")
+  for stop, screen in tour(garden) {
+    swapped = before[stop].replace("Pip", "Moonshine Baby").replace("Barbara", "Pip")
+    expect screen == swapped.replace("Poppy", "Barbara")
+  }
 }

@@ -15,6 +15,9 @@ var first_luck = new_luck()
 live saved = storage.slot("garden", Garden(@first_luck), on.outside_change: drop_pollen())
 pub live garden = @saved.value
 
+// Each name in the garden goes through this on its way to the screen.
+pub live nicknames = @garden.nicknames
+
 // Whether `garden` is standing in for a save that can't be read, which its first change replaces.
 pub live is_unreadable = @saved.is_unreadable
 

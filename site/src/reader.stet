@@ -2,6 +2,7 @@
 import text_search
 import ./gardener
 import ./rules/entries { Entry, Id, Relative }
+import ./rules/nicknames { as_read }
 import ./screens
 
 // The entries and the findings are only worked out again when the book itself changes.
@@ -13,9 +14,12 @@ pub fn entry_of(relative: Relative) -> Entry? { entries.find(@all, try relative.
 
 pub var search = ""
 
-// A keyboard's apostrophe has to find Miller’s Gold.
-pub live found: List<Entry> =
-  @all.filter(entry => text_search.contains(entry.id.title(), @search.trim().replace("'", "’")))
+// Either apostrophe has to find both Miller’s Gold and a name that was typed with a keyboard's.
+live wanted = as_read(@search)
+
+pub live found: List<Entry> = @all.filter(entry => {
+  @wanted.is_empty() or text_search.contains(as_read(entry.id.title(gardener.nicknames)), @wanted)
+})
 
 pub fn search_for(text: Str) { @search = text }
 

@@ -1,4 +1,5 @@
 // How the stud book puts a finding, and the reason for it, into words.
+import ./gardener
 import ./rules/entries
 import ./rules/findings { Fact, Sighting, Step }
 
@@ -41,11 +42,17 @@ fn grans_word(fact: Fact) -> Text {
   "Gran’s activator is in one of the other three packets, and never in Sleeping Pearl."
 }
 
-fn mother(seen: Sighting) -> Text { entries.relative(seen.mother, seen.summer).title() }
+fn mother(seen: Sighting) -> Text {
+  entries.relative(seen.mother, seen.summer).title(gardener.nicknames)
+}
 
-fn father(seen: Sighting) -> Text { entries.relative(seen.father, seen.summer).title() }
+fn father(seen: Sighting) -> Text {
+  entries.relative(seen.father, seen.summer).title(gardener.nicknames)
+}
 
-fn witness(seen: Sighting) -> Text { seen.name else "A kernel on the ear of {mother(seen)}" }
+fn witness(seen: Sighting) -> Text {
+  gardener.nicknames.name_of(seen.name else return "A kernel on the ear of {mother(seen)}")
+}
 
 fn carrier(seen: Sighting) -> Text {
   if seen.pattern == :plain { return "{witness(seen)} has been shown to carry it" }

@@ -6,6 +6,7 @@ import ./rules/garden { Ear }
 import ./rules/keepsake
 import ./rules/genes { Genes }
 import ./rules/marks { Mark }
+import ./rules/nicknames { Nicknames }
 import ./rules/packets
 import ./rules/skin { Skin }
 import ./specimen { Specimen }
@@ -32,17 +33,19 @@ pub fn looks(specimen: Specimen) -> Text {
   }
 }
 
-pub fn title(ear: Ear) -> Text {
+pub fn title(ear: Ear, nicknames: Nicknames) -> Text {
   if ear == keepsake.last_ear { return "Gran’s last ear" }
-  cross_title(ear.cross.mother.name, ear.cross.pollen.map(it => it.father.name), ear.was_bagged)
+  fathers = ear.cross.pollen.map(it => it.father.name)
+  cross_title(ear.cross.mother.name, fathers, ear.was_bagged, nicknames)
 }
 
-pub fn cross_title(mother: Str, fathers: [Text], was_bagged: Bool) -> Text {
-  if not was_bagged { return "{mother}, open to the wind" }
+pub fn cross_title(mother: Str, fathers: [Text], was_bagged: Bool, nicknames: Nicknames) -> Text {
+  name = nicknames.name_of(mother)
+  if not was_bagged { return "{name}, open to the wind" }
   match fathers {
-    [] => "{mother}, bare"
-    [only] => if only == mother { "{mother} × itself" } else { "{mother} × {only}" }
-    else => "{mother} × {fathers.size} plants"
+    [] => "{name}, bare"
+    [only] => if only == mother { "{name} × itself" } else { "{name} × {nicknames.name_of(only)}" }
+    else => "{name} × {fathers.size} plants"
   }
 }
 
@@ -114,10 +117,10 @@ pub fn status(now: Status) -> Text {
   }
 }
 
-pub fn parents(entry: Entry) -> Text {
+pub fn parents(entry: Entry, nicknames: Nicknames) -> Text {
   if packets.of_plant(entry.name()) is some(packet) { return "From the {packet.title} packet" }
   (mother, father) = entries.parents_of(entry.birth else return "Parents: {not_recorded}")
-  "{mother.title()} × {father.title()}"
+  "{mother.title(nicknames)} × {father.title(nicknames)}"
 }
 
 // A packet's plant was never a kernel under the lens, so it has no looks to tell.

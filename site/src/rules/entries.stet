@@ -1,9 +1,10 @@
 // The stud book as it's read. An entry joins a kernel's record to that of the plant it became.
 import ./book { Birth, Book, PlantRecord }
 import ./garden { Garden }
+import ./nicknames { Nicknames }
 import ./packets
 
-// A saved kernel's name is its own for good, but packets' plants reuse theirs each summer.
+// A saved kernel's given name is its own for good, but packets' plants reuse theirs each summer.
 pub type Id = kernel(name: Text) | packet_plant(name: Text, summer: Int)
 
 // The entry of the plant that had this name in this summer.
@@ -23,12 +24,15 @@ pub proof fn namesakes_have_their_own_entries(
   }
 }
 
-pub fn Id.title(self) -> Text {
+pub fn Id.title(self, nicknames: Nicknames) -> Text {
   match self {
-    :kernel(name) => name
+    :kernel(name) => nicknames.name_of(name)
     :packet_plant(name, summer) => "{name}, summer {summer}"
   }
 }
+
+// This tells an entry's row from the others, and lasts through a renaming.
+pub fn Id.key(self) -> Text { @title(Nicknames()) }
 
 // Someone whom the book names. A parent whose summer isn't recorded has no entry to link to.
 pub data Relative { name: Text, id: Id? }
@@ -37,7 +41,9 @@ pub fn relative(name: Str, summer: Int?) -> Relative {
   Relative { name, id: summer.map(it => id_of(name, it)) }
 }
 
-pub fn Relative.title(self) -> Text { @id?.title() else @name }
+pub fn Relative.title(self, nicknames: Nicknames) -> Text {
+  @id?.title(nicknames) else nicknames.name_of(@name)
+}
 
 // The mother, and then the father.
 pub fn parents_of(birth: Birth) -> (Relative, Relative) {

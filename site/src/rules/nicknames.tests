@@ -44,7 +44,11 @@ test "no kernel takes the name of a packet's plant or of its entry, and those ca
   garden.harvest()
   for entry in entries.all_of(garden.book)[..6] {
     expect not garden.rename(entry.name(), "Rosie")
-    for name in [entry.id.title(), "{entry.name()}", entry.name().upper_ascii().replace("’", "'")] {
+    for name in [
+      entry.id.title(garden.nicknames),
+      "{entry.name()}",
+      entry.name().upper_ascii().replace("’", "'"),
+    ] {
       why: Refusal = if name.char_count() > 24 { :too_long } else { :like_a_packets_plant }
       expect_refused(garden, "Poppy", name, why)
     }

@@ -38,7 +38,7 @@ view Heading(entry: Entry, on.close) {
   <header>
     <Portrait name={entry.name()} kernel={entry.birth?.kernel}/>
     <hgroup>
-      <h2 id="entry" tabindex="-1">{entry.id.title()}</h2>
+      <h2 id="entry" tabindex="-1">{entry.id.title(gardener.nicknames)}</h2>
       if @looks is some(text) { <p>{text}</p> }
       <p class="fate">{words.status(entry.status(gardener.garden))}</p>
     </hgroup>
@@ -55,7 +55,7 @@ view Children(entry: Entry) {
     <p class="muted">"No saved kernel is recorded as its child."</p>
   } else {
     <ul class="children" aria-label="Children">
-      for child in @children key child.id.title() {
+      for child in @children key child.id.key() {
         <li><RelativeCard relative={Relative { name: child.name(), id: child.id }}/></li>
       }
     </ul>
@@ -76,7 +76,8 @@ view ItsEar(plant: PlantRecord) {
   <section class="sheet its-ear" aria-label="Its ear">
     <h3>"Its ear"</h3>
     if plant.ear is some(ear) {
-      <p><b>{words.cross_title(plant.name, ear.tally.map(row => row.name), ear.was_bagged)}</b></p>
+      fathers = ear.tally.map(row => row.name)
+      <p><b>{words.cross_title(plant.name, fathers, ear.was_bagged, gardener.nicknames)}</b></p>
       if ear.tally.is_empty() {
         <p class="muted">"A bare cob. It was bagged, and no pollen was carried in."</p>
       } else {

@@ -60,6 +60,22 @@ test "a kernel that was grown has its ear's tally, which fits a phone and leads 
   expect tab.texts(css("#entry")) == ["Buttercup, summer 1"]
 }
 
+test "a tally sorts by the fathers' nicknames, and each still leads to its own entry" {
+  var garden = with_four_saved()
+  expect garden.sow_saved("Poppy") and garden.sow_saved("Barbara")
+  garden.harvest()
+  expect garden.rename("Barbara", "Zinnia") and garden.rename("Poppy", "Barbara")
+  tab = open_book(garden)
+  open_entry(tab, "Zinnia")
+  for order in [["Barbara", "Zinnia"], ["Zinnia", "Barbara"]] {
+    tab.click(css(".tally th:first-child button"))
+    expect tab.texts(css(".tally tbody button")) == order.map(name => "{name}")
+  }
+
+  tab.click(css(".tally button", text: "Barbara"))
+  expect tab.texts(css("#entry")) == ["Barbara"]
+}
+
 test "a grown kernel is still under the lens, with its replay and its quiz, and nothing is saved" {
   set_time_limit(120s)
   var garden = after_poppys_summer()

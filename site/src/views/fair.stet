@@ -42,7 +42,11 @@ view Rosette(ribbon: Ribbon, award: Award?) {
     <h3>{ribbon.title}</h3>
     <p>{ribbon.task}</p>
     <small>
-      if award is some(won) { "Won by {won.mother} in summer {won.summer}" } else { "Not won yet" }
+      if award is some(won) {
+        "Won by {gardener.nicknames.name_of(won.mother)} in summer {won.summer}"
+      } else {
+        "Not won yet"
+      }
     </small>
   </li>
 }

@@ -1,4 +1,5 @@
 // An entry's ancestors, drawn from its parents on the left to its great-grandparents on the right.
+import ../gardener
 import ../reader
 import ../rules/entries { Entry, Relative }
 import ../words
@@ -8,7 +9,7 @@ const generations = ["Parents", "Grandparents", "Great-grandparents"]
 
 pub view Pedigree(entry: Entry) {
   if entry.birth is none {
-    <p class="pedigree muted">{words.parents(entry)}</p>
+    <p class="pedigree muted">{words.parents(entry, gardener.nicknames)}</p>
   } else {
     <div class="pedigree">
       <div class="generations" aria-hidden="true">
@@ -22,7 +23,7 @@ pub view Pedigree(entry: Entry) {
 view Parents(of: Entry, depth: Int) {
   if of.birth is some(birth) {
     (mother, father) = entries.parents_of(birth)
-    <ul class="depth-{depth}" aria-label="Parents of {of.id.title()}">
+    <ul class="depth-{depth}" aria-label="Parents of {of.id.title(gardener.nicknames)}">
       <Ancestor relative={mother} part="Mother" depth={depth}/>
       <Ancestor relative={father} part="Father" depth={depth}/>
     </ul>
@@ -58,6 +59,6 @@ pub view RelativeCard(relative: Relative, part: Str? = none) {
 view Caption(relative: Relative, part: Str?) {
   <span>
     if part is some(word) { <small>"{word} "</small> }
-    <b>{relative.title()}</b>
+    <b>{relative.title(gardener.nicknames)}</b>
   </span>
 }

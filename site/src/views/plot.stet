@@ -15,7 +15,7 @@ pub view EmptyPlot() {
 }
 
 pub view PlantedPlot(plot: Plot, plant: Plant) {
-  name = plant.parent.name
+  name = gardener.nicknames.name_of(plant.parent.name)
   is_source = gardener.pollen_plot == plot
 
   <li class="plot" aria-label={name}>
@@ -44,7 +44,7 @@ pub view PlantedPlot(plot: Plot, plant: Plant) {
 }
 
 view Tag(plot: Plot, plant: Plant) {
-  name = plant.parent.name
+  name = gardener.nicknames.name_of(plant.parent.name)
 
   <div class="tag">
     <h3>{name}</h3>
@@ -60,7 +60,8 @@ view Tag(plot: Plot, plant: Plant) {
     </label>
     <ul class="pollen" aria-label="Pollen on {name}">
       for from in plant.dusted_by {
-        father = (gardener.garden.bed.plots[from] else continue).parent.name
+        source = gardener.garden.bed.plots[from] else continue
+        father = gardener.nicknames.name_of(source.parent.name)
         <li class="carried">
           <span>
             if from == plot { "Its own pollen" } else { {father} }

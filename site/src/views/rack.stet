@@ -27,7 +27,7 @@ pub view Rack() {
             aria-hidden="true"
             on.mount={await paint_thumbnail(element, ear, position)}
           ></canvas>
-          <span>{words.title(ear)}</span>
+          <span>{words.title(ear, gardener.nicknames)}</span>
           <small>
             if ear.summer == 0 { "Long ago" } else { "Summer {ear.summer}" }
           </small>

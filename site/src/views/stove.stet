@@ -54,7 +54,7 @@ pub view Stove(ear: Ear, on.close) {
   }
 
   <dialog.Dialog class="stove" aria-label="The stove" on.close={on.close()}>
-    <h2>{words.title(ear)}</h2>
+    <h2>{words.title(ear, gardener.nicknames)}</h2>
     <canvas
       width="1280"
       height="860"

@@ -10,7 +10,7 @@ pub view StudBook() {
   <div class="book" class.is-open={reader.current is not none}>
     <Index/>
     if reader.current is some(entry) {
-      <EntryPage key={entry.id.title()} entry={entry} on.close={return_to_row(entry)}/>
+      <EntryPage key={entry.id.key()} entry={entry} on.close={return_to_row(entry)}/>
     } else if not reader.all.is_empty() {
       <p class="hint muted">"Choose an entry to trace its line."</p>
     }
@@ -21,7 +21,7 @@ pub view StudBook() {
 fn return_to_row(entry: Entry) {
   reader.close()
   position = reader.found.find_where(it => it.id == entry.id) else return Window.focus("entries")
-  Window.reveal_row("entries", entry.id.title())
+  Window.reveal_row("entries", entry.id.key())
   Window.focus("entry-{position}")
 }
 
@@ -50,7 +50,7 @@ view Index() {
         on.input={reader.search_for(value)}
       />
       <ul id="entries" aria-label="Entries" tabindex="-1">
-        for position, entry in reader.found key entry.id.title() row_height 80 {
+        for position, entry in reader.found key entry.id.key() row_height 80 {
           <EntryRow entry={entry} position={position}/>
         }
       </ul>
@@ -70,9 +70,9 @@ view EntryRow(entry: Entry, position: Int) {
     >
       <Portrait name={entry.name()} kernel={entry.birth?.kernel}/>
       <span>
-        <b>{entry.id.title()}</b>
+        <b>{entry.id.title(gardener.nicknames)}</b>
         if @looks is some(text) { <small>{text}</small> }
-        <small class="muted">{words.parents(entry)}</small>
+        <small class="muted">{words.parents(entry, gardener.nicknames)}</small>
         if entry.id is :kernel(_) {
           <small class="fate">{words.status(entry.status(gardener.garden))}</small>
         }

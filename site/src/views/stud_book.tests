@@ -81,6 +81,21 @@ test "the search goes by an entry's own name, however it's typed" {
   expect listed(tab).is_empty() and tab.is_visible("No entry has that name.")
 }
 
+test "the search finds a kernel by its nickname, with either apostrophe, and not by its old name" {
+  var garden = after_poppys_summer()
+  expect garden.rename("Barbara", "Zoë's  2nd") and garden.rename("Pip", "Gran’s pick")
+  tab = open_book(garden)
+  for (typed, found) in [
+    ("Zoë's 2", "Zoë's 2nd"), ("zoe’s", "Zoë's 2nd"), ("gran's", "Gran’s pick"),
+  ] {
+    tab.type("Search by name", typed)
+    expect listed(tab) == [found]
+  }
+
+  tab.type("Search by name", "Barbara")
+  expect listed(tab).is_empty()
+}
+
 test "starting over warns that it empties the book, and does" {
   tab = open_book(with_four_saved())
   open_entry(tab, "Moonshine, summer 1")

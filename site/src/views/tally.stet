@@ -1,6 +1,7 @@
 // The table of who fathered what, from which one father's kernels can be picked out on the ear.
 import extra/data_table { column }
 import ../bench
+import ../gardener
 import ../rules/marks { Pattern }
 import ../rules/tally { Row }
 
@@ -20,16 +21,18 @@ pub view RecordedTally(rows: List<Row>, on.choose: Row) {
   <div class="tally recorded">
     <TallyTable rows={rows}>
       view father(row) {
-        <button class="small" on.click={on.choose(row)}>{row.name}</button>
+        <button class="small" on.click={on.choose(rows[row.father])}>{row.name}</button>
       }
     </TallyTable>
   </div>
 }
 
+// The table's own rows have the nicknames, so that it sorts by the names that it shows.
 view TallyTable(rows: List<Row>, father: view(Row)) {
+  live renamed = rows.map(row => Row { ..row, name: gardener.nicknames.name_of(row.name) })
   live columns = [column("name", "Pollen parent"), column("kernels", "Kernels", numeric: true)]
     + Pattern.all.map(pattern => column(pattern.name, pattern.label, numeric: true))
-  live table = data_table.table(rows, row => "{row.father}", @columns)
+  live table = data_table.table(@renamed, row => "{row.father}", @columns)
 
   <data_table.Table table={@table} label="Kernels by pollen parent" cards={false}>
     view cell(row, field) {

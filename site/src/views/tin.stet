@@ -49,6 +49,9 @@ pub view Tin() {
 view SavedRow(saved: Saved, is_bed_full: Bool) {
   live seed = specimen.of(saved.kernel)
   is_growing = gardener.garden.is_growing(saved.name)
+  name = gardener.nicknames.name_of(saved.name)
+  mother = gardener.nicknames.name_of(saved.mother)
+  father = gardener.nicknames.name_of(saved.father)
 
   <li class="saved">
     <button
@@ -58,18 +61,18 @@ view SavedRow(saved: Saved, is_bed_full: Bool) {
     >
       <Portrait name={saved.name} kernel={saved.kernel}/>
       <span>
-        <b>{saved.name}</b>
+        <b>{name}</b>
         <small>{words.looks(@seed)}</small>
-        <small class="muted">"{saved.mother} × {saved.father}"</small>
+        <small class="muted">"{mother} × {father}"</small>
       </span>
     </button>
     if not is_growing {
-      <button class="ghost small" aria-label="Pop {saved.name}" on.click={await pop(saved.name)}>
+      <button class="ghost small" aria-label="Pop {name}" on.click={await pop(saved.name)}>
         "Pop"
       </button>
     }
     <button
-      aria-label="Plant {saved.name}"
+      aria-label="Plant {name}"
       disabled={is_bed_full or is_growing}
       on.click={gardener.sow_saved(saved.name)}
     >
@@ -79,8 +82,9 @@ view SavedRow(saved: Saved, is_bed_full: Bool) {
   </li>
 }
 
-fn pop(name: Str) {
+fn pop(given: Str) {
+  name = gardener.nicknames.name_of(given)
   if await gardener.confirm("Pop {name}?", detail: "Popcorn doesn’t sprout.", accept: "Pop it") {
-    gardener.pop_saved(name)
+    gardener.pop_saved(given)
   }
 }

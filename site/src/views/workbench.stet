@@ -57,7 +57,7 @@ view EarCard(ear: Ear, film: player, on.pop) {
   <section class="sheet ear" aria-label="The ear">
     <header>
       <hgroup>
-        <h2>{words.title(ear)}</h2>
+        <h2>{words.title(ear, gardener.nicknames)}</h2>
         <p>
           if ear == keepsake.last_ear {
             "Far too old to sprout, but it shows what this corn can do."
@@ -85,11 +85,13 @@ view EarCard(ear: Ear, film: player, on.pop) {
 }
 
 view KernelCard(specimen: Specimen, film: player) {
+  father = bench.ear.cross.pollen[specimen.kernel.father].father
+
   <section class="sheet kernel" aria-label="The kernel">
     <header>
       <hgroup>
         <h2>{words.looks(specimen)}</h2>
-        <p>"Pollen parent: " <b>{bench.ear.cross.pollen[specimen.kernel.father].father.name}</b></p>
+        <p>"Pollen parent: " <b>{gardener.nicknames.name_of(father.name)}</b></p>
       </hgroup>
       if bench.ear != keepsake.last_ear { <SaveButton/> }
     </header>
