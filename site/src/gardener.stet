@@ -5,6 +5,7 @@ import widgets/toasts
 import ./rules/bed { Plant, Plot }
 import ./rules/ear { Place }
 import ./rules/garden { Ear, Garden }
+import ./rules/nicknames { Refusal }
 import ./rules/packets { Packet }
 
 fn new_luck() -> u32 { u32(Random.below(1 << 32)) }
@@ -84,6 +85,19 @@ pub fn pick(ear_id: Int, place: Place) -> Text? { try change(it => it.pick(ear_i
 pub fn pop_ear(ear_id: Int) -> Bool { change(it => it.pop_ear(ear_id)) is not none }
 
 pub fn pop_saved(name: Str) { change(it => it.pop_saved(name)) }
+
+// Returns why the name won't do, if the gardener should try another. As with a yes, it doesn't
+// count if another tab has changed the garden since it was asked for.
+pub fn rename(asked_about: Garden, given: Str, typed: Str) -> Refusal? {
+  if @garden != asked_about {
+    refuse()
+    return none
+  }
+
+  refusal = @garden.refusal(given, typed)
+  if refusal is none { change(it => it.rename(given, typed)) }
+  refusal
+}
 
 pub fn pull_up(plot: Plot) {
   if @pollen_plot == plot { drop_pollen() }

@@ -249,6 +249,15 @@ pub fn open_entry(tab: BrowserTab, title: Str) {
   expect tab.texts(css("#entry")) == [title]
 }
 
+pub fn rename(tab: BrowserTab, title: Str, typed: Str) {
+  tab.click("Stud book")
+  open_entry(tab, title)
+  tab.click("Rename")
+  tab.type("New name", typed)
+  tab.press("enter")
+  expect tab.texts(css("#entry")) == [typed.trim()] and not tab.is_visible(css("dialog"))
+}
+
 // Case 6 of that ticket, before its second summer: two plain kernels of a lone Miller's Gold.
 pub fn with_two_plain_saved() -> Garden {
   var garden = Garden(5)

@@ -6,7 +6,7 @@ import ./rules/garden { Ear }
 import ./rules/keepsake
 import ./rules/genes { Genes }
 import ./rules/marks { Mark }
-import ./rules/nicknames { Nicknames }
+import ./rules/nicknames { Nicknames, Refusal, most_characters }
 import ./rules/packets
 import ./rules/skin { Skin }
 import ./specimen { Specimen }
@@ -114,6 +114,15 @@ pub fn status(now: Status) -> Text {
     :growing => "Growing"
     :grown(summer) => "Grown in summer {summer}"
     :popped => "Popped"
+  }
+}
+
+pub fn refusal(why: Refusal) -> Text {
+  match why {
+    :blank => "A name needs at least one character that isn’t a space."
+    :too_long => "That’s too long. A name can have up to {most_characters} characters."
+    :like_a_packets_plant => "That name is kept for one of Gran’s packets and its plants."
+    :taken(name) => "Another kernel is already called {name}."
   }
 }
 

@@ -12,6 +12,7 @@ import ./lens { Lens }
 import ./pedigree { Pedigree, RelativeCard }
 import ./player { player }
 import ./portrait { Portrait }
+import ./rename { RenameButton }
 import ./tally { RecordedTally }
 
 pub view EntryPage(entry: Entry, on.close) {
@@ -42,6 +43,7 @@ view Heading(entry: Entry, on.close) {
       if @looks is some(text) { <p>{text}</p> }
       <p class="fate">{words.status(entry.status(gardener.garden))}</p>
     </hgroup>
+    if entry.id is :kernel(given) { <RenameButton given={given}/> }
     <button class="small" on.click={on.close()}>
       <Icon name={icons.arrow_left}/>"All entries"
     </button>

@@ -1,0 +1,215 @@
+// The cases here are those of the ticket for renaming.
+import json
+import test_tabs { BrowserTab, css, open_tab, role, wait }
+import ../helpers {
+  after_poppys_summer, after_test_cross, carry_pollen, open_book, open_entry, open_first_release,
+  open_garden, plant, rename, with_four_saved,
+}
+import ../rules/garden { Garden }
+
+with test_tabs
+
+fn found(tab: BrowserTab, typed: Str) -> List<Text> {
+  tab.type("Search by name", typed)
+  tab.texts(css(".entry-row b"))
+}
+
+fn ear_of(tab: BrowserTab, title: Str) -> List<Text> {
+  tab.click("Stud book")
+  open_entry(tab, title)
+  tab.texts(css(".its-ear p, .its-ear tbody tr"))
+}
+
+// Saves a kernel from the first row of the ear that's on the bench.
+fn save_seed(tab: BrowserTab, place: Int, name: Str) {
+  for _ in 0..19 { tab.press_in(css("#ear"), "left") }
+  for _ in 0..place { tab.press("right") }
+  tab.click("Save seed")
+  expect tab.is_visible("This kernel is in the seed tin as {name}.")
+}
+
+fn saved_garden(tab: BrowserTab) -> Garden {
+  json.decode<Garden>(tab.stored(:local, "garden") else panic("it was saved"))
+}
+
+fn with_tiger_lily() -> Garden {
+  var garden = after_test_cross(5)
+  expect garden.pick(garden.rack[0].id, 8) == "Poppy" and garden.rename("Poppy", "Tiger Lily")
+  garden
+}
+
+fn with_renamed_poppy(name: Str) -> Garden {
+  var garden = after_poppys_summer()
+  expect garden.rename("Poppy", name)
+  garden
+}
+
+test "case 1: a new name is saved, and is the one that the tin and the search know" {
+  set_time_limit(120s)
+  tab = open_garden(after_test_cross(5))
+  save_seed(tab, 8, "Poppy")
+  rename(tab, "Poppy", "Tiger Lily")
+  expect saved_garden(tab) == with_tiger_lily()
+  tab.reload()
+  tab.click("Garden")
+  expect tab.texts(css(".saved b, .saved small"))[..2] == ["Tiger Lily", "Purple patches on cream"]
+  tab.click("Stud book")
+  expect found(tab, "tiger") == ["Tiger Lily"] and found(tab, "poppy").is_empty()
+  open_entry(tab, "Moonshine, summer 1")
+  expect not tab.is_visible(role(:button, "Rename"))
+  open_entry(tab, "Tiger Lily")
+  expect tab.is_visible(role(:button, "Rename"))
+}
+
+test "case 2: a growing kernel is renamed with its bag and its pollen, and grows the same" {
+  set_time_limit(120s)
+  tab = open_garden(with_tiger_lily())
+  plant(tab, ["Tiger Lily", "Moonshine"])
+  for name in ["Tiger Lily", "Moonshine"] {
+    tab.click("Bag the ear of {name}")
+    carry_pollen(tab, "Tiger Lily", name)
+  }
+
+  rename(tab, "Tiger Lily", "Old Stripy")
+  tab.click("Garden")
+  expect tab.texts(css(".plot h3")) == ["Old Stripy", "Moonshine"]
+  expect tab.texts(css(".pollen li")) == ["Its own pollen", "Old Stripy"]
+  expect tab.is_checked("Bag the ear of Old Stripy") and tab.is_checked("Bag the ear of Moonshine")
+  tab.click("Ripen and harvest")
+  expect tab.texts(css(".rack span"))[..2] == ["Old Stripy × itself", "Moonshine × Old Stripy"]
+  expect tab.texts(css(".tally tbody tr")) == ["Old Stripy 280 131 46 76 27"]
+  save_seed(tab, 0, "Barbara")
+  tab.click(css(".rack span", text: "Moonshine × Old Stripy"))
+  expect tab.texts(css(".tally tbody tr")) == ["Old Stripy 280 213 2 39 26"]
+  save_seed(tab, 0, "Pip")
+  expect saved_garden(tab) == with_renamed_poppy("Old Stripy")
+}
+
+fn expect_no_old_name(tab: BrowserTab) {
+  for name in ["Poppy", "Tiger Lily", "Old Stripy"] { expect not tab.screen().contains(name) }
+}
+
+test "case 3: a grown kernel is renamed on its ears, its children, its ribbons and in reasons" {
+  set_time_limit(120s)
+  tab = open_garden(with_renamed_poppy("Old Stripy"))
+  rename(tab, "Old Stripy", "Queen Bee")
+  tab.click("Bench")
+  expect tab.texts(css(".rack span"))[0] == "Queen Bee × itself"
+  expect tab.texts(css(".kernel hgroup b")) == ["Queen Bee"]
+  tab.click("Garden")
+  expect tab.texts(css(".saved .muted")) == ["Moonshine × Queen Bee", "Queen Bee × Queen Bee"]
+  tab.click("Ribbons")
+  expect tab.texts(css(".rubies small, .stardust small"))
+    == ["Won by Queen Bee in summer 2", "Won by Queen Bee in summer 2"]
+  tab.click("Stud book")
+  open_entry(tab, "Barbara")
+  expect tab.texts(css(".depth-1 > li > .relative b")) == ["Queen Bee", "Queen Bee"]
+  open_entry(tab, "Miller’s Gold, summer 1")
+  expect tab.texts(css(".reason"))[1].starts_with("Queen Bee has a broad patch")
+
+  for row in 0..found(tab, "").size {
+    tab.click(css("#entry-{row}"))
+    expect_no_old_name(tab)
+  }
+
+  for screen in ["Bench", "Garden", "Ribbons", "Notebook"] {
+    tab.click(screen)
+    expect_no_old_name(tab)
+  }
+}
+
+test "case 4: a popped kernel is renamed, less the spaces at either end" {
+  tab = open_garden(with_renamed_poppy("Queen Bee"))
+  for label in ["Garden", "Pop Barbara", "Pop it"] { tab.click(label) }
+  rename(tab, "Barbara", " Zoë's 2nd ")
+  expect tab.texts(css("#entry, .entry .fate")) == ["Zoë's 2nd", "Popped"]
+  open_entry(tab, "Queen Bee")
+  expect tab.texts(css(".children b")) == ["Pip", "Zoë's 2nd"]
+  expect found(tab, "Zoë's") == ["Zoë's 2nd"]
+}
+
+test "case 5: a refusal says why, and neither that, Escape nor Cancel changes anything" {
+  tab = open_book(with_tiger_lily())
+  saved = tab.stored(:local, "garden")
+  open_entry(tab, "Tiger Lily")
+  tab.click("Rename")
+  for (typed, why) in [
+    ("", "A name needs at least one character that isn’t a space."),
+    ("abcdefghijklmnopqrstuvwxy", "That’s too long. A name can have up to 24 characters."),
+    ("   ", "A name needs at least one character that isn’t a space."),
+    ("Moonshine 2", "That name is kept for one of Gran’s packets and its plants."),
+  ] {
+    tab.type("New name", typed)
+    tab.press("enter")
+    expect tab.texts(css("#refusal")) == [why] and tab.value("New name") == typed
+  }
+
+  tab.type("New name", "Rosie")
+  if each(true, false) { tab.press("escape") } else { tab.click("Cancel") }
+  expect tab.texts(css("#entry")) == ["Tiger Lily"] and tab.stored(:local, "garden") == saved
+  tab.click("Rename")
+  expect tab.value("New name") == "Tiger Lily" and not tab.has_text(css("dialog"), "That name")
+}
+
+test "case 5: a kernel is renamed by the keyboard alone" {
+  tab = open_book(with_tiger_lily())
+  tab.press_in(css("#entry-0"), "enter")
+  tab.press("tab")
+  tab.press("enter")
+  for _ in 0..24 { tab.press("W") }
+  tab.press("enter")
+  expect tab.texts(css("#entry")) == ["W".repeat(24)] and tab.is_focused("Rename")
+}
+
+test "case 6: a kernel of the first release is renamed, though its looks aren't recorded" {
+  tab = open_first_release()
+  rename(tab, "Poppy", "Founder")
+  tab.reload()
+  expect tab.texts(css(".rack span"))[0] == "Founder × itself"
+  expect ear_of(tab, "Founder") == ["Founder × itself", "Founder 280 116 63 63 38"]
+  expect tab.has_text(css(".about"), "Looks: Not recorded")
+  expect tab.texts(css(".pedigree")) == ["Parents: Not recorded"]
+}
+
+test "another kernel's name is refused, and the next try keeps the entry's place and its lens" {
+  tab = open_book(with_four_saved())
+  listed = found(tab, "")
+  tab.click(css(".entry-row b", text: "Barbara"))
+  tab.type("Growth", "30")
+  tab.click("Rename")
+  tab.type("New name", "pip")
+  tab.click("Save name")
+  expect tab.is_visible("Another kernel is already called Pip.") and tab.is_focused("New name")
+  tab.type("New name", "Aster")
+  tab.click("Save name")
+  expect tab.texts(css(".entry-row b")) == listed.map(title => title.replace("Barbara", "Aster"))
+  expect tab.texts(css("#entry, [aria-current=true] b")) == ["Aster", "Aster"]
+  expect tab.value("Growth") == "30"
+  tab.click("All entries")
+  expect tab.is_focused(css("#entry-2"))
+}
+
+test "two tabs can't give one name to two kernels, and each shows what the other chose" {
+  first = open_book(with_four_saved())
+  second = open_tab("/")
+  open_entry(first, "Poppy")
+  first.click("Rename")
+  first.type("New name", "Rosie")
+  rename(second, "Pip", "Rosie")
+  wait(100ms)
+  first.press("enter")
+  expect first.has_text(css(".toast"), "Your garden has changed in another tab")
+  expect found(first, "")[..4] == ["Maisie", "Rosie", "Barbara", "Poppy"]
+  expect saved_garden(first).nicknames.chosen.keys() == ["Pip"]
+}
+
+test "a name doesn't go to a garden that this tab hasn't shown" {
+  tab = open_book(with_tiger_lily())
+  open_entry(tab, "Tiger Lily")
+  tab.click("Rename")
+  tab.type("New name", "Rosie")
+  tab.store(:local, "garden", json.encode(with_four_saved()), is_heard: false)
+  tab.press("enter")
+  expect tab.has_text(css(".toast"), "Your garden has changed in another tab")
+  expect saved_garden(tab) == with_four_saved()
+}
