@@ -14,6 +14,9 @@
 
 html, body { background: var(--paper) }
 
+/* A kernel's name can be one word that's wider than its place, so it may break anywhere. */
+:is(h2, h3, p, dd, b, small) { overflow-wrap: anywhere }
+
 .page {
   display: grid;
   grid-template-columns: minmax(0, 1fr);

@@ -2,6 +2,7 @@
 
 .sheet > header { gap: 0.5rem 0.8rem; --portrait-width: 3.4rem }
 .sheet > header hgroup { flex-basis: 7rem }
+.buttons { display: grid; gap: 0.4rem }
 h2 { outline: none }
 h3 { margin: 0; font-family: var(--font-heading); font-size: 1.15rem }
 p { margin: 0 }

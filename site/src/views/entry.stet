@@ -43,10 +43,12 @@ view Heading(entry: Entry, on.close) {
       if @looks is some(text) { <p>{text}</p> }
       <p class="fate">{words.status(entry.status(gardener.garden))}</p>
     </hgroup>
-    if entry.id is :kernel(given) { <RenameButton given={given}/> }
-    <button class="small" on.click={on.close()}>
-      <Icon name={icons.arrow_left}/>"All entries"
-    </button>
+    <div class="buttons">
+      <button class="small" on.click={on.close()}>
+        <Icon name={icons.arrow_left}/>"All entries"
+      </button>
+      if entry.id is :kernel(given) { <RenameButton given={given}/> }
+    </div>
   </header>
 }
 

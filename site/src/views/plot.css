@@ -87,6 +87,7 @@ canvas {
   background: #ffe98f;
   color: #3a2a1c;
   line-height: 1.1;
+  overflow-wrap: anywhere;
 }
 
 .carried button { display: grid; place-items: center; flex: none; width: 1.5rem; height: 1.5rem }

@@ -19,4 +19,4 @@ button {
 button[aria-pressed="true"] { box-shadow: 0 0 0 2.5px var(--primary) }
 canvas { width: 100%; margin-bottom: 0.25rem; background: var(--velvet) }
 span, small { padding-inline: 0.45rem }
-span { font-weight: 600 }
+span { font-weight: 600; overflow-wrap: anywhere }

@@ -1,4 +1,4 @@
-.rename { width: min(24rem, 100vw - 1.5rem); background: var(--sheet); overflow-wrap: anywhere }
+.rename { width: min(24rem, 100vw - 1.5rem); background: var(--sheet) }
 h2 { margin: 0 }
 
 /* There's room for a reason from the start, so that the buttons don't move when one comes. */

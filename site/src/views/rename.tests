@@ -154,11 +154,53 @@ test "case 5: a refusal says why, and neither that, Escape nor Cancel changes an
 test "case 5: a kernel is renamed by the keyboard alone" {
   tab = open_book(with_tiger_lily())
   tab.press_in(css("#entry-0"), "enter")
-  tab.press("tab")
+  for _ in 0..2 { tab.press("tab") }
   tab.press("enter")
   for _ in 0..24 { tab.press("W") }
   tab.press("enter")
   expect tab.texts(css("#entry")) == ["W".repeat(24)] and tab.is_focused("Rename")
+}
+
+// Text that's wider than its box would run over whatever is beside it.
+fn expect_all_fits(tab: BrowserTab) {
+  boxes =
+    ".sheet:not(.tally), .saved, .seed, .tag, .carried, .entry-row button, .relative, .rack li"
+  texts = "main :is(h2, h3, p, dd, b, small), .carried span, .rack span, .tally tbody button"
+  for selector in ["html", boxes, texts] {
+    expect tab.count(css(selector)) > 0 and not tab.overflows_horizontally(css(selector))
+  }
+
+  // A table's frame overhangs its sheet whatever is in it, so the tally goes by its cells.
+  if tab.count(css(".tally")) == 0 { return }
+  sheet = tab.bounding_box(css(".sheet.tally, .its-ear"))
+  expect tab.bounding_boxes(css(".tally td")).all(it => it.x + it.width < sheet.x + sheet.width)
+}
+
+test "case 5: the widest name runs over nothing, and no screen scrolls sideways" {
+  set_time_limit(120s)
+  name = "W".repeat(24)
+  var garden = with_tiger_lily()
+  expect garden.rename("Poppy", name)
+  tab = open_garden(garden)
+  tab.resize(each(390, 560, 610, 970), 800)
+  tab.click("Garden")
+  expect_all_fits(tab)
+  plant(tab, [name, "Moonshine"])
+  carry_pollen(tab, name, "Moonshine")
+  tab.click("Take pollen from {name}")
+  expect_all_fits(tab)
+  for label in ["Ripen and harvest", "Save seed", "Garden", "Ribbons", "Stud book"] {
+    tab.click(label)
+    expect_all_fits(tab)
+  }
+
+  for title in ["Barbara", "Miller’s Gold, summer 1", name] {
+    open_entry(tab, title)
+    expect_all_fits(tab)
+  }
+
+  tab.click("Rename")
+  expect not tab.overflows_horizontally(css("html, dialog"))
 }
 
 test "case 6: a kernel of the first release is renamed, though its looks aren't recorded" {
