@@ -98,8 +98,8 @@ The page names each kernel as it's saved. "Rename", in its entry, changes that a
 whether it's in the tin, growing, grown or popped. Packets and their plants can't be renamed.
 
 - A kernel and its plant go by the new name on every screen, and the search no longer finds the old
-  one. A search that's already typed stays as it is. Renaming changes no kernel's looks, no cross
-  and no entry's place in the list.
+  one. Renaming changes no kernel's looks, no cross and no entry's place in the list. So a search
+  is cleared if it found the entry only by its old name.
 - Spaces at either end are dropped, and then a name has 1 to 24 characters. A letter with its
   accents counts as one.
 - **No two kernels share a name,** so one is refused if another kernel goes by it, even one that was

@@ -23,6 +23,15 @@ pub live found: List<Entry> = @all.filter(entry => {
 
 pub fn search_for(text: Str) { @search = text }
 
+pub fn is_listed(id: Id) -> Bool { entries.find(@found, id) is not none }
+
+// Drops the search if it leaves this entry out.
+pub fn keep_listed(id: Id) {
+  if is_listed(id) { return }
+  @search = ""
+  Window.reveal_row("entries", id.key())
+}
+
 var open_id: Id? = none
 pub live current: Entry? = if @open_id is some(id) { entries.find(@all, id) } else { none }
 

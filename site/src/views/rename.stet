@@ -3,6 +3,7 @@ import browser
 import icons { Icon }
 import widgets/dialog
 import ../gardener
+import ../reader
 import ../rules/nicknames { Refusal }
 import ../words
 
@@ -19,7 +20,11 @@ view Question(given: Str, on.close) {
   var refusal: Refusal? = none
 
   fn accept() {
+    was_listed = reader.is_listed(:kernel(given))
     @refusal = gardener.rename(@asked_about, given, @typed)
+
+    // The entry may have been searched for by its old name.
+    if was_listed { reader.keep_listed(:kernel(given)) }
     if @refusal is none { on.close() } else { Window.focus("new-name") }
   }
 

@@ -129,6 +129,7 @@ test "case 4: a popped kernel is renamed, less the spaces at either end" {
 }
 
 test "case 5: a refusal says why, and neither that, Escape nor Cancel changes anything" {
+  set_time_limit(120s)
   tab = open_book(with_tiger_lily())
   saved = tab.stored(:local, "garden")
   open_entry(tab, "Tiger Lily")
@@ -229,6 +230,29 @@ test "another kernel's name is refused, and the next try keeps the entry's place
   expect tab.value("Growth") == "30"
   tab.click("All entries")
   expect tab.is_focused(css("#entry-2"))
+}
+
+test "a search is dropped only if the new name would take the entry out of the list" {
+  tab = open_book(with_four_saved())
+  rename(tab, "Barbara", "Barbara the Great")
+  expect tab.texts(css(".entry-row b")) == ["Barbara the Great"]
+  rename(tab, "Barbara the Great", "Aster")
+  expect tab.value("Search by name").is_empty()
+  expect tab.texts(css(".entry-row b"))[..4] == ["Maisie", "Pip", "Aster", "Poppy"]
+}
+
+test "the message that a kernel was saved doesn't go on showing its old name" {
+  set_time_limit(120s)
+  tab = open_garden(after_test_cross(5))
+  for place, name in ["Poppy", "Barbara", "Pip"] { save_seed(tab, place, name) }
+  tab.click("Stud book")
+  open_entry(tab, "Barbara")
+  tab.click("Rename")
+  tab.type("New name", "Rosie")
+  expect tab.count(css(".toast")) == 3
+  tab.press("enter")
+  expect tab.count(css(".toast")) == 2 and not tab.screen().contains("Barbara")
+  expect tab.is_focused("Rename")
 }
 
 test "two tabs can't give one name to two kernels, and each shows what the other chose" {

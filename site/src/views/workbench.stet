@@ -110,5 +110,19 @@ view SaveButton() {
 
 fn save_kernel() {
   name = gardener.pick(bench.ear.id, bench.place) else return
-  toasts.show("This kernel is in the seed tin as {name}.", kind: :success)
+  toasts.show(saved_as(name), kind: :success)
+}
+
+fn saved_as(name: Str) -> Text { "This kernel is in the seed tin as {name}." }
+
+// A kernel can be renamed while that message still shows. A toast can't be reworded or called back,
+// so its one button, which dismisses it, is pressed.
+task dismiss_old_names {
+  restart on gardener.nicknames
+
+  for position, shown in reverse Window.find(".toast", "") {
+    if gardener.nicknames.chosen.any((given, _) => shown.0.contains(saved_as(given))) {
+      Window.click_match(".toast button", position)
+    }
+  }
 }
