@@ -21,7 +21,13 @@ pub fn Nicknames.new() -> Nicknames { Nicknames {} }
 // What the page calls the kernel or the plant that has this given name.
 pub fn Nicknames.name_of(self, given: Str) -> Text { @chosen.get(given) else given }
 
-pub fn Nicknames.set(edit self, given: Str, name: Str) { @chosen[given] = name }
+pub fn Nicknames.set(edit self, given: Str, name: Str) {
+  claim every other: Text {
+    @name_of(other) == (if other == given { name } else { old @name_of(other) })
+  }
+
+  @chosen[given] = name
+}
 
 // A page draws a run of spaces as one, and keyboards differ in their apostrophes.
 pub fn as_read(name: Str) -> Text { unicode.words(name).join(" ").replace("'", "’") }
