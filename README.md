@@ -154,7 +154,7 @@ And these of every garden:
 - A plant has the genes of the packet or the saved kernel that was chosen, and a kernel that's
   growing can't be planted again or popped.
 - Popping an ear or a saved kernel removes that one alone. No two ears share an id, no two saved
-  kernels share a name, and no ear can be taken for Gran's. A saved garden is checked for those
+  kernels share a given name, and no ear can be taken for Gran's. A saved garden is checked for those
   three as it's read, and one that fails counts as unreadable.
 - A harvest gives no ribbon that has been won before. The kernel on show is a speckled one, from an
   ear of the plant and the summer that the ribbon names.
@@ -178,6 +178,15 @@ And these of the stud book:
 - Every saved kernel and every packet's harvested plant has an entry. Plants of one name from
   different summers have different entries, and an entry never has another plant's tally. That the
   pedigree and the children then lead to the right entries is only tested.
+
+And these of renaming:
+
+- **Renaming changes what one kernel is called, and nothing else in the garden.** So it can't change
+  a kernel's looks, a cross, a bag, a pedigree or a tally. A refused name changes nothing.
+- The new name is what was typed, less the spaces at its ends, and has 1 to 24 characters.
+- **No two kernels in the stud book go by the same name,** whatever is renamed or saved later, and
+  no packet's plant is renamed. A saved garden is checked for both as it's read. Which other names
+  are refused, as too like a kernel's or a packet's, and that the rest are taken, is only tested.
 
 It's also proved that the buttons for starting over and for popping a saved kernel do nothing
 without a yes. That proof takes Stet's experimental model of a page on trust. The compiler checks
@@ -206,6 +215,9 @@ ear or kernel that it's beside. So these are only tested:
   garden's book starts with.
 - The stud book's order and search, what it says became of a kernel, the words of its findings and
   reasons, its portraits and its lens, and that it can be read on a phone and by the keyboard.
+- **That a kernel goes by the same name on every screen.** A test reads the bench, the garden, the
+  ribbons, each entry and the questions about a garden before and after renaming, and compares them.
+  Others cover the question that asks for a name, the search, and the widest name on a phone.
 - That the bench opens on the rack's first ear, that the packets stay on the screen, and that no
   message can cover a Plant button.
 - That a garden of 50 summers is saved and opens again, and draws only the rows in view.
@@ -217,7 +229,8 @@ ear or kernel that it's beside. So these are only tested:
 What the browser plays for a note, magnifying with Ctrl and the wheel, and the tally's color in dark
 mode have no tests. Speed was measured by hand, in Chromium on a desktop. A garden of 50 summers is
 about 300 KB, and its book comes up in about 30 ms. Planting, dusting and saving seed each take up
-to 10 ms longer there than in a new garden.
+to 10 ms longer there than in a new garden. Renaming takes about 35 ms there, even with all 200 of
+its kernels renamed.
 
 ## Where it's simpler than real corn
 
@@ -235,6 +248,7 @@ In site/src:
 |-|-|
 | rules/ | Genes, cells, ears, the bed and the garden, with their claims. Start at skin.stet |
 | rules/book.stet, entries.stet, findings.stet, truth.stet | The stud book: what's written, how it's read, what follows from it, and why that's true |
+| rules/nicknames.stet | The names that a gardener chooses, and which of them won't do |
 | shapes/ | Where cells, kernels and popcorn are, with no browser in it |
 | paint/ | The canvas paintings |
 | views/ | The markup, its styles and the page tests |
@@ -244,6 +258,10 @@ An ear is saved as its parents and a seed, and its kernels are grown again from 
 to the dice or to the odds would change the ears that people have saved. gardener.tests guards
 against that with golden/first-release.json, which should never be made afresh. The stud book's
 records are saved with the garden, and its findings are worked out from them.
+
+Every record knows a kernel by its given name, the one that the page picked, which never changes.
+A gardener's own name for it is a nickname, which is kept apart. So whatever shows a name has to
+pass it through `gardener.nicknames.name_of`, exactly once.
 
 The page uses Stet's look, tabs, dialogs, toasts, icons, data table, gestures and zoom buttons. It
 leaves out the `Zoomable` frame, since a drag here has to turn the ear, and the canvas is painted

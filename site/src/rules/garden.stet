@@ -432,6 +432,8 @@ pub fn Garden.rename(edit self, given: Str, typed: Str) -> Bool {
   is_kernel =
     @book.kernels.any(record => record.name == given) and was_given_out(given, @saved_count)
   if not is_kernel or @refusal(given, typed) is not none { return false }
+
+  // Each nickname is among the names that this one was compared with.
   prove every other, name in @nicknames.chosen {
     @given_names().has(other) and @nicknames.name_of(other) == name
   }
