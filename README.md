@@ -153,25 +153,26 @@ And these of every garden:
 - The kernel that goes in the tin is the one that was chosen, and it can't be picked again.
 - A plant has the genes of the packet or the saved kernel that was chosen, and a kernel that's
   growing can't be planted again or popped.
-- Popping an ear or a saved kernel removes that one alone. No two ears share an id, no two saved
-  kernels share a given name, and no ear can be taken for Gran's. A saved garden is checked for those
-  three as it's read, and one that fails counts as unreadable.
+- Popping an ear or a saved kernel removes that one alone.
+- The page can tell every ear on the rack from the others and from Gran's, and every kernel in the
+  tin from the others there. A saved garden that breaks this counts as unreadable.
 - A harvest gives no ribbon that has been won before. The kernel on show is a speckled one, from an
   ear of the plant and the summer that the ribbon names.
-- Until best in show, the note at the top sends a gardener back to the packets only if they have no
-  speckled kernel, and tells them to work with one only if they have.
+- Until you win best in show, the note at the top sends you back to the packets only if you have no
+  speckled kernel, and tells you to work with one only if you have.
 
-And these of the stud book:
+The rules for the stud book and for renaming share one gap. The book knows a kernel by the name that
+Save seed gave it, and **it's only tested that Save seed never gives a grown or popped kernel's name
+a second time.** If it did, the book would take the two kernels for one, and mix up their findings,
+tallies and names. Apart from that, these are proved of the stud book:
 
-- **No "Carries" or "Lacks" is false** in a garden that has had its book from the start. The rules
-  are sound for any genes that could have grown what's recorded, and sowing, tending, harvesting,
-  saving and popping record nothing that the real genes didn't grow. For the book that an older
-  garden starts with, this is only tested.
+- **No "Carries" or "Lacks" is false** in a garden that has had its book from the start. The book
+  records only what the real genes grew, and its rules draw nothing false from that. For a garden
+  from before the book, this is only tested.
 - **No finding is taken back,** and no step but starting over changes or drops a kernel's recorded
   parents or a plant's tally.
-- The findings are all that follows from the rules as they're written in findings.stet, and no more.
-  That file is handed only names, summers and patterns, and never a gene or the garden's luck. That
-  those are the six rules above is only tested, against a plain model that looks at every kernel.
+- The book shows all that follows from its rules, and no more. They go by looks and parentage, and
+  never see a hidden gene. That they're the six rules above is only tested.
 - A saved kernel is recorded as the one that was chosen, with its own mother and father and the
   summer of its ear. A harvest records each plant, with a tally that counts its kernels by their own
   fathers and skins.
@@ -184,14 +185,16 @@ And these of renaming:
 - **Renaming changes what one kernel is called, and nothing else in the garden.** So it can't change
   a kernel's looks, a cross, a bag, a pedigree or a tally. A refused name changes nothing.
 - The new name is what was typed, less the spaces at its ends, and has 1 to 24 characters.
-- **No two kernels in the stud book go by the same name,** whatever is renamed or saved later, and
-  no packet's plant is renamed. A saved garden is checked for both as it's read. Which other names
-  are refused, as too like a kernel's or a packet's, and that the rest are taken, is only tested.
+- **No two kernels in the stud book go by the same name.** What's proved is that a name that you
+  choose is never exactly another kernel's, whatever is renamed or saved later. Refusing a name
+  that only looks like a kernel's, or that a packet's plant could have, is only tested. So is
+  accepting every other name.
+- No packet's plant is renamed.
 
 It's also proved that the buttons for starting over and for popping a saved kernel do nothing
-without a yes. That proof takes Stet's experimental model of a page on trust. The compiler checks
-that every yes-or-no question goes through `gardener.confirm`, and every save of the garden through
-`gardener.change`. That those two refuse a garden that has changed is only tested.
+without a yes. That proof takes Stet's experimental model of a page on trust. It's only tested that
+an ear's leftovers aren't popped until you light the stove, and that a press or a yes does nothing
+once another tab has changed the garden.
 
 The proofs stop at the screen. They don't say what's painted, or that a button passes on the plot,
 ear or kernel that it's beside. So these are only tested:
@@ -258,6 +261,9 @@ An ear is saved as its parents and a seed, and its kernels are grown again from 
 to the dice or to the odds would change the ears that people have saved. gardener.tests guards
 against that with golden/first-release.json, which should never be made afresh. The stud book's
 records are saved with the garden, and its findings are worked out from them.
+
+The compiler checks that only `gardener.confirm` opens a confirm dialog, and that only
+`gardener.change` saves the garden. Those two refuse a garden that another tab has changed.
 
 Every record knows a kernel by its given name, the one that the page picked, which never changes.
 A gardener's own name for it is a nickname, which is kept apart. So whatever shows a name has to
