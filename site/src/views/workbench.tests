@@ -1,0 +1,93 @@
+// What the bench makes of a freckled kernel.
+import test_tabs { BrowserTab, css }
+import ../helpers { after_poppys_summer, after_test_cross, open_garden, rename }
+import ../rules/ear { row_count, row_length }
+
+with test_tabs
+
+const hint =
+  "Only late jumps: a sign of three doses of the activator, and the thicker they lie, the surer."
+
+const by_chance =
+  "Only late jumps, by chance. The stud book shows that one parent lacks the activator."
+
+// Fetches an ear afresh, and steps to one of its kernels from the one that it comes with.
+fn choose(tab: BrowserTab, ear: Ear, title: Str, place: Int) {
+  for label in ["Gran’s last ear", title] { tab.click(css(".rack span", text: label)) }
+  first = if ear == keepsake.last_ear {
+    13
+  } else {
+    ear.cross.kernels().find_where(it => it.pattern() != :plain) else panic("one is marked")
+  }
+
+  tab.focus(css("#ear"))
+  along = place % row_length - first % row_length
+  for _ in 0..along.abs() {
+    tab.press(if along < 0 { "left" } else { "right" })
+  }
+
+  for _ in 0..(place / row_length - first / row_length).floor_mod(row_count) { tab.press("down") }
+}
+
+fn inference(tab: BrowserTab, ear: Ear, title: Str, place: Int) -> Text {
+  choose(tab, ear, title, place)
+  expect tab.has_text(css(".kernel h2"), "freckles")
+  tab.texts(css(".inference"))[0]
+}
+
+test "freckles are put down to chance if the book shows that their father lacks the activator" {
+  set_time_limit(120s)
+  tested = after_test_cross(5)
+  tab = open_garden(tested)
+  for place in [98, 246] {
+    expect inference(tab, tested.rack[1], "Miller’s Gold, open to the wind", place) == by_chance
+    expect tab.texts(css(".kernel hgroup :is(h2, b)"))
+      == ["Purple freckles on butter", "Sleeping Pearl"]
+  }
+}
+
+test "the same goes for their mother, but not for a selfed carrier or for Gran's ear" {
+  set_time_limit(120s)
+  selfed = after_poppys_summer()
+  tab = open_garden(selfed)
+  for place in [124, 125] {
+    expect inference(tab, selfed.rack[1], "Moonshine × Poppy", place) == by_chance
+  }
+
+  expect inference(tab, selfed.rack[0], "Poppy × itself", 12) == hint
+  expect inference(tab, keepsake.last_ear, "Gran’s last ear", 3) == hint
+}
+
+test "each kernel goes by its own father, whatever its mother is called" {
+  set_time_limit(120s)
+  var mixed = after_test_cross(5)
+  expect mixed.pick(mixed.rack[0].id, 8) == "Poppy"
+  expect mixed.sow_saved("Poppy") and mixed.sow_packet(:sleeping_pearl)
+  mixed.bed.set_bagged(0, true)
+  for from in 0..2 { mixed.bed.dust(from, 0) }
+  mixed.harvest()
+  tab = open_garden(mixed)
+  for name in ["Poppy", "Tiger Lily"] {
+    rename(tab, "Poppy", name)
+    tab.click("Bench")
+    expect inference(tab, mixed.rack[0], "{name} × 2 plants", 137) == by_chance
+    expect tab.texts(css(".kernel hgroup b")) == ["Sleeping Pearl"]
+    expect inference(tab, mixed.rack[0], "{name} × 2 plants", 133) == hint
+    expect tab.texts(css(".kernel hgroup b")) == [name]
+  }
+}
+
+test "the hint stays while the book doesn't know, even if the hidden genes would tell" {
+  set_time_limit(120s)
+  var sisters = after_test_cross(5)
+  for place in [8, 5] { expect sisters.pick(sisters.rack[0].id, place) is not none }
+  expect sisters.sow_saved("Poppy") and sisters.sow_saved("Barbara")
+  for plot in 0..2 {
+    sisters.bed.set_bagged(plot, true)
+    sisters.bed.dust(1 - plot, plot)
+  }
+
+  sisters.harvest()
+  expect sisters.rack[0].cross.kernels()[173].genes.activator_dose() == 2
+  expect inference(open_garden(sisters), sisters.rack[0], "Poppy × Barbara", 173) == hint
+}
