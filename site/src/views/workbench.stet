@@ -4,6 +4,7 @@ import widgets/toasts
 import ../bench
 import ../color_count as counts
 import ../gardener
+import ../reader
 import ../rules/garden { Ear }
 import ../rules/keepsake
 import ../specimen { Specimen }
@@ -96,7 +97,7 @@ view KernelCard(specimen: Specimen, film: player) {
       if bench.ear != keepsake.last_ear { <SaveButton/> }
     </header>
     <Lens specimen={specimen} film={film}/>
-    <p class="inference">{words.inference(specimen)}</p>
+    <p class="inference">{words.inference(specimen, bench.cross, reader.findings)}</p>
   </section>
 }
 
