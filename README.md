@@ -47,6 +47,14 @@ keeps its text in the browser's storage as `garden.unread`.
 - The rack, tally, tin, stove, ribbons and each kernel's description go by the ripe kernel. A replay
   never changes the garden.
 
+### The lens's hint
+
+On the bench, a sentence under the lens says what a kernel's pattern tells of the activator. For a
+freckled kernel, **three doses is only a guess,** since one or two can also give only late jumps.
+Where the stud book now says that its mother, or its own father, lacks the activator, the lens puts
+the freckles down to chance instead. Otherwise it makes the guess, even if hidden genes would tell
+more.
+
 ### The quiz
 
 "Test my eye" asks in which round a mark's blocker jumped, and only the exact round is right. Cells
@@ -133,6 +141,10 @@ These are proved of every kernel and every cross:
   father that it names, so a neighbor's father can never speckle it.
 - A broad patch means that the activator came in the pollen alone, and a streak that it came from
   just one parent. When the lens says either of those, it's true.
+- **The lens never hints at three doses where the stud book rules them out.** A freckled kernel is
+  put down to chance just when its mother or its own father has been shown to lack the activator,
+  and gets the hint otherwise. The sentence goes by nothing but the kernel's pattern, its parents'
+  names and the findings. That the bench hands it the right ear and findings is only tested.
 - A skin that's handed to a painting, the lens or the tally is the one that its kernel's genes grew.
 - At every moment of a replay, the jumps that a kernel on the ear is painted from are exactly those
   so far, and their descendants are exactly the living cells that the lens colors. The count under

@@ -3,7 +3,7 @@ import ./replay { Replay }
 import ./rules/cells { Cell, Round, ripe_count }
 import ./rules/ear { Cross }
 import ./rules/entries { Entry, Status }
-import ./rules/findings { Findings }
+import ./rules/findings { Findings, lacks_activator }
 import ./rules/garden { Ear }
 import ./rules/keepsake
 import ./rules/genes { Genes }
@@ -117,10 +117,13 @@ pub fn inference(specimen: Specimen, cross: Cross, shown: Findings) -> Str {
   claim result.contains("a sign of three doses") == (is_freckled and not is_ruled_out)
   claim result.contains("one parent lacks the activator") == (is_freckled and is_ruled_out)
 
+  (mother, father) = (cross.mother.name, cross.pollen[specimen.kernel.father].father.name)
   match marks.pattern_of(specimen.skin) {
     :plain => "It almost surely lacks the activator or the blocked gene. A cross will tell which."
     :patched => "Jumps this early mean a single dose of the activator, which came in the pollen."
     :streaked => "Streaks mean one or two doses of the activator, so it came from just one parent."
+    :freckled if lacks_activator(shown, mother) or lacks_activator(shown, father) =>
+      "Only late jumps, by chance. The stud book shows that one parent lacks the activator."
     :freckled => "Only late jumps: a sign of three doses of the activator, and the thicker they lie, the surer."
   }
 }

@@ -156,3 +156,8 @@ pub fn deduce(steps: [Step]) -> Findings {
 pub fn about(shown: Findings, subject: Subject, gene: Gene) -> Step? {
   shown.get(carries(subject, gene)) else shown.get(lacks(subject, gene))
 }
+
+// Whether that has been shown of the plant that has this given name.
+pub fn lacks_activator(shown: Findings, name: Str) -> Bool {
+  shown.has(lacks(subject_named(name), :activator))
+}
