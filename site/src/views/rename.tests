@@ -279,3 +279,51 @@ test "a name doesn't go to a garden that this tab hasn't shown" {
   expect tab.has_text(css(".toast"), "Your garden has changed in another tab")
   expect saved_garden(tab) == with_four_saved()
 }
+
+const pages_own = "The page uses those words itself, so they can’t be a kernel’s name."
+
+test "a name that could be mistaken is refused with its reason, and one that's longer is taken" {
+  set_time_limit(120s)
+  tab = open_book(with_four_saved())
+  rename(tab, "Poppy", "Rock 'n' Roll")
+  expect found(tab, "Rock ‘n’ Roll") == ["Rock 'n' Roll"]
+  open_entry(tab, "Barbara")
+  tab.click("Rename")
+  packets = "That name is kept for one of Gran’s packets and its plants."
+  for (typed, why) in [
+    ("Rock ‘n’ Roll", "Another kernel is already called Rock 'n' Roll."),
+    ("Millerʼs Gold", packets),
+    ("Miller‘s Gold", packets),
+    ("Itself", pages_own),
+    ("3 plants", pages_own),
+    ("EMBER", pages_own),
+    ("Gran's last ear", pages_own),
+    ("\u{2800}", "A name needs at least one character that isn’t a space."),
+  ] {
+    tab.type("New name", typed)
+    tab.press("enter")
+    expect tab.texts(css("#refusal")) == [why]
+  }
+
+  tab.click("Cancel")
+  rename(tab, "Barbara", "Ember Queen")
+  rename(tab, "Ember Queen", "7 plants")
+}
+
+test "a garden that already has such names keeps them, and its kernels are planted and renamed" {
+  set_time_limit(120s)
+  names: List<Str> = ["Rock 'n' Roll", "Rock ‘n’ Roll", "itself", "\u{2800}"]
+  var chosen = Map<Text, Text>()
+  for i, given in ["Poppy", "Barbara", "Pip", "Maisie"] { chosen[given] = names[i] }
+  tab = open_garden(Garden(0))
+  text = json.encode(with_four_saved()).replace(`"chosen":{}`, `"chosen":` + json.encode(chosen))
+  tab.store(:local, "garden", text)
+  tab.reload()
+  plant(tab, names)
+  expect tab.texts(css(".plot h3")) == chosen.values()
+  rename(tab, "itself", "Solo")
+  rename(tab, "Rock ‘n’ Roll", "Skiffle")
+  rename(tab, "\u{2800}", "Dots")
+  tab.click("Garden")
+  expect tab.texts(css(".plot h3")) == ["Rock 'n' Roll", "Skiffle", "Solo", "Dots"]
+}
