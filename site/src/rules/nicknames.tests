@@ -1,5 +1,8 @@
 import json
-import ../helpers { after_poppys_summer, pop_every_ear, with_four_saved, with_poppy, without_book }
+import ../helpers {
+  after_poppys_summer, pop_every_ear, with_four_saved, with_poppy, with_two_plain_saved,
+  without_book,
+}
 import ./entries
 import ./garden { Garden }
 
@@ -73,6 +76,61 @@ test "a name is taken while any other kernel goes by it, even one that was grown
   expect_refused(garden, "Poppy", "Poppy", :taken("Poppy"))
   expect ["Poppy", "Barbara", "Pip"].map(given => garden.nicknames.name_of(given))
     == ["Zoë's 2nd", "Pip", "Poppy"]
+}
+
+table Apostrophe | sign: Str {
+  typewriter     | "\u{27}"
+  opening        | "\u{2018}"
+  closing        | "\u{2019}"
+  modifier       | "\u{2bc}"
+}
+
+table Stretch | text: Str {
+  nothing     | ""
+  space       | " "
+  letter      | "n"
+  accented    | "Zoë"
+  hebrew      | "ג"
+}
+
+test "no name differs from another kernel's only by its apostrophes" (
+  parts: [(Stretch, Apostrophe, Apostrophe); 3],
+  ending: Stretch,
+) {
+  one = parts.map(((before, mark, _)) => "{before.text}{mark.sign}").join("") + ending.text
+  other = parts.map(((before, _, mark)) => "{before.text}{mark.sign}").join("") + ending.text
+  var garden = with_two_plain_saved()
+  expect garden.rename("Poppy", one)
+  expect_refused(garden, "Barbara", other, :taken(one.trim()))
+  expect as_read(one) == as_read(other)
+}
+
+test "nor from that of a packet or its plants" (mark: Apostrophe) {
+  name = "Miller{mark.sign}s Gold{each("", " 2", ", summer 3")}"
+  expect_refused(with_two_plain_saved(), "Poppy", name, :like_a_packets_plant)
+}
+
+// Unicode's capitals for this one letter are an apostrophe and an N.
+test "an apostrophe that's part of a letter counts too" (mark: Apostrophe) {
+  expect key_of("\u{149}") == key_of("{mark.sign}N")
+}
+
+table Inkless        | sign: Str {
+  space              | " "
+  no_break_space     | "\u{a0}"
+  zero_width_space   | "\u{200b}"
+  empty_braille_cell | "\u{2800}"
+}
+
+test "a name that shows nothing is blank, however long, and one letter is enough" (
+  unseen: List<Inkless>,
+) {
+  name = unseen.map(it => it.sign).join("")
+  for times in [1, 30] {
+    expect_refused(with_two_plain_saved(), "Poppy", name.repeat(times), :blank)
+  }
+
+  expect fault_of("{name}x") != :blank
 }
 
 test "a name is taken if only an older garden's pedigree or ribbon has it" {

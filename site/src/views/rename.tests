@@ -5,7 +5,9 @@ import ../helpers {
   after_poppys_summer, after_test_cross, carry_pollen, open_book, open_entry, open_first_release,
   open_garden, plant, rename, with_four_saved,
 }
+import ../rules/bed
 import ../rules/garden { Garden }
+import ../rules/nicknames { Nicknames }
 
 with test_tabs
 
@@ -326,4 +328,32 @@ test "a garden that already has such names keeps them, and its kernels are plant
   rename(tab, "\u{2800}", "Dots")
   tab.click("Garden")
   expect tab.texts(css(".plot h3")) == ["Rock 'n' Roll", "Skiffle", "Solo", "Dots"]
+}
+
+// These are read off the page, so the test follows any change to their wording.
+test "no kernel can take the words that the page puts where a name could be" {
+  set_time_limit(120s)
+  tab = open_garden(Garden(5))
+  var phrases = tab.texts(css(".ear h2, .tally tbody button"))
+  plant(tab, ["Moonshine"])
+  carry_pollen(tab, "Moonshine", "Moonshine")
+  phrases.extend(tab.texts(css(".pollen li, .plot:last-child .tag")))
+  phrases.push(words.not_recorded)
+  for count in 1..=bed.plot_count {
+    title = words.cross_title("Pip", List.filled(count, "Pip"), true, Nicknames())
+    phrases.push(title.strip_prefix("Pip × ") else panic("it's a cross"))
+  }
+
+  expect Set.of(phrases).size == 13
+  tab.click("Ripen and harvest")
+  for label in ["Save seed", "Stud book", css("#entry-0"), "Rename"] { tab.click(label) }
+  for phrase in phrases {
+    for typed in [phrase, " {phrase.upper_ascii().replace(" ", "  ").replace("’", "ʼ")}\u{200b}"] {
+      tab.type("New name", typed)
+      tab.press("enter")
+      expect tab.texts(css("#refusal")) == [pages_own]
+    }
+
+    expect nicknames.fault_of("{phrase} Jr") is none and nicknames.fault_of("My {phrase}") is none
+  }
 }
