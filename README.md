@@ -109,11 +109,19 @@ whether it's in the tin, growing, grown or popped. Packets and their plants can'
   one. Renaming changes no kernel's looks, no cross and no entry's place in the list. So a search
   is cleared if it found the entry only by its old name.
 - Spaces at either end are dropped, and then a name has 1 to 24 characters. A letter with its
-  accents counts as one.
+  accents counts as one. A name of nothing but spaces, invisible characters and U+2800, the empty
+  braille cell, is refused as blank.
 - **No two kernels share a name,** so one is refused if another kernel goes by it, even one that was
   grown or popped. So is a name that a packet's plant could have, such as "Moonshine", "Moonshine 2"
-  or "Moonshine, summer 1". Capitals, the spaces between words and the kind of apostrophe don't make
-  a name different. A name that a kernel has given up is free for another.
+  or "Moonshine, summer 1". A name that a kernel has given up is free for another.
+- The page's own words are refused too: "itself", "2 plants" to "6 plants", "Its own pollen", "Wind
+  pollen", "Empty plot", "Not recorded", "Gran's last ear", "Harlequin" and "Ember". A longer name
+  that contains one is fine.
+- Capitals, invisible characters and the number of spaces between words don't make a name different.
+  Four apostrophes count as one, in a name and in the search: U+0027 ('), U+2018 (‘), U+2019 (’) and
+  U+02BC (ʼ). **Other look-alikes aren't caught,** such as a prime for an apostrophe, or a Cyrillic
+  "о" for a Latin one.
+- A garden that already has a name that would now be refused keeps it, until you rename that kernel.
 - Save seed passes over a name that you've already given to a kernel.
 - A refusal says why and changes nothing, and you can try again.
 
@@ -199,8 +207,9 @@ And these of renaming:
 - The new name is what was typed, less the spaces at its ends, and has 1 to 24 characters.
 - **No two kernels in the stud book go by the same name.** What's proved is that a name that you
   choose is never exactly another kernel's, whatever is renamed or saved later. Refusing a name
-  that only looks like a kernel's, or that a packet's plant could have, is only tested. So is
-  accepting every other name.
+  that only looks like a kernel's, as by its apostrophes, is only tested. So is refusing one that a
+  packet's plant could have, that's the page's own words or that shows nothing, and accepting every
+  other name.
 - No packet's plant is renamed.
 
 It's also proved that the buttons for starting over and for popping a saved kernel do nothing

@@ -14,7 +14,7 @@ pub fn entry_of(relative: Relative) -> Entry? { entries.find(@all, try relative.
 
 pub var search = ""
 
-// Either apostrophe has to find both Miller’s Gold and a name that was typed with a keyboard's.
+// Any apostrophe has to find both Miller’s Gold and a name that was typed with a keyboard's.
 live wanted = as_read(@search)
 
 pub live found: List<Entry> = @all.filter(entry => {

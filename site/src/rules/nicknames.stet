@@ -30,24 +30,42 @@ pub fn Nicknames.set(edit self, given: Str, name: Str) {
 }
 
 // A page draws a run of spaces as one, and keyboards differ in their apostrophes.
-pub fn as_read(name: Str) -> Text { unicode.words(name).join(" ").replace("'", "’") }
-
-// Names that have the same key would be taken for each other.
-pub fn key_of(name: Str) -> Text {
-  unicode.name_key(as_read(unicode.split_where(name, unicode.is_default_ignorable).join("")))
+pub fn as_read(name: Str) -> Text {
+  unicode.split_where(unicode.words(name).join(" "), is_apostrophe).join("’")
 }
 
-pub type Refusal = blank | too_long | like_a_packets_plant | taken(by: Text)
+fn is_apostrophe(c: Char) -> Bool { c is '\u{27}' | '\u{2018}' | '\u{2019}' | '\u{2bc}' }
+
+// Names that have the same key would be taken for each other. Folding a letter's case can bring out
+// an apostrophe, so that comes first.
+pub fn key_of(name: Str) -> Text {
+  as_read(unicode.name_key(unicode.split_where(name, unicode.is_default_ignorable).join("")))
+}
+
+pub type Refusal = blank | too_long | like_a_packets_plant | like_the_pages_words | taken(by: Text)
 
 // Why no kernel could have this name, whatever else is in the garden.
 pub fn fault_of(name: Str) -> Refusal? {
   claim if result is none { 1 <= unicode.grapheme_count(name) <= 24 }
 
   length = unicode.grapheme_count(name)
+  if length == 0 or unicode.trim_where(name, shows_nothing).is_empty() { return :blank }
   if length > most_characters or name.size > most_bytes { return :too_long }
-  if length == 0 or key_of(name).is_empty() { return :blank }
-  if is_like_a_packets_plant(key_of(name)) { :like_a_packets_plant } else { none }
+  key = key_of(name)
+  if is_like_a_packets_plant(key) { return :like_a_packets_plant }
+  if pages_words.any(phrase => key_of(phrase) == key) { :like_the_pages_words } else { none }
 }
+
+// U+2800 is a braille cell with no dots, which Unicode doesn't count as a space.
+fn shows_nothing(c: Char) -> Bool {
+  c.is_space() or unicode.is_default_ignorable(c) or c == '\u{2800}'
+}
+
+// What the page writes where a name could be, and the parents of Gran's ear.
+const pages_words = [
+  "itself", "2 plants", "3 plants", "4 plants", "5 plants", "6 plants", "Its own pollen",
+  "Wind pollen", "Empty plot", "Not recorded", "Gran’s last ear", "Harlequin", "Ember",
+]
 
 // Such as "moonshine", "moonshine 2" or "moonshine 2, summer 3".
 fn is_like_a_packets_plant(key: Str) -> Bool {
