@@ -125,6 +125,37 @@ test "the question says to count, with the whole kernel and the enlarged mark in
   }
 }
 
+// Each of these has to be wholly inside both the window and the glass, and clear of the others.
+fn expect_in_view(tab: BrowserTab, parts: Str, count: Int, width: Int, height: Int) {
+  wait(100ms)
+  (glass, boxes) = (tab.bounding_box(css(".glass")), tab.bounding_boxes(css(parts)))
+  expect boxes.size == count and not tab.overflows_horizontally(css("html"))
+  for i, box in boxes {
+    expect 0.0 <= glass.x <= box.x and box.x + box.width <= glass.x + glass.width <= F64(width)
+    expect 0.0 <= box.y and box.y + box.height <= F64(height)
+    expect not boxes[..i].any(other => other.overlaps(box))
+  }
+}
+
+fn expect_question_in_view(tab: BrowserTab, width: Int, height: Int) {
+  expect_in_view(tab, "#close-up, .story, .choices button", 13, width, height)
+}
+
+fn expect_verdict_in_view(tab: BrowserTab, width: Int, height: Int) {
+  expect_in_view(tab, "#close-up, .story:has(b), .choices button", 4, width, height)
+}
+
+test "on a phone that's on its side, the mark is in view with the question, and then the verdict" {
+  set_time_limit(120s)
+  tab = open_garden(Garden(0))
+  (width, height) = each((667, 375), (844, 390))
+  tab.resize(width, height)
+  tab.click("Test my eye")
+  expect_question_in_view(tab, width, height)
+  tab.click("Round 0")
+  expect_verdict_in_view(tab, width, height)
+}
+
 test "where marks touch, only the asked one's cells have full color, even in a rewound replay" {
   set_time_limit(300s)
   tab = open_garden(Garden(0))
