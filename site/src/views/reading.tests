@@ -1,6 +1,8 @@
 // The quiz, taken by looking at the page and counting.
 import test_tabs { BoundingBox, BrowserTab, TestColor, css, wait }
-import ../helpers { click_at, open_garden, progress, resting_camera, tint_by_descent, tint_of }
+import ../helpers {
+  click_at, open_garden, progress, resting_camera, tint_by_descent, tint_of, with_poppy,
+}
 import ../rules/garden { Garden }
 import ../rules/keepsake
 import ../shapes/close_up
@@ -58,7 +60,8 @@ fn true_round(tab: BrowserTab) -> Int {
 test "each small mark of Gran's first kernel shows as many cells as its round says" {
   set_time_limit(300s)
   tab = open_garden(Garden(0))
-  tab.resize(each(1280, 390), 800)
+  (width, height) = each((1280, 800), (390, 800), (667, 375))
+  tab.resize(width, height)
   var glimpses = List<List<Int>>(), marks = List<(Int, Int?)>()
   for _ in 0..200 {
     tab.click("Test my eye")
@@ -154,6 +157,32 @@ test "on a phone that's on its side, the mark is in view with the question, and 
   expect_question_in_view(tab, width, height)
   tab.click("Round 0")
   expect_verdict_in_view(tab, width, height)
+}
+
+// From the smallest phone to one that's wide enough for two columns. The browser's own bars take
+// some of the height of the second and the third.
+const phones_on_their_sides = [
+  (568, 320), (667, 331), (750, 292), (740, 360), (932, 430), (1096, 411),
+]
+
+test "any phone has the quiz in view, on the bench or in an entry, and as it's turned" {
+  set_time_limit(180s)
+  tab = open_garden(with_poppy(5))
+  if each(false, true) {
+    for target in ["Stud book", css("#entry-0")] { tab.click(target) }
+  }
+
+  for (width, height) in phones_on_their_sides {
+    tab.resize(width, height)
+    tab.click("Test my eye")
+    expect_question_in_view(tab, width, height)
+    tab.resize(390, 660)
+    expect_question_in_view(tab, 390, 660)
+    tab.resize(width, height)
+    expect_question_in_view(tab, width, height)
+    tab.click("Round 10")
+    expect_verdict_in_view(tab, width, height)
+  }
 }
 
 test "where marks touch, only the asked one's cells have full color, even in a rewound replay" {
