@@ -28,3 +28,17 @@ figcaption { margin: 0; padding: 0.1rem 0.5rem 0.5rem; text-align: center; font-
 /* The tree would give a question’s answer away. */
 .covered { background: repeating-linear-gradient(135deg, #ffffff0d 0 8px, transparent 8px 16px) }
 .covered canvas { visibility: hidden }
+
+/* A phone that's on its side has the question beside the pictures, which are about square. */
+@media (orientation: landscape) and (max-height: 32rem) {
+  .glass:has(.quiz) {
+    display: grid;
+    grid-template-columns: min(100svh - 1rem, 58%) minmax(0, 1fr);
+    grid-template-rows: auto auto 1fr;
+    max-width: 48rem;
+  }
+
+  .quiz { grid-row: 1 / 4 }
+  .quiz ~ .progress { margin-top: 0.5rem }
+  .quiz ~ figure { grid-column: 1 / -1; justify-self: center; width: min(28rem, 100%) }
+}

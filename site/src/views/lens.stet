@@ -31,7 +31,10 @@ pub view Lens(specimen: Specimen, film: player) {
     run while @focus is :asking(_)
 
     await next_draw()
-    for id in ["reading", "pictures"] { Window.scroll_into_view(id) }
+    loop {
+      for id in ["reading", "pictures"] { Window.scroll_into_view(id) }
+      await next_turn_of_the_phone()
+    }
   }
 
   fn choose_at(event: PointerEvent) {
@@ -101,6 +104,13 @@ pub view Lens(specimen: Specimen, film: player) {
       on.choose={choose(value)}
     />
   </div>
+}
+
+// Scrolling can resize a phone's window too, as its bars come and go.
+fn next_turn_of_the_phone() {
+  query = "(orientation: landscape)"
+  was_on_its_side = Window.matches_media(query)
+  while Window.matches_media(query) == was_on_its_side { await Window.wait_for(["resize"]) }
 }
 
 view CloseUp(specimen: Specimen, jump: Cell) {

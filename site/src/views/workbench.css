@@ -11,3 +11,9 @@
   .workbench.has-rack { grid-template-rows: auto auto 1fr }
   .kernel { grid-column: 2; grid-row: 1 / -1 }
 }
+
+/* The widest phones have two columns on their sides, but the quiz then needs the room of both. */
+@media (orientation: landscape) and (max-height: 32rem) {
+  .workbench:has(:global(#close-up)) { grid-template-columns: minmax(0, 1fr); grid-template-rows: none }
+  .kernel:has(:global(#close-up)) { grid-area: auto }
+}
