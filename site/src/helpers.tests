@@ -45,8 +45,9 @@ pub fn click_at(tab: BrowserTab, canvas: Str, width: F64, point: Point) {
 }
 
 // Opens a garden that has been saved, so that a test knows its luck and its history.
-pub fn open_garden(garden: Garden) -> BrowserTab {
+pub fn open_garden(garden: Garden, has_touch: Bool = false) -> BrowserTab {
   tab = open_blank_tab()
+  if has_touch { tab.add_touch_screen() }
   tab.set_reduced_motion(true)
   tab.store(:local, "garden", json.encode(garden))
   tab.visit("/")

@@ -34,11 +34,9 @@ figcaption { margin: 0; padding: 0.1rem 0.5rem 0.5rem; text-align: center; font-
   .glass:has(.quiz) {
     display: grid;
     grid-template-columns: min(100svh - 1rem, 58%) minmax(0, 1fr);
-    grid-template-rows: auto auto 1fr;
     max-width: 48rem;
   }
 
-  .quiz { grid-row: 1 / 4 }
-  .quiz ~ .progress { margin-top: 0.5rem }
-  .quiz ~ figure { grid-column: 1 / -1; justify-self: center; width: min(28rem, 100%) }
+  .quiz ~ :is(.progress, .controls, figure) { grid-column: 1 / -1; justify-self: center; width: min(28rem, 100%) }
+  .quiz ~ :global(.reading) { grid-area: 1 / 2; align-content: start; padding-top: 0.7rem }
 }

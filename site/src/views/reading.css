@@ -9,7 +9,6 @@ b { color: #5ff2e0 }
 
 /* Beside the pictures, the rounds take two rows, so that they're still wide enough to press. */
 @media (orientation: landscape) and (max-height: 32rem) {
-  .reading { align-content: start }
   .choices { flex-wrap: wrap }
-  .round { flex: 0 0 calc((100% - 1rem) / 6); min-height: 2.25rem }
+  .round { flex: 0 0 calc((100% - 1rem) / 6); min-height: 2.75rem }
 }

@@ -165,9 +165,10 @@ const phones_on_their_sides = [
   (568, 320), (667, 331), (750, 292), (740, 360), (932, 430), (1096, 411),
 ]
 
+// A touch screen gets larger text and buttons.
 test "any phone has the quiz in view, on the bench or in an entry, and as it's turned" {
   set_time_limit(180s)
-  tab = open_garden(with_poppy(5))
+  tab = open_garden(with_poppy(5), has_touch: each(true, false))
   if each(false, true) {
     for target in ["Stud book", css("#entry-0")] { tab.click(target) }
   }
@@ -182,6 +183,7 @@ test "any phone has the quiz in view, on the bench or in an entry, and as it's t
     expect_question_in_view(tab, width, height)
     tab.click("Round 10")
     expect_verdict_in_view(tab, width, height)
+    expect tab.bounding_box("Growth").width > 100.0
   }
 }
 
