@@ -8,7 +8,7 @@ It's written in Stet, and paints on 2D canvases. Stet's pages are experimental, 
 only been tried in Chromium.
 
     stet run --watch    # serves it at http://127.0.0.1:8080, with Node 22.15 or later
-    stet test           # the page tests need Chromium
+    stet test --scripts # the page tests need Chromium, and the scripts in test/ need Python too
     stet prove
 
 ## How to play
@@ -32,6 +32,9 @@ The garden is saved in the browser, and every tab shares it. A press does nothin
 another tab has changed the garden since this one showed it or asked about it. If the save can't be
 read, the page says so and offers a new garden. The first change to that replaces the old save, and
 keeps its text in the browser's storage as `garden.unread`.
+
+If the browser restarts its graphics, every picture comes back by itself, and nothing else changes.
+The rack's ears take turns at that, starting with those in view.
 
 ### The replay
 
@@ -231,6 +234,8 @@ ear or kernel that it's beside. So these are only tested:
   lens, the family tree, and the portraits in the tin, at the fair and in the notebook. Gran's ear
   and the lens are also compared in mid-replay. In the pan they only see that the leftovers are
   there.
+- That the pictures come back. A script crashes Chromium's graphics on each screen, in a quiz and at
+  the stove, and compares every canvas's pixels before and after.
 - What keeps a replay's moment and what ripens it, and that replaying leaves the saved garden alone.
 - That the quiz's cells can be counted. Tests count them from the pixels, on a phone too, and check
   that every mark that a kernel could have fits the picture, with room for each cell if it has up to
@@ -290,7 +295,10 @@ against that with golden/first-release.json, which should never be made afresh. 
 records are saved with the garden, and its findings are worked out from them.
 
 The compiler checks that only `gardener.confirm` opens a confirm dialog, and that only
-`gardener.change` saves the garden. Those two refuse a garden that another tab has changed.
+`gardener.change` saves the garden. Those two refuse a garden that another tab has changed. It also
+checks that a canvas is only wiped for painting by `pen.keep_painted`, which paints it again after a
+graphics restart. The exceptions are the rack's pictures, which take turns, and a sheet of sprites,
+whose view has to mend it.
 
 Every record knows a kernel by its given name, the one that the page picked, which never changes.
 A gardener's own name for it is a nickname, which is kept apart. So whatever shows a name has to

@@ -1,14 +1,15 @@
 #!/usr/bin/env python3
 """Crashes the browser's graphics, and checks that the page then looks as it did."""
 import sys
-import time
 
 sys.dont_write_bytecode = True
 from support.chromium import becomes_true, open_page
 
-# These give accelerated canvases without a GPU, however often it crashes.
+# These give accelerated canvases without a GPU, however often it crashes. They're slow, so the
+# window is small.
 FLAGS = ["--use-gl=angle", "--use-angle=swiftshader", "--enable-unsafe-swiftshader",
-         "--ignore-gpu-blocklist", "--enable-gpu-rasterization", "--disable-gpu-process-crash-limit"]
+         "--ignore-gpu-blocklist", "--enable-gpu-rasterization", "--disable-gpu-process-crash-limit",
+         "--window-size=500,400"]
 
 # Notes each canvas that the page makes for itself and never shows, such as a sheet of sprites.
 WATCH_CANVASES = """() => {
@@ -20,28 +21,28 @@ WATCH_CANVASES = """() => {
     }
 }"""
 
-failures = []
+# Two paintings of one picture differ a little along their edges: by up to 16 of 255, when this was
+# measured. A cell that has the wrong color differs by over 100.
+LOOK = """(name, keeps) => {
+    const now = { words: document.querySelector("main").innerText, focus: document.activeElement.id }
+    for (const [i, canvas] of document.querySelectorAll("canvas").entries()) {
+      const pen = new OffscreenCanvas(canvas.width, canvas.height).getContext("2d", { willReadFrequently: true, alpha: false })
+      pen.drawImage(canvas, 0, 0)
+      now[`canvas ${i} ${canvas.id}`] = pen.getImageData(0, 0, canvas.width, canvas.height).data
+    }
+    const was = (window.looks ??= {})[name] ?? {}
+    if (keeps) looks[name] = now
+    const isSame = (a, b) => a === b || (a?.buffer && b?.buffer && a.every((it, i) => Math.abs(it - b[i]) <= 32))
+    return Object.keys({ ...was, ...now }).filter(part => !isSame(was[part], now[part]))
+}"""
 
 
-def look(tab):
-    """The page's words, its focus, and a digest of each canvas's pixels."""
-    return tab.run("""async () => {
-        const seen = { words: document.querySelector("main").innerText, focus: document.activeElement.id }
-        for (const [i, canvas] of document.querySelectorAll("canvas").entries()) {
-          const digest = await crypto.subtle.digest("SHA-1", new TextEncoder().encode(canvas.toDataURL()))
-          seen[`canvas ${i} ${canvas.id}`] = new Uint8Array(digest).join()
-        }
-        return seen
-    }""")
-
-
-def steady_look(tab):
-    """Waits until the rack's ears have had their turns, and nothing moves."""
-    earlier, later = None, look(tab)
-    while earlier != later:
-        time.sleep(1)
-        earlier, later = later, look(tab)
-    return later
+def remember(tab, name):
+    """Keeps the page's words, focus and pixels, once the rack's ears have had their turns."""
+    tab.until("""() => [...document.querySelectorAll(".rack canvas")]
+        .every(it => it.toDataURL().length > 10000)""")
+    tab.next_draw()
+    tab.run(LOOK, name, True)
 
 
 def restart_graphics(tab):
@@ -52,11 +53,6 @@ def restart_graphics(tab):
     }""")
     tab.send("Browser.crashGpuProcess")
     tab.until("() => window.isBack")
-
-
-def expect_look(tab, wanted, place):
-    if not becomes_true(5, lambda: look(tab) == wanted) and (now := look(tab)) != wanted:
-        failures.append(f"{place} didn't get back {[it for it in wanted if now.get(it) != wanted[it]]}")
 
 
 def restart_unseen_last(tab):
@@ -71,28 +67,33 @@ def restart_unseen_last(tab):
     }""")
 
 
-def expect_all_comes_back(tab, place, restart=restart_graphics):
-    before = steady_look(tab)
+def expect_look(tab, name):
+    if not becomes_true(5, lambda: not tab.run(LOOK, name, False)) and (lost := tab.run(LOOK, name, False)):
+        sys.exit(f"{name} didn't get back {lost}")
+
+
+def expect_all_comes_back(tab, name, restart=restart_graphics):
+    remember(tab, name)
     restart(tab)
-    expect_look(tab, before, place)
+    expect_look(tab, name)
 
 
 with open_page(*FLAGS) as tab:
     tab.play_test_cross()
     tab.click("Turn up", "Zoom in", "Turn up")
     tab.run("() => ear.focus()")
-    ripe = steady_look(tab)
+    remember(tab, "the ripe ear")
     tab.type("Growth", "40")
     assert tab.texts(".color-count") == ["43 of 280 kernels show color"]
     expect_all_comes_back(tab, "the bench")
     tab.type("Growth", "100")
     assert tab.texts(".color-count") == ["55 of 280 kernels show color"]
-    expect_look(tab, ripe, "the ripe ear")
+    expect_look(tab, "the ripe ear")
 
     tab.run(WATCH_CANVASES)
     tab.click("Save seed", "Garden", "Plant Poppy", "Plant Moonshine", "Bag the ear of Poppy")
     tab.carry_pollen("Moonshine", "Poppy")
-    for screen in tab.texts("[role=tab]"):
+    for screen in tab.texts("[role=tab]")[1:]:
         tab.click(screen)
         expect_all_comes_back(tab, screen)
 
@@ -101,5 +102,3 @@ with open_page(*FLAGS) as tab:
     tab.click("Bench", "Test my eye", "Pop the leftovers")
     expect_all_comes_back(tab, "the cold stove")
     expect_all_comes_back(tab, "the stove, with its sprites last,", restart_unseen_last)
-
-sys.exit("\n".join(failures) or None)

@@ -2,12 +2,15 @@ import widgets/dialog
 import widgets/tabs
 import widgets/toasts
 import ./gardener
+import ./paint/pen
+import ./paint/sprites { Sprites }
 import ./screens { Screen }
 import ./views/crackle { BrowserSpeaker, Speaker }
 import ./views/fair { Fair }
 import ./views/garden { GardenScreen }
 import ./views/guide { Guide }
 import ./views/notebook { Notebook }
+import ./views/rack
 import ./views/stove
 import ./views/stud_book { StudBook }
 import ./views/workbench { Workbench }
@@ -21,6 +24,10 @@ claim before gardener.pop_saved(_) { dialog.confirm returned true }
 // Every question and every save goes the way that ties it to the garden that the gardener saw.
 claim never uses dialog.confirm except [gardener.confirm]
 claim never uses Storage.set except [gardener.change, stove.set_sound]
+
+// A canvas has to be painted again once the browser restarts its graphics. The sprites and the
+// rack's pictures see to that themselves, and any other goes through keep_painted.
+claim never uses pen.fresh except [pen.keep_painted, Sprites.new, Sprites.repaint, rack.Thumbnail]
 
 view Page() {
   <div class="page" on.keydown.escape={gardener.drop_pollen()}>

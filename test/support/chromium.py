@@ -128,8 +128,7 @@ def open_page(*flags):
         browser = subprocess.Popen(
             ["sh", "-c", 'exec "$@" 3<&0 4>&1 </dev/null >/dev/null 2>&1', "sh", program, "--headless",
              "--no-sandbox", "--remote-debugging-pipe", "--disable-background-networking",
-             "--force-prefers-reduced-motion", "--window-size=1280,1000", f"--user-data-dir={profile}",
-             *flags],
+             "--force-prefers-reduced-motion", f"--user-data-dir={profile}", *flags],
             stdin=subprocess.PIPE, stdout=subprocess.PIPE, start_new_session=True)
         try:
             tab = Tab(browser.stdin, browser.stdout)

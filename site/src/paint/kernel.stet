@@ -61,8 +61,9 @@ pub fn paint_glint(pen: Pen, height: F64, strength: F64) {
 
 // Fills a small canvas with one kernel.
 pub fn paint_portrait(canvas: HTMLCanvasElement, specimen: Specimen) {
-  portrait = pen.fresh(canvas, 1.8)
-  portrait.translate(0.9, 0.9 * F64(canvas.height) / F64(canvas.width))
-  paint_kernel(portrait, specimen, replay.ripe())
-  paint_glint(portrait, -0.45, 0.8)
+  pen.keep_painted(canvas, 1.8, portrait => {
+    portrait.translate(0.9, 0.9 * F64(canvas.height) / F64(canvas.width))
+    paint_kernel(portrait, specimen, replay.ripe())
+    paint_glint(portrait, -0.45, 0.8)
+  })
 }

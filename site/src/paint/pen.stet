@@ -5,6 +5,13 @@ import ../shapes/polygon { Point }
 
 pub type Pen = CanvasRenderingContext2D
 
+// Paints a canvas that's `width` units wide. A browser that restarts its graphics hands each canvas
+// back blank, so this paints it again then, for as long as the calling task or on.mount lasts.
+pub fn keep_painted(canvas: HTMLCanvasElement, width: F64, paint: later nonblocking fn(Pen)) {
+  paint(fresh(canvas, width))
+  canvas.on_contextrestored(_ => paint(fresh(canvas, width)))
+}
+
 // Wipes a canvas, and returns a pen for which the canvas is `width` units wide.
 pub fn fresh(canvas: HTMLCanvasElement, width: F64) -> Pen {
   pen = canvas.get_context("2d") else panic("a canvas has a 2D context")

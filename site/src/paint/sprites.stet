@@ -12,17 +12,36 @@ const tile_pixels = 96
 // A tile reaches this far from its kernel's center, so that no neighbor bleeds into it.
 const reach = 1.05
 
-pub type Sprites { sheet: HTMLCanvasElement, sheet_pen: Pen, moment: Replay }
+const sheet_width = F64(row_length) * 2.0 * reach
+
+// Whatever was copied from the sheet has to be copied again when `repaintings` goes up.
+pub type Sprites {
+  sheet: HTMLCanvasElement,
+  sheet_pen: Pen,
+  moment: Replay,
+  pub readonly repaintings: Int = 0,
+}
 
 // The kernels start out ripe.
 pub fn Sprites.new(specimens: [Specimen]) -> Sprites {
   sheet = document.create_element("canvas")
   sheet.width = row_length * tile_pixels
   sheet.height = row_count * tile_pixels
-  sheet_pen = pen.fresh(sheet, F64(row_length) * 2.0 * reach)
-  sprites = Sprites { sheet, sheet_pen, moment: replay.ripe() }
+  sprites = Sprites { sheet, sheet_pen: pen.fresh(sheet, sheet_width), moment: replay.ripe() }
   for specimen in specimens { sprites.paint_tile(specimen) }
   sprites
+}
+
+// A browser that restarts its graphics wipes the sheet too, and may hand it back before or after
+// the canvas that shows it.
+pub fn Sprites.when_wiped(self, mend: later nonblocking fn()) {
+  @sheet.on_contextrestored(_ => mend())
+}
+
+pub fn Sprites.repaint(edit self, specimens: [Specimen]) {
+  @sheet_pen = pen.fresh(@sheet, sheet_width)
+  for specimen in specimens { @paint_tile(specimen) }
+  @repaintings += 1
 }
 
 // Goes to another moment. Only the kernels that look different then are painted again.

@@ -23,7 +23,7 @@ pub view Lens(specimen: Specimen, film: player) {
   task paint {
     restart on @canvas is none, @scene
 
-    paint_lens(pen.fresh(@canvas else return, lens.width), specimen, @scene)
+    pen.keep_painted(@canvas else return, lens.width, it => paint_lens(it, specimen, @scene))
   }
 
   // The enlarged mark pushes the question down. If they don't both fit, the pictures come first.
@@ -120,7 +120,7 @@ view CloseUp(specimen: Specimen, jump: Cell) {
     height="1200"
     role="img"
     aria-label="The outlined mark, ripe and enlarged"
-    on.mount={paint_close_up(pen.fresh(element, close_up.width), specimen, jump)}
+    on.mount={pen.keep_painted(element, close_up.width, it => paint_close_up(it, specimen, jump))}
   ></canvas>
 }
 
@@ -130,7 +130,8 @@ view FamilyTree(specimen: Specimen, scene: Scene, is_covered: Bool, on.choose: C
   task paint {
     restart on @canvas is none, scene
 
-    paint_family_tree(pen.fresh(@canvas else return, family_tree.width), specimen, scene)
+    tree = @canvas else return
+    pen.keep_painted(tree, family_tree.width, it => paint_family_tree(it, specimen, scene))
   }
 
   <figure class.covered={is_covered}>

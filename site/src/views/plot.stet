@@ -116,7 +116,7 @@ view Stalk(plot: Plot, plant: Plant) {
   task paint {
     restart on @canvas is none, @scene
 
-    paint_plant(pen.fresh(@canvas else return, painting.width), @scene)
+    pen.keep_painted(@canvas else return, painting.width, it => paint_plant(it, @scene))
   }
 
   <canvas

@@ -12,7 +12,7 @@ import ../specimen
 import ../words
 
 pub view Rack() {
-  <ul class="rack" aria-label="The drying rack">
+  <ul id="rack" class="rack" aria-label="The drying rack">
     for position, ear in gardener.garden.rack + [keepsake.last_ear] {
       is_shown = ear.id == bench.ear.id
       <li>
@@ -21,12 +21,7 @@ pub view Rack() {
           aria-pressed={is_shown}
           on.click={if not is_shown { bench.show(ear) }}
         >
-          <canvas
-            width="336"
-            height="144"
-            aria-hidden="true"
-            on.mount={await paint_thumbnail(element, ear, position)}
-          ></canvas>
+          <Thumbnail ear={ear} position={position}/>
           <span>{words.title(ear, gardener.nicknames)}</span>
           <small>
             if ear.summer == 0 { "Long ago" } else { "Summer {ear.summer}" }
@@ -37,9 +32,34 @@ pub view Rack() {
   </ul>
 }
 
-// The ears take turns, so that a long rack doesn't hold up the page.
-fn paint_thumbnail(canvas: HTMLCanvasElement, ear: Ear, position: Int) {
-  await sleep(120ms * (position + 1))
-  scene = Scene { camera: Camera(), moment: replay.ripe() }
-  paint_ear(pen.fresh(canvas, cob.stage_width), scene, specimen.all_of(ear.cross))
+// The ears take turns, so that a long rack doesn't hold up the page. They do so again if the
+// browser restarts its graphics, and those that are in view then go first.
+view Thumbnail(ear: Ear, position: Int) {
+  var canvas: HTMLCanvasElement? = none
+  var restarts = 0
+
+  task paint {
+    restart on @canvas is none, @restarts
+
+    target = @canvas else return
+    first = if @restarts == 0 { 0 } else { first_in_view() }
+    await sleep(120ms * ((position - first).abs() + 1))
+    scene = Scene { camera: Camera(), moment: replay.ripe() }
+    paint_ear(pen.fresh(target, cob.stage_width), scene, specimen.all_of(ear.cross))
+  }
+
+  <canvas
+    width="336"
+    height="144"
+    aria-hidden="true"
+    on.mount={
+      @canvas = element
+      element.on_contextrestored(_ => @restarts += 1)
+    }
+  ></canvas>
+}
+
+fn first_in_view() -> Int {
+  rack = document.element("ul#rack")
+  (rack.scroll_left / F64(rack.scroll_width) * F64(rack.child_element_count)).to_int_clamped()
 }

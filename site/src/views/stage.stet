@@ -25,11 +25,17 @@ pub view Stage(moment: Replay) {
   // The ear rolls in, which shows that it can be turned.
   task arrive { @table.roll_in(bench.place) }
 
+  task mend_sprites { @sprites.when_wiped(() => @sprites.repaint(bench.specimens)) }
+
   task paint {
-    restart on @canvas is none, @scene
+    restart on @canvas is none, @scene, @sprites.repaintings
 
     @sprites.show(bench.specimens, moment)
-    paint_ear(pen.fresh(@canvas else return, cob.stage_width), @scene, bench.specimens, @sprites)
+    pen.keep_painted(
+      @canvas else return,
+      cob.stage_width,
+      it => paint_ear(it, @scene, bench.specimens, @sprites),
+    )
   }
 
   fn step(along: Int, round: Int) {

@@ -47,10 +47,18 @@ pub view Stove(ear: Ear, on.close) {
     })
   }
 
-  task paint {
-    restart on @canvas is none, @time
+  task mend_sprites {
+    @sprites.when_wiped(() => @sprites.repaint(ear.leftovers().map(specimen.of)))
+  }
 
-    paint_pan(pen.fresh(@canvas else return, skillet.width), @places, @sprites, @time)
+  task paint {
+    restart on @canvas is none, @time, @sprites.repaintings
+
+    pen.keep_painted(
+      @canvas else return,
+      skillet.width,
+      it => paint_pan(it, @places, @sprites, @time),
+    )
   }
 
   <dialog.Dialog class="stove" aria-label="The stove" on.close={on.close()}>
