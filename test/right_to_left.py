@@ -1,0 +1,72 @@
+#!/usr/bin/env python3
+"""Reads the page from the left, by where each character is drawn, with names in other scripts."""
+import sys
+
+sys.dont_write_bytecode = True
+from support.chromium import open_page
+
+# Each line of text in these elements, as it's written and as it's drawn, less spaces and marks.
+LINES = r"""selector => {
+    const lines = []
+    for (const root of document.querySelectorAll(selector)) {
+      const nodes = document.createTreeWalker(root, NodeFilter.SHOW_TEXT), range = new Range()
+      for (let node; node = nodes.nextNode();) {
+        let block = node.parentElement
+        while (getComputedStyle(block).display == "inline") block = block.parentElement
+        for (const { 0: sign, index } of node.data.matchAll(/[^\p{Z}\p{C}]/gu)) {
+          range.setStart(node, index)
+          range.setEnd(node, index + sign.length)
+          const box = [...range.getClientRects()].find(it => it.width > 0), last = lines.at(-1)
+          if (!box) continue
+          if (last?.block != block || box.top > last.middle) {
+            lines.push({ block, middle: box.top + box.height / 2, signs: [] })
+          }
+          lines.at(-1).signs.push({ sign, x: box.x + box.width / 2 })
+        }
+      }
+    }
+    const text = signs => signs.map(it => it.sign).join("")
+    return lines.map(({ signs }) => [text(signs), text(signs.toSorted((a, b) => a.x - b.x))])
+}"""
+
+DAVID, SARAH = "\u05d3\u05d5\u05d3", "\u05e9\u05e8\u05d4"
+
+
+def drawn(tab, selector):
+    return "".join(from_the_left for _, from_the_left in tab.run(LINES, selector))
+
+
+def rename(tab, old, new):
+    tab.click("Stud book")
+    tab.type("Search by name", old)
+    tab.click("#entry-0", "Rename")
+    assert tab.run("() => document.querySelector('#new-name').value") == old
+    tab.type("New name", new)
+    tab.click("Save name")
+    tab.type("Search by name", "")
+    assert new in tab.run("() => Object.values(JSON.parse(localStorage.garden).nicknames.chosen)")
+
+
+with open_page("--window-size=1400,1000") as tab:
+    tab.play_test_cross()
+    for place, given, name in [(8, "Poppy", DAVID), (5, "Barbara", SARAH)]:
+        tab.click("Bench")
+        tab.save_seed(place)
+        rename(tab, given, name)
+
+    tab.click("Garden", f"Plant {DAVID}", f"Plant {SARAH}", "Plant Moonshine")
+    tab.click(f"Bag the ear of {DAVID}", f"Bag the ear of {SARAH}")
+    for source, to in [(SARAH, DAVID), ("Moonshine", DAVID), (DAVID, SARAH)]:
+        tab.carry_pollen(source, to)
+    tab.click("Ripen and harvest")
+
+    cross = f"{SARAH[::-1]}×{DAVID[::-1]}"
+    for position, title in [(1, f"{DAVID[::-1]}×2plants"), (2, cross)]:
+        tab.click(f".rack li:nth-child({position}) button")
+        for selector in [f".rack li:nth-child({position}) span", ".ear h2"]:
+            assert drawn(tab, selector) == title, ascii(drawn(tab, selector))
+
+    tab.click("Save seed", "Garden")
+    assert drawn(tab, ".saved .muted") == cross
+    tab.click("Stud book")
+    assert drawn(tab, "#entry-0 .muted") == cross
