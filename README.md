@@ -129,6 +129,8 @@ whether it's in the tin, growing, grown or popped. Packets and their plants can'
   U+02BC (ʼ). **Other look-alikes aren't caught,** such as a prime for an apostrophe, or a Cyrillic
   "о" for a Latin one.
 - A garden that already has a name that would now be refused keeps it, until you rename that kernel.
+- A name in a right-to-left script reads in the direction of its own first letter, and the words
+  around it keep their order. What's saved and searched is just what was typed.
 - Save seed passes over a name that you've already given to a kernel.
 - A refusal says why and changes nothing, and you can try again.
 
@@ -253,6 +255,8 @@ ear or kernel that it's beside. So these are only tested:
 - **That a kernel goes by the same name on every screen.** A test reads the bench, the garden, the
   ribbons, each entry and the questions about a garden before and after renaming, and compares them.
   Others cover the question that asks for a name, the search, and the widest name on a phone.
+- That no name reorders the words around it. A script reads where each character is drawn, on each
+  screen that shows a name, with Hebrew, Arabic and stray direction marks.
 - That the bench opens on the rack's first ear, that the packets stay on the screen, and that no
   message can cover a Plant button.
 - That a garden of 50 summers is saved and opens again, and draws only the rows in view.
@@ -283,11 +287,13 @@ In site/src:
 |-|-|
 | rules/ | Genes, cells, ears, the bed and the garden, with their claims. Start at skin.stet |
 | rules/book.stet, entries.stet, findings.stet, truth.stet | The stud book: what's written, how it's read, what follows from it, and why that's true |
-| rules/nicknames.stet | The names that a gardener chooses, and which of them won't do |
+| rules/nicknames.stet, direction.stet | The names that a gardener chooses, which of them won't do, and how they're set among other words |
 | shapes/ | Where cells, kernels and popcorn are, with no browser in it |
 | paint/ | The canvas paintings |
 | views/ | The markup, its styles and the page tests |
 | gardener.stet, bench.stet, reader.stet, screens.stet | The page's state |
+
+The scripts in test/ drive the built page in Chromium, for what a page test can't do or see.
 
 An ear is saved as its parents and a seed, and its kernels are grown again from those. So a change
 to the dice or to the odds would change the ears that people have saved. gardener.tests guards
@@ -302,7 +308,8 @@ whose view has to mend it.
 
 Every record knows a kernel by its given name, the one that the page picked, which never changes.
 A gardener's own name for it is a nickname, which is kept apart. So whatever shows a name has to
-pass it through `gardener.nicknames.name_of`, exactly once.
+pass it through `gardener.nicknames.shown`, exactly once, which also isolates a right-to-left name.
+`name_of` gives it just as it was typed, for a field, for sorting, or for a label that isn't drawn.
 
 The page uses Stet's look, tabs, dialogs, toasts, icons, data table, gestures and zoom buttons. It
 leaves out the `Zoomable` frame, since a drag here has to turn the ear, and the canvas is painted

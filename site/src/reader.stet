@@ -1,6 +1,7 @@
 // The stud book's entries, and which of them the gardener is looking for or reading.
 import text_search
 import ./gardener
+import ./rules/direction
 import ./rules/entries { Entry, Id, Relative }
 import ./rules/nicknames { as_read }
 import ./screens
@@ -14,11 +15,14 @@ pub fn entry_of(relative: Relative) -> Entry? { entries.find(@all, try relative.
 
 pub var search = ""
 
-// Any apostrophe has to find both Miller’s Gold and a name that was typed with a keyboard's.
-live wanted = as_read(@search)
+// Any apostrophe has to find both Miller’s Gold and a name that was typed with a keyboard's. The
+// marks that isolate a title don't count, there or in a name that was copied from the page.
+fn as_searched(text: Str) -> Text { as_read(direction.without_isolates(text)) }
+
+live wanted = as_searched(@search)
 
 pub live found: List<Entry> = @all.filter(entry => {
-  @wanted.is_empty() or text_search.contains(as_read(entry.id.title(gardener.nicknames)), @wanted)
+  @wanted.is_empty() or text_search.contains(as_searched(entry.id.title(gardener.nicknames)), @wanted)
 })
 
 pub fn search_for(text: Str) { @search = text }

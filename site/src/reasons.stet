@@ -51,7 +51,7 @@ fn father(seen: Sighting) -> Text {
 }
 
 fn witness(seen: Sighting) -> Text {
-  gardener.nicknames.name_of(seen.name else return "A kernel on the ear of {mother(seen)}")
+  gardener.nicknames.shown(seen.name else return "A kernel on the ear of {mother(seen)}")
 }
 
 fn carrier(seen: Sighting) -> Text {

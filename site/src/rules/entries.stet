@@ -26,7 +26,7 @@ pub proof fn namesakes_have_their_own_entries(
 
 pub fn Id.title(self, nicknames: Nicknames) -> Text {
   match self {
-    :kernel(name) => nicknames.name_of(name)
+    :kernel(name) => nicknames.shown(name)
     :packet_plant(name, summer) => "{name}, summer {summer}"
   }
 }
@@ -42,7 +42,7 @@ pub fn relative(name: Str, summer: Int?) -> Relative {
 }
 
 pub fn Relative.title(self, nicknames: Nicknames) -> Text {
-  @id?.title(nicknames) else nicknames.name_of(@name)
+  @id?.title(nicknames) else nicknames.shown(@name)
 }
 
 // The mother, and then the father.

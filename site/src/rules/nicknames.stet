@@ -4,6 +4,7 @@
 import json { Json }
 import unicode
 import ./bed { plot_count }
+import ./direction
 import ./packets { Packet }
 
 pub const most_characters = 24
@@ -20,6 +21,9 @@ pub fn Nicknames.new() -> Nicknames { Nicknames {} }
 
 // What the page calls the kernel or the plant that has this given name.
 pub fn Nicknames.name_of(self, given: Str) -> Text { @chosen.get(given) else given }
+
+// The same, ready to be drawn by itself or among other words.
+pub fn Nicknames.shown(self, given: Str) -> Text { direction.isolated(@name_of(given)) }
 
 pub fn Nicknames.set(edit self, given: Str, name: Str) {
   claim every other: Text {

@@ -23,7 +23,7 @@ pub view Pedigree(entry: Entry) {
 view Parents(of: Entry, depth: Int) {
   if of.birth is some(birth) {
     (mother, father) = entries.parents_of(birth)
-    <ul class="depth-{depth}" aria-label="Parents of {of.id.title(gardener.nicknames)}">
+    <ul class="depth-{depth}" aria-label="Parents of {gardener.nicknames.name_of(of.name())}">
       <Ancestor relative={mother} part="Mother" depth={depth}/>
       <Ancestor relative={father} part="Father" depth={depth}/>
     </ul>

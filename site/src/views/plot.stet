@@ -5,6 +5,7 @@ import ../gardener
 import ../paint/pen
 import ../paint/plant as painting { Scene, paint_plant }
 import ../rules/bed { Plant, Plot }
+import ../rules/direction
 import ./frames
 
 pub view EmptyPlot() {
@@ -47,7 +48,7 @@ view Tag(plot: Plot, plant: Plant) {
   name = gardener.nicknames.name_of(plant.parent.name)
 
   <div class="tag">
-    <h3>{name}</h3>
+    <h3>{direction.isolated(name)}</h3>
     <label>
       <input
         type="checkbox"
@@ -64,7 +65,7 @@ view Tag(plot: Plot, plant: Plant) {
         father = gardener.nicknames.name_of(source.parent.name)
         <li class="carried">
           <span>
-            if from == plot { "Its own pollen" } else { {father} }
+            if from == plot { "Its own pollen" } else { {direction.isolated(father)} }
           </span>
           <button
             class="plain"

@@ -30,11 +30,12 @@ view Question(given: Str, on.close) {
 
   <dialog.Dialog class="rename" aria-labelledby="renaming" on.close={on.close()}>
     <form on.submit={accept()}>
-      <h2 id="renaming">"Rename {gardener.nicknames.name_of(given)}"</h2>
+      <h2 id="renaming">"Rename {gardener.nicknames.shown(given)}"</h2>
       <label>
         "New name"
         <input
           id="new-name"
+          dir="auto"
           autofocus
           autocomplete="off"
           aria-invalid={@refusal is not none}

@@ -357,3 +357,16 @@ test "no kernel can take the words that the page puts where a name could be" {
     expect nicknames.fault_of("{phrase} Jr") is none and nicknames.fault_of("My {phrase}") is none
   }
 }
+
+test "a right-to-left name is saved as typed, and is found as typed or as copied from the page" {
+  name = "\u{5e9}\u{5e8}\u{5d4} 2"
+  tab = open_book(with_four_saved())
+  for label in [css("#entry-0"), "Rename"] { tab.click(label) }
+  tab.type("New name", name)
+  tab.press("enter")
+  expect saved_garden(tab).nicknames.chosen.values() == [name]
+  [title] = tab.texts(css("#entry")) else panic("its entry is open")
+  for typed in [name, title, "\u{5d4} 2"] { expect found(tab, typed) == [title] }
+  tab.click("Rename")
+  expect tab.value("New name") == name and tab.count(css("input:dir(rtl)")) == 2
+}

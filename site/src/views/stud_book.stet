@@ -44,6 +44,7 @@ view Index() {
     if not reader.all.is_empty() {
       <input
         type="search"
+        dir="auto"
         aria-label="Search by name"
         placeholder="Search by name"
         value={reader.search}

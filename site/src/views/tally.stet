@@ -2,6 +2,7 @@
 import extra/data_table { column }
 import ../bench
 import ../gardener
+import ../rules/direction
 import ../rules/marks { Pattern }
 import ../rules/tally { Row }
 
@@ -21,7 +22,7 @@ pub view RecordedTally(rows: List<Row>, on.choose: Row) {
   <div class="tally recorded">
     <TallyTable rows={rows}>
       view father(row) {
-        <button class="small" on.click={on.choose(rows[row.father])}>{row.name}</button>
+        <button class="small" on.click={on.choose(rows[row.father])}>{direction.isolated(row.name)}</button>
       }
     </TallyTable>
   </div>
@@ -50,6 +51,6 @@ view Spotlight(row: Row) {
       Window.scroll_into_view("ear")
     }
   >
-    {row.name}
+    {direction.isolated(row.name)}
   </button>
 }

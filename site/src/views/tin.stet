@@ -50,8 +50,8 @@ view SavedRow(saved: Saved, is_bed_full: Bool) {
   live seed = specimen.of(saved.kernel)
   is_growing = gardener.garden.is_growing(saved.name)
   name = gardener.nicknames.name_of(saved.name)
-  mother = gardener.nicknames.name_of(saved.mother)
-  father = gardener.nicknames.name_of(saved.father)
+  mother = gardener.nicknames.shown(saved.mother)
+  father = gardener.nicknames.shown(saved.father)
 
   <li class="saved">
     <button
@@ -61,7 +61,7 @@ view SavedRow(saved: Saved, is_bed_full: Bool) {
     >
       <Portrait name={saved.name} kernel={saved.kernel}/>
       <span>
-        <b>{name}</b>
+        <b>{gardener.nicknames.shown(saved.name)}</b>
         <small>{words.looks(@seed)}</small>
         <small class="muted">"{mother} × {father}"</small>
       </span>
@@ -83,7 +83,7 @@ view SavedRow(saved: Saved, is_bed_full: Bool) {
 }
 
 fn pop(given: Str) {
-  name = gardener.nicknames.name_of(given)
+  name = gardener.nicknames.shown(given)
   if await gardener.confirm("Pop {name}?", detail: "Popcorn doesn’t sprout.", accept: "Pop it") {
     gardener.pop_saved(given)
   }
