@@ -22,7 +22,8 @@ fn as_searched(text: Str) -> Text { as_read(direction.without_isolates(text)) }
 live wanted = as_searched(@search)
 
 pub live found: List<Entry> = @all.filter(entry => {
-  @wanted.is_empty() or text_search.contains(as_searched(entry.id.title(gardener.nicknames)), @wanted)
+  @wanted.is_empty()
+    or text_search.contains(as_searched(entry.id.title(gardener.nicknames)), @wanted)
 })
 
 pub fn search_for(text: Str) { @search = text }

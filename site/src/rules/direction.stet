@@ -20,15 +20,15 @@ fn ends_paragraph(c: Char) -> Bool {
 
 // The blocks that Unicode keeps for right-to-left scripts, and then the marks that set a direction.
 table may_turn_text(c: Char) -> Bool {
-  '\u{590}'..='\u{8ff}' => true
-  '\u{fb1d}'..='\u{fdff}' => true
-  '\u{fe70}'..='\u{feff}' => true
+  '\u{590}'..='\u{8ff}'     => true
+  '\u{fb1d}'..='\u{fdff}'   => true
+  '\u{fe70}'..='\u{feff}'   => true
   '\u{10800}'..='\u{10fff}' => true
   '\u{1e800}'..='\u{1efff}' => true
-  '\u{200f}' => true
-  '\u{202a}'..='\u{202e}' => true
-  '\u{2066}'..='\u{2069}' => true
-  else => false
+  '\u{200f}'                => true
+  '\u{202a}'..='\u{202e}'   => true
+  '\u{2066}'..='\u{2069}'   => true
+  else                      => false
 }
 
 expect isolated("Zoë’s 2nd") == "Zoë’s 2nd"

@@ -22,7 +22,9 @@ pub view RecordedTally(rows: List<Row>, on.choose: Row) {
   <div class="tally recorded">
     <TallyTable rows={rows}>
       view father(row) {
-        <button class="small" on.click={on.choose(rows[row.father])}>{direction.isolated(row.name)}</button>
+        <button class="small" on.click={on.choose(rows[row.father])}>
+          {direction.isolated(row.name)}
+        </button>
       }
     </TallyTable>
   </div>
