@@ -134,9 +134,6 @@ whether it's in the tin, growing, grown or popped. Packets and their plants can'
 - Save seed passes over a name that you've already given to a kernel.
 - A refusal says why and changes nothing, and you can try again.
 
-A tab that still has the release from before renaming shows the page's own names, and drops yours
-if it changes the garden. So reload any such tab.
-
 ## What the owner has settled
 
 - **Marks stay where they are.** A mark's cells tell its round exactly, and its area only roughly,
@@ -146,6 +143,21 @@ if it changes the garden. So reload any such tab.
 - **A garden has no backup.** It has no export, and nothing on the page brings back `garden.unread`.
   It's lost if the browser's storage is cleared. A browser that's killed can lose its last minute of
   saves, and if two tabs save within a few milliseconds, one change may be lost.
+- **"No pollen yet" is allowed as a name,** though the page also puts those words on a bagged ear.
+- **The note at the top goes on suggesting fine freckles,** whatever their parents are. Only the
+  lens's hint goes by the stud book.
+
+## Known limits
+
+- **A long rack is slow to show its far end.** Its pictures are painted in turn, so with 118 ears
+  the last one comes after 14 seconds, even if you scroll to it at once.
+- **A long rack doesn't return to the chosen ear.** When you come back to the bench the rack is at
+  its start, so that ear may be far out of view.
+- **A search keeps the list's scroll position.** From the end of a long stud book, it opens on the
+  oldest matches, and the newest are out of view above them.
+- **Going back to the release from before renaming loses the names that you chose.** That release
+  shows the page's own names, and drops yours without warning as soon as it changes the garden. A
+  tab that was already open on it did no harm when that was tried, and said that it couldn't save.
 
 ## The rules that it keeps
 
