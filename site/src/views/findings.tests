@@ -1,6 +1,7 @@
 import test_tabs { BrowserTab, css }
 import ../helpers {
-  after_testing_both, open_book, open_entry, open_first_release, open_garden, with_four_saved,
+  after_testing_both, open_book, open_entry, open_first_release, open_garden, rename,
+  with_four_saved,
 }
 import ../rules/garden { Garden }
 
@@ -81,4 +82,24 @@ test "the first release's garden has its findings" {
   expect in_the_book(tab, "Poppy")[..3] == ["Carries", reason, "Carries"]
   _ = in_the_book(tab, "Buttercup, summer 1")
   expect tab.texts(css(".entry .verdict")) == ["Lacks", "Carries"]
+}
+
+test "a broad patch on another plant's ear tells of its father, by the father's new name" {
+  var garden = Garden(5)
+  expect garden.sow_packet(:millers_gold)
+  garden.harvest()
+  expect garden.pick(garden.rack[0].id, 13) == "Poppy"
+  expect garden.sow_packet(:sleeping_pearl) and garden.sow_saved("Poppy")
+  for plot in 0..2 {
+    garden.bed.set_bagged(plot, true)
+    garden.bed.dust(1, plot)
+  }
+
+  garden.harvest()
+  tab = open_garden(garden)
+  rename(tab, "Poppy", "Rosie")
+  expect in_the_book(tab, "Rosie")[2..] == [
+    "Carries",
+    "A kernel on the ear of Sleeping Pearl, summer 2 has a broad patch, which only comes of an activator in the pollen. Its father is Rosie.",
+  ]
 }

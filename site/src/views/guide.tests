@@ -51,3 +51,25 @@ test "a packet's second plant counts, once its first has been pulled up" {
   tab.click("Pull up Moonshine")
   expect headline(tab) == "Bag Sleeping Pearl’s ear."
 }
+
+test "a true line leads on to red on pearl, and that to best in show" {
+  set_time_limit(120s)
+  var garden = after_test_cross(5)
+  expect garden.pick(garden.rack[0].id, 8) == "Poppy" and garden.sow_saved("Poppy")
+  garden.bed.set_bagged(0, true)
+  garden.bed.dust(0, 0)
+  garden.harvest()
+  expect garden.pick(garden.rack[0].id, 26) == "Barbara"
+  expect garden.pick(garden.rack[0].id, 118) == "Pip"
+  tab = open_garden(garden)
+  for (name, ribbon, note) in [
+    ("Barbara", "True Line", "Now for red on pearl."),
+    ("Pip", "Strawberry Snow", "Best in show!"),
+  ] {
+    plant(tab, [name])
+    tab.click("Bag the ear of {name}")
+    carry_pollen(tab, name, name)
+    tab.click("Ripen and harvest")
+    expect tab.is_visible("You won {ribbon} at the county fair!") and headline(tab) == note
+  }
+}

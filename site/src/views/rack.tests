@@ -1,5 +1,5 @@
 import test_tabs { BrowserTab, css, wait }
-import ../helpers { after_test_cross, carry_pollen, expect_ear, open_garden, plant }
+import ../helpers { after_test_cross, carry_pollen, expect_ear, open_entry, open_garden, plant }
 import ../rules/garden { Garden }
 
 with test_tabs
@@ -96,4 +96,22 @@ test "a gardener who comes back finds the rack's first ear, with a speckled kern
     garden.pop_ear(garden.rack[0].id)
     expect ear_title(open_garden(garden)) == title
   }
+}
+
+test "a bare cob is composted with no stove, counts as nothing popped, and stays in the book" {
+  tab = open_garden(Garden(5))
+  plant(tab, ["Moonshine", "Buttercup"])
+  for label in ["Bag the ear of Moonshine", "Ripen and harvest", "Harvest anyway"] {
+    tab.click(label)
+  }
+
+  expect ear_title(tab) == "Moonshine, bare"
+  tab.click("Compost the cob")
+  expect not tab.is_visible(css(".stove")) and ear_title(tab) == "Buttercup, open to the wind"
+  expect tab.texts(css(".rack span")) == ["Buttercup, open to the wind", "Gran’s last ear"]
+  expect tab.texts(css(".record")) == ["Breed ornamental popcorn with jumping genes."]
+  tab.click("Stud book")
+  open_entry(tab, "Moonshine, summer 1")
+  expect tab.texts(css(".its-ear p"))
+    == ["Moonshine, bare", "A bare cob. It was bagged, and no pollen was carried in."]
 }

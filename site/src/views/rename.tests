@@ -370,3 +370,33 @@ test "a right-to-left name is saved as typed, and is found as typed or as copied
   tab.click("Rename")
   expect tab.value("New name") == name and tab.count(css("input:dir(rtl)")) == 2
 }
+
+test "once two kernels have swapped names, Pop asks about and pops the one that it's beside" {
+  set_time_limit(120s)
+  tab = open_garden(after_test_cross(5))
+  save_seed(tab, 8, "Poppy")
+  save_seed(tab, 5, "Barbara")
+  for (title, typed) in [("Poppy", "Rosie"), ("Barbara", "Poppy"), ("Rosie", "Barbara")] {
+    rename(tab, title, typed)
+  }
+
+  for label in ["Garden", "Pop Poppy"] { tab.click(label) }
+  expect tab.is_visible("Pop Poppy?")
+  tab.click("Pop it")
+  expect tab.texts(css(".saved b, .saved small:not(.muted)"))
+    == ["Barbara", "Purple patches on cream"]
+  tab.click("Stud book")
+  open_entry(tab, "Poppy")
+  expect tab.texts(css(".about hgroup p")) == ["Plain cream", "Popped"]
+}
+
+test "a kernel's message also goes when it's renamed in another tab, and the next one's stays" {
+  set_time_limit(120s)
+  first = open_garden(after_test_cross(5))
+  second = open_tab("/")
+  for place, name in ["Poppy", "Barbara"] { save_seed(first, place, name) }
+  expect first.count(css(".toast")) == 2
+  rename(second, "Poppy", "Rosie")
+  wait(100ms)
+  expect first.texts(css(".toast")) == ["This kernel is in the seed tin as Barbara. ×"]
+}

@@ -139,6 +139,19 @@ test "magnifying closes in on the chosen kernel, as far as it can" {
   expect tab.color_at(css("#ear"), above_the_ear.x, above_the_ear.y).a == 0
 }
 
+test "plus and equals magnify the ear as far as it goes, and minus goes back" {
+  tab = open_garden(Garden(5))
+  expect tab.is_disabled("Zoom out")
+  tab.press_in(css("#ear"), "+")
+  expect tab.is_enabled("Zoom out")
+  tab.press("-")
+  expect tab.is_disabled("Zoom out")
+  for _ in 0..2 { tab.press("=") }
+  expect tab.is_enabled("Zoom in")
+  tab.press("+")
+  expect tab.is_disabled("Zoom in")
+}
+
 // Pixels from all over the ear, some of which change if it's turned, slid or magnified.
 fn glimpse(tab: BrowserTab) -> List<TestColor> {
   List.filled_by(40, i => tab.color_at(css("#ear"), 150.0 + 12.0 * F64(i), 100.0 + 4.0 * F64(i)))

@@ -134,3 +134,13 @@ test "the last three kernels of an ear are painted in the pan" {
     expect tint_at(tab, ".stove canvas", 640.0, at) != :other
   }
 }
+
+test "Sound stays off after a reload" {
+  tab = open_garden(after_test_cross(5))
+  tab.click("Pop the leftovers")
+  expect tab.is_checked("Sound")
+  for label in ["Sound", "Keep the ear"] { tab.click(label) }
+  tab.reload()
+  tab.click("Pop the leftovers")
+  expect not tab.is_checked("Sound")
+}

@@ -1,7 +1,8 @@
 // What the bench makes of a freckled kernel.
 import test_tabs { BrowserTab, css }
-import ../helpers { after_poppys_summer, after_test_cross, open_garden, rename }
+import ../helpers { after_poppys_summer, after_test_cross, open_garden, plant, rename }
 import ../rules/ear { row_count, row_length }
+import ../rules/garden { Garden }
 
 with test_tabs
 
@@ -90,4 +91,27 @@ test "the hint stays while the book doesn't know, even if the hidden genes would
   sisters.harvest()
   expect sisters.rack[0].cross.kernels()[173].genes.activator_dose() == 2
   expect inference(open_garden(sisters), sisters.rack[0], "Poppy × Barbara", 173) == hint
+}
+
+test "the hint gives way as soon as a later harvest rules it out, with no reload" {
+  set_time_limit(120s)
+  var grown = Garden(5)
+  expect grown.sow_packet(:sleeping_pearl) and grown.sow_packet(:moonshine)
+  grown.bed.set_bagged(0, true)
+  grown.bed.dust(1, 0)
+  grown.harvest()
+  expect grown.pick(grown.rack[0].id, 0) == "Poppy"
+  expect grown.sow_packet(:millers_gold) and grown.sow_saved("Poppy")
+  for plot in 0..2 {
+    grown.bed.set_bagged(plot, true)
+    grown.bed.dust(1, plot)
+  }
+
+  grown.harvest()
+  tab = open_garden(grown)
+  expect inference(tab, grown.rack[0], "Miller’s Gold × Poppy", 34) == hint
+  expect tab.texts(css(".kernel h2")) == ["Red freckles on butter"]
+  plant(tab, ["Sleeping Pearl", "Miller’s Gold"])
+  tab.click("Ripen and harvest")
+  expect inference(tab, grown.rack[0], "Miller’s Gold × Poppy", 34) == by_chance
 }
