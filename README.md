@@ -319,9 +319,9 @@ graphics restart. The exceptions are the rack's pictures, which take turns, and 
 whose view has to mend it.
 
 Every record knows a kernel by its given name, the one that the page picked, which never changes.
-A gardener's own name for it is a nickname, which is kept apart. So whatever shows a name has to
-pass it through `gardener.nicknames.shown`, exactly once, which also isolates a right-to-left name.
-`name_of` gives it just as it was typed, for a field, for sorting, or for a label that isn't drawn.
+A gardener's own name for it is a nickname, which is kept apart. So whatever shows a name looks
+it up by `gardener.nicknames.name_of`, and gets a `Name`. Putting that in a string isolates it if it
+runs from right to left, and `as_typed` is for a field, a search or a label that isn't drawn.
 
 The page uses Stet's look, tabs, dialogs, toasts, icons, data table, gestures and zoom buttons. It
 leaves out the `Zoomable` frame, since a drag here has to turn the ear, and the canvas is painted

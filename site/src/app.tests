@@ -272,7 +272,8 @@ fn with_barbara_growing() -> Garden {
 // their labels, so those have to have the right names too.
 fn tour(garden: Garden) -> List<Text> {
   tab = open_garden(garden)
-  (barbara, pip) = (garden.nicknames.name_of("Barbara"), garden.nicknames.name_of("Pip"))
+  barbara = garden.nicknames.name_of("Barbara").as_typed()
+  pip = garden.nicknames.name_of("Pip").as_typed()
   presses: List<Text> = [
     "Bench", css(".rack li:nth-child(2) button"), "Pop the leftovers", "Keep the ear", "Ribbons",
     "Garden", "Pop {pip}", "Cancel", "Ripen and harvest", "Go back", "Take pollen from {barbara}",

@@ -15,15 +15,15 @@ pub fn entry_of(relative: Relative) -> Entry? { entries.find(@all, try relative.
 
 pub var search = ""
 
-// Any apostrophe has to find both Miller’s Gold and a name that was typed with a keyboard's. The
-// marks that isolate a title don't count, there or in a name that was copied from the page.
+// Any apostrophe has to find both Miller’s Gold and a name that was typed with a keyboard's. A
+// name that was copied from the page comes with the marks that isolate it, which don't count.
 fn as_searched(text: Str) -> Text { as_read(direction.without_isolates(text)) }
 
 live wanted = as_searched(@search)
 
 pub live found: List<Entry> = @all.filter(entry => {
   @wanted.is_empty()
-    or text_search.contains(as_searched(entry.id.title(gardener.nicknames)), @wanted)
+    or text_search.contains(as_searched(entry.id.title(gardener.nicknames).as_typed()), @wanted)
 })
 
 pub fn search_for(text: Str) { @search = text }

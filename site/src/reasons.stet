@@ -2,6 +2,7 @@
 import ./gardener
 import ./rules/entries
 import ./rules/findings { Fact, Sighting, Step }
+import ./rules/names { Name }
 
 pub fn verdict(step: Step?) -> Str {
   if (step else return "Not known").shows.is_carried { "Carries" } else { "Lacks" }
@@ -42,16 +43,17 @@ fn grans_word(fact: Fact) -> Text {
   "Gran’s activator is in one of the other three packets, and never in Sleeping Pearl."
 }
 
-fn mother(seen: Sighting) -> Text {
+fn mother(seen: Sighting) -> Name {
   entries.relative(seen.mother, seen.summer).title(gardener.nicknames)
 }
 
-fn father(seen: Sighting) -> Text {
+fn father(seen: Sighting) -> Name {
   entries.relative(seen.father, seen.summer).title(gardener.nicknames)
 }
 
 fn witness(seen: Sighting) -> Text {
-  gardener.nicknames.shown(seen.name else return "A kernel on the ear of {mother(seen)}")
+  given = seen.name else return "A kernel on the ear of {mother(seen)}"
+  "{gardener.nicknames.name_of(given)}"
 }
 
 fn carrier(seen: Sighting) -> Text {

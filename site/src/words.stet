@@ -1,7 +1,6 @@
 // How the page describes kernels and their marks.
 import ./replay { Replay }
 import ./rules/cells { Cell, Round, ripe_count }
-import ./rules/direction
 import ./rules/ear { Cross }
 import ./rules/entries { Entry, Status }
 import ./rules/findings { Findings, lacks_activator }
@@ -43,11 +42,11 @@ pub fn title(ear: Ear, nicknames: Nicknames) -> Text {
 }
 
 pub fn cross_title(mother: Str, fathers: [Text], was_bagged: Bool, nicknames: Nicknames) -> Text {
-  name = nicknames.shown(mother)
+  name = nicknames.name_of(mother)
   if not was_bagged { return "{name}, open to the wind" }
   match fathers {
     [] => "{name}, bare"
-    [only] => if only == mother { "{name} × itself" } else { "{name} × {nicknames.shown(only)}" }
+    [only] => if only == mother { "{name} × itself" } else { "{name} × {nicknames.name_of(only)}" }
     else => "{name} × {fathers.size} plants"
   }
 }
@@ -164,7 +163,7 @@ pub fn refusal(why: Refusal) -> Text {
     :too_long => "That’s too long. A name can have up to {most_characters} characters."
     :like_a_packets_plant => "That name is kept for one of Gran’s packets and its plants."
     :like_the_pages_words => "The page uses those words itself, so they can’t be a kernel’s name."
-    :taken(name) => "Another kernel is already called {direction.isolated(name)}."
+    :taken(name) => "Another kernel is already called {name}."
   }
 }
 

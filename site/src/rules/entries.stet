@@ -1,6 +1,7 @@
 // The stud book as it's read. An entry joins a kernel's record to that of the plant it became.
 import ./book { Birth, Book, PlantRecord }
 import ./garden { Garden }
+import ./names { Name }
 import ./nicknames { Nicknames }
 import ./packets
 
@@ -24,15 +25,20 @@ pub proof fn namesakes_have_their_own_entries(
   }
 }
 
-pub fn Id.title(self, nicknames: Nicknames) -> Text {
+pub fn Id.title(self, nicknames: Nicknames) -> Name {
   match self {
-    :kernel(name) => nicknames.shown(name)
-    :packet_plant(name, summer) => "{name}, summer {summer}"
+    :kernel(name) => nicknames.name_of(name)
+    :packet_plant(name, summer) => Name("{name}, summer {summer}")
   }
 }
 
 // This tells an entry's row from the others, and lasts through a renaming.
-pub fn Id.key(self) -> Text { @title(Nicknames()) }
+pub fn Id.key(self) -> Text {
+  match self {
+    :kernel(name) => name
+    :packet_plant(name, summer) => "{name}/{summer}"
+  }
+}
 
 // Someone whom the book names. A parent whose summer isn't recorded has no entry to link to.
 pub data Relative { name: Text, id: Id? }
@@ -41,8 +47,8 @@ pub fn relative(name: Str, summer: Int?) -> Relative {
   Relative { name, id: summer.map(it => id_of(name, it)) }
 }
 
-pub fn Relative.title(self, nicknames: Nicknames) -> Text {
-  @id?.title(nicknames) else nicknames.shown(@name)
+pub fn Relative.title(self, nicknames: Nicknames) -> Name {
+  @id?.title(nicknames) else nicknames.name_of(@name)
 }
 
 // The mother, and then the father.

@@ -146,12 +146,12 @@ fn Model.parents_of(self, name: Str) -> List<Text> {
   [child.mother.title, child.father.title]
 }
 
+fn title_of(entry: Entry) -> Text { entry.id.title(Nicknames()).as_typed() }
+
 // The titles of the entries that a kernel's parents link to.
 fn linked_parents(all: [Entry], entry: Entry) -> List<Text> {
   (mother, father) = parents_of(entry.birth else return [])
-  [mother, father].filter_map(
-    it => (find(all, try it.id) else panic("it has an entry")).id.title(Nicknames())
-  )
+  [mother, father].filter_map(it => title_of(find(all, try it.id) else panic("it has an entry")))
 }
 
 test "however a garden is bred, its book agrees with the model, and is true for good" (luck: u32) {
@@ -169,11 +169,11 @@ test "however a garden is bred, its book agrees with the model, and is true for 
   }
 
   all = all_of(garden.book)
-  expect all.map(entry => entry.id.title(Nicknames())) == model.titles
+  expect all.map(title_of) == model.titles
   for entry in all {
-    title = entry.id.title(Nicknames())
+    title = title_of(entry)
     expect linked_parents(all, entry) == model.parents_of(title)
-    expect children_of(all, entry.id).map(child => child.id.title(Nicknames()))
+    expect children_of(all, entry.id).map(title_of)
       == model.titles.filter(other => model.parents_of(other).has(title))
   }
 
@@ -184,7 +184,7 @@ test "however a garden is bred, its book agrees with the model, and is true for 
   expect garden.tin.all(saved => find(begun, :kernel(saved.name)) is not none)
   for entry in begun {
     linked = linked_parents(begun, entry)
-    expect model.titles.has(entry.id.title(Nicknames()))
-    expect linked.is_empty() or linked == model.parents_of(entry.id.title(Nicknames()))
+    expect model.titles.has(title_of(entry))
+    expect linked.is_empty() or linked == model.parents_of(title_of(entry))
   }
 }

@@ -5,7 +5,7 @@ import ./bed { Bed, Plot, plot_count, was_sown }
 import ./book { Birth, Book, KernelRecord }
 import ./dice { Seed }
 import ./ear { Cross, Kernel, Parent, Place }
-import ./names
+import ./names { Name }
 import ./nicknames { Nicknames, Refusal, key_of }
 import ./packets { Packet }
 import ./ribbons { Award }
@@ -306,7 +306,7 @@ pub fn Garden.pick(edit self, ear_id: Int, place: Place) -> Text? {
 
   // The new kernel goes by the name that's returned, which is like no nickname.
   claim if result is some(name) {
-    @nicknames.name_of(name) == name
+    @nicknames.name_of(name) == Name(name)
       and (every _, nickname in @nicknames.chosen { key_of(nickname) != key_of(name) })
   }
 
@@ -379,7 +379,7 @@ pub proof fn no_two_kernels_go_by_one_name(garden: Garden) {
 }
 
 pub proof fn no_packets_plant_is_renamed(garden: Garden, name: Str) {
-  claim if packets.of_plant(name) is not none { garden.nicknames.name_of(name) == name }
+  claim if packets.of_plant(name) is not none { garden.nicknames.name_of(name) == Name(name) }
 }
 
 // The given names of all that the page speaks of. An older garden's pedigrees and ribbons may name
@@ -400,14 +400,14 @@ pub fn Garden.refusal(self, given: Str, typed: Str) -> Refusal? {
   claim (result is none)
     == (nicknames.fault_of(wanted) is none
       and (every other in @given_names() {
-        other == given or key_of(@nicknames.name_of(other)) != key_of(wanted)
+        other == given or key_of(@nicknames.name_of(other).as_typed()) != key_of(wanted)
       }))
 
   name = unicode.trim(typed)
   if nicknames.fault_of(name) is some(fault) { return fault }
   key = key_of(name)
   others = @given_names().filter(other => other != given).map(other => @nicknames.name_of(other))
-  :taken(try others.first_where(other => key_of(other) == key))
+  :taken(try others.first_where(other => key_of(other.as_typed()) == key))
 }
 
 // Returns false if the name is refused, or if no saved kernel has this given name.
@@ -420,8 +420,11 @@ pub fn Garden.rename(edit self, given: Str, typed: Str) -> Bool {
   claim if not result { identical(self, old self) }
 
   // That kernel goes by the new name, and all else by the name that it had.
-  claim if result { @nicknames.name_of(given) == unicode.trim(typed) }
-  claim if result { 1 <= unicode.grapheme_count(@nicknames.name_of(given)) <= 24 }
+  claim if result { @nicknames.name_of(given).as_typed() == unicode.trim(typed) }
+  claim if result {
+    1 <= unicode.grapheme_count(@nicknames.name_of(given).as_typed()) <= 24
+  }
+
   claim every other: Text {
     other == given or @nicknames.name_of(other) == old @nicknames.name_of(other)
   }
@@ -435,10 +438,10 @@ pub fn Garden.rename(edit self, given: Str, typed: Str) -> Bool {
 
   // Each nickname is among the names that this one was compared with.
   prove every other, name in @nicknames.chosen {
-    @given_names().has(other) and @nicknames.name_of(other) == name
+    @given_names().has(other) and @nicknames.name_of(other) == Name(name)
   }
 
   prove every other, name in @nicknames.chosen { other == given or name != unicode.trim(typed) }
-  @nicknames.set(given, unicode.trim(typed))
+  @nicknames.set(given, Name(unicode.trim(typed)))
   true
 }

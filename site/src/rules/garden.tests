@@ -178,7 +178,8 @@ test "however its kernels are renamed, a garden grows the same, and no two share
   for step in steps {
     take_step(edit garden, step)
     if step is not :rename(_, _) { take_step(edit twin, step) }
-    shown = garden.book.kernels.map(it => garden.nicknames.name_of(it.name).lower_ascii())
+    shown =
+      garden.book.kernels.map(it => garden.nicknames.name_of(it.name).as_typed().lower_ascii())
     expect Set.of(shown).size == shown.size
   }
 

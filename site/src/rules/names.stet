@@ -1,4 +1,16 @@
 // A kernel gets a name when it's saved, so that it can be told apart as a parent.
+import ./direction
+
+// What the page calls a kernel or a plant, just as it was typed. To draw it, put it in a string, as
+// in "Pop {name}?", which keeps a right-to-left name from reordering the words around it.
+pub type Name = distinct Text
+
+pub Name is Shown {
+  fn text(self) -> Text { direction.isolated(Str(self)) }
+}
+
+// For whatever isn't drawn among other words, such as a field, a search or a control's label.
+pub fn Name.as_typed(self) -> Text { Text(self) }
 
 const names = [
   "Poppy", "Barbara", "Pip", "Maisie", "Cobb", "Dot", "Juniper", "Otto", "Wren", "Tansy", "Fig",

@@ -4,7 +4,7 @@
 import json { Json }
 import unicode
 import ./bed { plot_count }
-import ./direction
+import ./names { Name }
 import ./packets { Packet }
 
 pub const most_characters = 24
@@ -20,17 +20,14 @@ pub Nicknames is Json
 pub fn Nicknames.new() -> Nicknames { Nicknames {} }
 
 // What the page calls the kernel or the plant that has this given name.
-pub fn Nicknames.name_of(self, given: Str) -> Text { @chosen.get(given) else given }
+pub fn Nicknames.name_of(self, given: Str) -> Name { Name(@chosen.get(given) else given) }
 
-// The same, ready to be drawn by itself or among other words.
-pub fn Nicknames.shown(self, given: Str) -> Text { direction.isolated(@name_of(given)) }
-
-pub fn Nicknames.set(edit self, given: Str, name: Str) {
+pub fn Nicknames.set(edit self, given: Str, name: Name) {
   claim every other: Text {
     @name_of(other) == (if other == given { name } else { old @name_of(other) })
   }
 
-  @chosen[given] = name
+  @chosen[given] = name.as_typed()
 }
 
 // A page draws a run of spaces as one, and keyboards differ in their apostrophes.
@@ -46,7 +43,7 @@ pub fn key_of(name: Str) -> Text {
   as_read(unicode.name_key(unicode.split_where(name, unicode.is_default_ignorable).join("")))
 }
 
-pub type Refusal = blank | too_long | like_a_packets_plant | like_the_pages_words | taken(by: Text)
+pub type Refusal = blank | too_long | like_a_packets_plant | like_the_pages_words | taken(by: Name)
 
 // Why no kernel could have this name, whatever else is in the garden.
 pub fn fault_of(name: Str) -> Refusal? {

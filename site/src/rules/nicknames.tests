@@ -20,7 +20,7 @@ test "a name may have spaces, digits, punctuation and accents, and loses the spa
   )
   var garden = with_poppy(5)
   expect garden.rename("Poppy", " \u{a0}{name}  ")
-  expect json.decode<Garden>(json.encode(garden)).nicknames.name_of("Poppy") == name
+  expect json.decode<Garden>(json.encode(garden)).nicknames.name_of("Poppy") == Name(name)
 }
 
 fn expect_refused(garden: Garden, given: Str, typed: Str, why: Refusal) {
@@ -48,7 +48,7 @@ test "no kernel takes the name of a packet's plant or of its entry, and those ca
   for entry in entries.all_of(garden.book)[..6] {
     expect not garden.rename(entry.name(), "Rosie")
     for name in [
-      entry.id.title(garden.nicknames),
+      entry.id.title(garden.nicknames).as_typed(),
       "{entry.name()}",
       entry.name().upper_ascii().replace("’", "'"),
     ] {
@@ -101,7 +101,7 @@ test "no name differs from another kernel's only by its apostrophes" (
   other = parts.map(((before, _, mark)) => "{before.text}{mark.sign}").join("") + ending.text
   var garden = with_two_plain_saved()
   expect garden.rename("Poppy", one)
-  expect_refused(garden, "Barbara", other, :taken(one.trim()))
+  expect_refused(garden, "Barbara", other, :taken(Name(one.trim())))
   expect as_read(one) == as_read(other)
 }
 

@@ -39,7 +39,7 @@ view Heading(entry: Entry, on.close) {
   <header>
     <Portrait name={entry.name()} kernel={entry.birth?.kernel}/>
     <hgroup>
-      <h2 id="entry" tabindex="-1">{entry.id.title(gardener.nicknames)}</h2>
+      <h2 id="entry" tabindex="-1">"{entry.id.title(gardener.nicknames)}"</h2>
       if @looks is some(text) { <p>{text}</p> }
       <p class="fate">{words.status(entry.status(gardener.garden))}</p>
     </hgroup>

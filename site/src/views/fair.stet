@@ -43,7 +43,7 @@ view Rosette(ribbon: Ribbon, award: Award?) {
     <p>{ribbon.task}</p>
     <small>
       if award is some(won) {
-        "Won by {gardener.nicknames.shown(won.mother)} in summer {won.summer}"
+        "Won by {gardener.nicknames.name_of(won.mother)} in summer {won.summer}"
       } else {
         "Not won yet"
       }

@@ -25,7 +25,7 @@ action harvest() {
 fn accepts_bare_cobs() -> Bool {
   bare = gardener.garden.crop().filter(ear => ear.cross.pollen.is_empty())
   if bare.is_empty() { return true }
-  names = words.listed(bare.map(ear => gardener.nicknames.shown(ear.cross.mother.name)))
+  names = words.listed(bare.map(ear => "{gardener.nicknames.name_of(ear.cross.mother.name)}"))
   await gardener.confirm(
     "Harvest a bare cob?",
     detail: "No pollen has been carried to {names}. Inside a bag, that means no kernels.",
@@ -48,7 +48,7 @@ pub view GardenScreen() {
           <h2>"Summer {gardener.garden.summer}"</h2>
           <p role="status">
             if gardener.pollen_plant is some(plant) {
-              name = gardener.nicknames.shown(plant.parent.name)
+              name = gardener.nicknames.name_of(plant.parent.name)
               "The brush has {name}’s pollen. Choose an ear to dust."
             } else if gardener.garden.bed.plant_count() == 0 {
               "The bed is empty. Plant something from the seed tin."

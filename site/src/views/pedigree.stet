@@ -23,7 +23,8 @@ pub view Pedigree(entry: Entry) {
 view Parents(of: Entry, depth: Int) {
   if of.birth is some(birth) {
     (mother, father) = entries.parents_of(birth)
-    <ul class="depth-{depth}" aria-label="Parents of {gardener.nicknames.name_of(of.name())}">
+    name = gardener.nicknames.name_of(of.name())
+    <ul class="depth-{depth}" aria-label="Parents of {name.as_typed()}">
       <Ancestor relative={mother} part="Mother" depth={depth}/>
       <Ancestor relative={father} part="Father" depth={depth}/>
     </ul>
@@ -59,6 +60,6 @@ pub view RelativeCard(relative: Relative, part: Str? = none) {
 view Caption(relative: Relative, part: Str?) {
   <span>
     if part is some(word) { <small>"{word} "</small> }
-    <b>{relative.title(gardener.nicknames)}</b>
+    <b>"{relative.title(gardener.nicknames)}"</b>
   </span>
 }

@@ -5,7 +5,6 @@ import ../gardener
 import ../paint/pen
 import ../paint/plant as painting { Scene, paint_plant }
 import ../rules/bed { Plant, Plot }
-import ../rules/direction
 import ./frames
 
 pub view EmptyPlot() {
@@ -19,12 +18,12 @@ pub view PlantedPlot(plot: Plot, plant: Plant) {
   name = gardener.nicknames.name_of(plant.parent.name)
   is_source = gardener.pollen_plot == plot
 
-  <li class="plot" aria-label={name}>
+  <li class="plot" aria-label={name.as_typed()}>
     <div class="scenery" class.breezy={not plant.is_bagged}>
       <Stalk plot={plot} plant={plant}/>
       <button
         class="small pill tassel"
-        aria-label="Take pollen from {name}"
+        aria-label="Take pollen from {name.as_typed()}"
         aria-pressed={is_source}
         on.click={if is_source { gardener.drop_pollen() } else { gardener.take_pollen(plot) }}
       >
@@ -33,7 +32,7 @@ pub view PlantedPlot(plot: Plot, plant: Plant) {
       if gardener.pollen_plant is not none {
         <button
           class="small pill silks"
-          aria-label="Dust the silks of {name}"
+          aria-label="Dust the silks of {name.as_typed()}"
           on.click={gardener.dust(plot)}
         >
           "Dust the silks"
@@ -48,28 +47,28 @@ view Tag(plot: Plot, plant: Plant) {
   name = gardener.nicknames.name_of(plant.parent.name)
 
   <div class="tag">
-    <h3>{direction.isolated(name)}</h3>
+    <h3>"{name}"</h3>
     <label>
       <input
         type="checkbox"
         role="switch"
-        aria-label="Bag the ear of {name}"
+        aria-label="Bag the ear of {name.as_typed()}"
         checked={plant.is_bagged}
         on.change={gardener.set_bagged(plot, checked)}
       />
       "Bag the ear"
     </label>
-    <ul class="pollen" aria-label="Pollen on {name}">
+    <ul class="pollen" aria-label="Pollen on {name.as_typed()}">
       for from in plant.dusted_by {
         source = gardener.garden.bed.plots[from] else continue
         father = gardener.nicknames.name_of(source.parent.name)
         <li class="carried">
           <span>
-            if from == plot { "Its own pollen" } else { {direction.isolated(father)} }
+            if from == plot { "Its own pollen" } else { "{father}" }
           </span>
           <button
             class="plain"
-            aria-label="Brush {father} off {name}"
+            aria-label="Brush {father.as_typed()} off {name.as_typed()}"
             on.click={gardener.brush_off(from, plot)}
           >
             <Icon name={icons.x}/>
@@ -82,7 +81,11 @@ view Tag(plot: Plot, plant: Plant) {
         <li class="warning">"No pollen yet"</li>
       }
     </ul>
-    <button class="link pull" aria-label="Pull up {name}" on.click={gardener.pull_up(plot)}>
+    <button
+      class="link pull"
+      aria-label="Pull up {name.as_typed()}"
+      on.click={gardener.pull_up(plot)}
+    >
       "Pull up"
     </button>
   </div>

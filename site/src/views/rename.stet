@@ -16,7 +16,7 @@ pub view RenameButton(given: Str) {
 
 view Question(given: Str, on.close) {
   var asked_about = gardener.garden
-  var typed = gardener.nicknames.name_of(given)
+  var typed = gardener.nicknames.name_of(given).as_typed()
   var refusal: Refusal? = none
 
   fn accept() {
@@ -30,7 +30,7 @@ view Question(given: Str, on.close) {
 
   <dialog.Dialog class="rename" aria-labelledby="renaming" on.close={on.close()}>
     <form on.submit={accept()}>
-      <h2 id="renaming">"Rename {gardener.nicknames.shown(given)}"</h2>
+      <h2 id="renaming">"Rename {gardener.nicknames.name_of(given)}"</h2>
       <label>
         "New name"
         <input

@@ -71,7 +71,7 @@ view EntryRow(entry: Entry, position: Int) {
     >
       <Portrait name={entry.name()} kernel={entry.birth?.kernel}/>
       <span>
-        <b>{entry.id.title(gardener.nicknames)}</b>
+        <b>"{entry.id.title(gardener.nicknames)}"</b>
         if @looks is some(text) { <small>{text}</small> }
         <small class="muted">{words.parents(entry, gardener.nicknames)}</small>
         if entry.id is :kernel(_) {

@@ -1,9 +1,10 @@
 // The table of who fathered what, from which one father's kernels can be picked out on the ear.
+import fields
 import extra/data_table { column }
 import ../bench
 import ../gardener
-import ../rules/direction
 import ../rules/marks { Pattern }
+import ../rules/names { Name }
 import ../rules/tally { Row }
 
 pub view Tally() {
@@ -11,7 +12,7 @@ pub view Tally() {
 
   <section class="sheet tally" aria-label="Who fathered what">
     <TallyTable rows={@rows}>
-      view father(row) { <Spotlight row={row}/> }
+      view father(line) { <Spotlight father={line.row.father} name={line.name}/> }
     </TallyTable>
     <small class="muted">"Press a name to light up that plant’s kernels on the ear."</small>
   </section>
@@ -21,38 +22,39 @@ pub view Tally() {
 pub view RecordedTally(rows: List<Row>, on.choose: Row) {
   <div class="tally recorded">
     <TallyTable rows={rows}>
-      view father(row) {
-        <button class="small" on.click={on.choose(rows[row.father])}>
-          {direction.isolated(row.name)}
-        </button>
+      view father(line) {
+        <button class="small" on.click={on.choose(line.row)}>"{line.name}"</button>
       }
     </TallyTable>
   </div>
 }
 
-// The table's own rows have the nicknames, so that it sorts by the names that it shows.
-view TallyTable(rows: List<Row>, father: view(Row)) {
-  live renamed = rows.map(row => Row { ..row, name: gardener.nicknames.name_of(row.name) })
-  live columns = [column("name", "Pollen parent"), column("kernels", "Kernels", numeric: true)]
-    + Pattern.all.map(pattern => column(pattern.name, pattern.label, numeric: true))
-  live table = data_table.table(@renamed, row => "{row.father}", @columns)
+// A row with the name that its father goes by, so that the table sorts by the names that it shows.
+data Line { name: Name, row: Row }
+Line is fields.Fields
+
+view TallyTable(rows: List<Row>, father: view(Line)) {
+  live lines = rows.map(row => Line { name: gardener.nicknames.name_of(row.name), row })
+  live columns = [column("name", "Pollen parent"), column("row.kernels", "Kernels", numeric: true)]
+    + Pattern.all.map(pattern => column("row.{pattern.name}", pattern.label, numeric: true))
+  live table = data_table.table(@lines, line => "{line.row.father}", @columns)
 
   <data_table.Table table={@table} label="Kernels by pollen parent" cards={false}>
-    view cell(row, field) {
-      if field == "name" { father(row) } else { {@table.cell_text(row, field)} }
+    view cell(line, field) {
+      if field == "name" { father(line) } else { {@table.cell_text(line, field)} }
     }
   </data_table.Table>
 }
 
-view Spotlight(row: Row) {
+view Spotlight(father: Size, name: Name) {
   <button
     class="small"
-    aria-pressed={bench.spotlight == row.father}
+    aria-pressed={bench.spotlight == father}
     on.click={
-      bench.toggle_spotlight(row.father)
+      bench.toggle_spotlight(father)
       Window.scroll_into_view("ear")
     }
   >
-    {direction.isolated(row.name)}
+    "{name}"
   </button>
 }

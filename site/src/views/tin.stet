@@ -50,8 +50,8 @@ view SavedRow(saved: Saved, is_bed_full: Bool) {
   live seed = specimen.of(saved.kernel)
   is_growing = gardener.garden.is_growing(saved.name)
   name = gardener.nicknames.name_of(saved.name)
-  mother = gardener.nicknames.shown(saved.mother)
-  father = gardener.nicknames.shown(saved.father)
+  mother = gardener.nicknames.name_of(saved.mother)
+  father = gardener.nicknames.name_of(saved.father)
 
   <li class="saved">
     <button
@@ -61,18 +61,22 @@ view SavedRow(saved: Saved, is_bed_full: Bool) {
     >
       <Portrait name={saved.name} kernel={saved.kernel}/>
       <span>
-        <b>{gardener.nicknames.shown(saved.name)}</b>
+        <b>"{name}"</b>
         <small>{words.looks(@seed)}</small>
         <small class="muted">"{mother} × {father}"</small>
       </span>
     </button>
     if not is_growing {
-      <button class="ghost small" aria-label="Pop {name}" on.click={await pop(saved.name)}>
+      <button
+        class="ghost small"
+        aria-label="Pop {name.as_typed()}"
+        on.click={await pop(saved.name)}
+      >
         "Pop"
       </button>
     }
     <button
-      aria-label="Plant {name}"
+      aria-label="Plant {name.as_typed()}"
       disabled={is_bed_full or is_growing}
       on.click={gardener.sow_saved(saved.name)}
     >
@@ -83,7 +87,7 @@ view SavedRow(saved: Saved, is_bed_full: Bool) {
 }
 
 fn pop(given: Str) {
-  name = gardener.nicknames.shown(given)
+  name = gardener.nicknames.name_of(given)
   if await gardener.confirm("Pop {name}?", detail: "Popcorn doesn’t sprout.", accept: "Pop it") {
     gardener.pop_saved(given)
   }

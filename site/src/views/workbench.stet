@@ -92,7 +92,7 @@ view KernelCard(specimen: Specimen, film: player) {
     <header>
       <hgroup>
         <h2>{words.looks(specimen)}</h2>
-        <p>"Pollen parent: " <b>{gardener.nicknames.shown(father.name)}</b></p>
+        <p>"Pollen parent: " <b>"{gardener.nicknames.name_of(father.name)}"</b></p>
       </hgroup>
       if bench.ear != keepsake.last_ear { <SaveButton/> }
     </header>
