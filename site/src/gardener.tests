@@ -76,3 +76,14 @@ test "the page opens a garden that the first release saved, with nothing lost" w
   tab.click("Ribbons")
   expect tab.count(css(".won")) == 5
 }
+
+// This was saved while every name was plain text, and should never be made afresh either.
+const with_nicknames: [u8] = embed "golden/with-nicknames.json"
+
+test "a garden with a book and nicknames opens as it was, and is saved again byte for byte" {
+  text = with_nicknames.utf8_lossy()
+  opened = json.decode<Garden>(text)
+  expect json.encode(opened) == text.trim()
+  expect opened.book.kernels.map(record => opened.nicknames.name_of(record.name))
+    == ["\u{5e9}\u{5e8}\u{5d4} 2", "Barbara", "Poppy"]
+}
