@@ -318,7 +318,7 @@ checks that a painting gets its fresh pen through `pen.keep_painted`, which pain
 graphics restart. The exceptions are the rack's pictures, which take turns, and a sheet of sprites,
 whose view has to mend it.
 
-Every record knows a kernel by its given name, the one that the page picked, which never changes.
+Every record knows a kernel by its `GivenName`, the one that the page picked, which never changes.
 A gardener's own name for it is a nickname, which is kept apart. So whatever shows a name looks
 it up by `gardener.nicknames.name_of`, and gets a `Name`. Putting that in a string isolates it if it
 runs from right to left, and `as_typed` is for a field, a search or a label that isn't drawn.

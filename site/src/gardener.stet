@@ -5,6 +5,7 @@ import widgets/toasts
 import ./rules/bed { Plant, Plot }
 import ./rules/ear { Place }
 import ./rules/garden { Ear, Garden }
+import ./rules/names { GivenName }
 import ./rules/nicknames { Refusal }
 import ./rules/packets { Packet }
 
@@ -77,18 +78,18 @@ pub fn start_over() -> Bool {
 
 pub fn sow_packet(packet: Packet) { change(it => it.sow_packet(packet)) }
 
-pub fn sow_saved(name: Str) { change(it => it.sow_saved(name)) }
+pub fn sow_saved(name: GivenName) { change(it => it.sow_saved(name)) }
 
 // Returns the name that the kernel was given.
-pub fn pick(ear_id: Int, place: Place) -> Text? { try change(it => it.pick(ear_id, place)) }
+pub fn pick(ear_id: Int, place: Place) -> GivenName? { try change(it => it.pick(ear_id, place)) }
 
 pub fn pop_ear(ear_id: Int) -> Bool { change(it => it.pop_ear(ear_id)) is not none }
 
-pub fn pop_saved(name: Str) { change(it => it.pop_saved(name)) }
+pub fn pop_saved(name: GivenName) { change(it => it.pop_saved(name)) }
 
 // Returns why the name won't do, if the gardener should try another. As with a yes, it doesn't
 // count if another tab has changed the garden since it was asked for.
-pub fn rename(asked_about: Garden, given: Str, typed: Str) -> Refusal? {
+pub fn rename(asked_about: Garden, given: GivenName, typed: Str) -> Refusal? {
   if @garden != asked_about {
     refuse()
     return none

@@ -5,7 +5,6 @@ import json
 import test_tabs { css }
 import ./helpers { first_release_text, open_first_release }
 import ./rules/ear { Cross }
-import ./rules/names
 import ./rules/packets
 import ./specimen
 
@@ -54,7 +53,7 @@ test "the activator is still in the packet that hid it" {
 
 // A garden can't be read if it has a name that hasn't been given out yet.
 test "kernels are still named in the same order" {
-  expect List.filled_by(26, number => names.of_saved(number)).join(", ")
+  expect List.filled_by(26, number => Text(names.of_saved(number))).join(", ")
     == "Poppy, Barbara, Pip, Maisie, Cobb, Dot, Juniper, Otto, Wren, Tansy, Fig, Hazel, Bramble, Olive, Jasper, Clover, Mabel, Rufus, Sorrel, Posy, Linnet, Basil, Damson, Nell, Poppy 2, Barbara 2"
 }
 

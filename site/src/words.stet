@@ -8,6 +8,7 @@ import ./rules/garden { Ear }
 import ./rules/keepsake
 import ./rules/genes { Genes }
 import ./rules/marks { Mark }
+import ./rules/names { GivenName }
 import ./rules/nicknames { Nicknames, Refusal, most_characters }
 import ./rules/packets
 import ./rules/skin { Skin }
@@ -41,7 +42,12 @@ pub fn title(ear: Ear, nicknames: Nicknames) -> Text {
   cross_title(ear.cross.mother.name, fathers, ear.was_bagged, nicknames)
 }
 
-pub fn cross_title(mother: Str, fathers: [Text], was_bagged: Bool, nicknames: Nicknames) -> Text {
+pub fn cross_title(
+  mother: GivenName,
+  fathers: [GivenName],
+  was_bagged: Bool,
+  nicknames: Nicknames,
+) -> Text {
   name = nicknames.name_of(mother)
   if not was_bagged { return "{name}, open to the wind" }
   match fathers {

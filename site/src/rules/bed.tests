@@ -1,8 +1,9 @@
 import ./genes { Gamete, true_breeding }
+import ./names { GivenName }
 
-fn named(name: Str) -> Parent { Parent { name, genes: true_breeding(Gamete {}) } }
+fn named(name: GivenName) -> Parent { Parent { name, genes: true_breeding(Gamete {}) } }
 
-fn bed_of(names: [Str]) -> Bed {
+fn bed_of(names: [GivenName]) -> Bed {
   var bed = Bed()
   for name in names { expect bed.sow(named(name)) }
   bed

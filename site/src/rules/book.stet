@@ -5,20 +5,20 @@ import ./ear { Kernel }
 import ./findings { Findings, Sighting }
 import ./garden { Ear, Saved }
 import ./marks { Pattern }
-import ./names
+import ./names { GivenName }
 import ./tally { Row }
 
 // `summer` is the one that its parents grew in. An older garden's save may not tell it.
-pub data Birth { kernel: Kernel, mother: Text, father: Text, summer: Int? }
+pub data Birth { kernel: Kernel, mother: GivenName, father: GivenName, summer: Int? }
 
 // A kernel that's `saved_in` a summer was saved before that summer's harvest. Only one from an
 // older garden has no birth.
-pub data KernelRecord { name: Text, saved_in: Int, birth: Birth? }
+pub data KernelRecord { name: GivenName, saved_in: Int, birth: Birth? }
 
 pub data EarRecord { was_bagged: Bool, tally: List<Row> }
 
 // Only a plant from an older garden has no ear.
-pub data PlantRecord { name: Text, summer: Int, ear: EarRecord? }
+pub data PlantRecord { name: GivenName, summer: Int, ear: EarRecord? }
 
 // Each list is oldest first.
 pub type Book {
@@ -98,7 +98,7 @@ pub fn begin(rack: [Ear], tin: [Saved], summer: Int) -> Book {
 
 // The save doesn't tell when a kernel was saved. But they're named in order, so it was by the first
 // summer in which this one or a later one was grown.
-fn latest_saving(name: Str, grown: [PlantRecord]) -> Int? {
+fn latest_saving(name: GivenName, grown: [PlantRecord]) -> Int? {
   number = try names.number_of(name)
   grown.first_where(plant => names.number_of(plant.name) is some(other) and other >= number)?.summer
 }

@@ -4,6 +4,7 @@ import json { Json }
 import ./dice { Seed }
 import ./genes { Genes, can_give }
 import ./marks { Pattern }
+import ./names { GivenName }
 import ./skin { Skin }
 
 pub const row_count = 14
@@ -13,7 +14,7 @@ pub const place_count = row_count * row_length
 // Places are numbered along each row in turn, from the butt of the ear to its tip.
 pub type Place = Int where 0 <= it < place_count
 
-pub data Parent { name: Text, genes: Genes }
+pub data Parent { name: GivenName, genes: Genes }
 pub Parent is Json
 
 pub type Share = Int where 1 <= it <= 100

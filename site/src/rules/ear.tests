@@ -1,6 +1,8 @@
 import ./genes { Gamete, true_breeding }
 
-fn parent(name: Str, gamete: Gamete) -> Parent { Parent { name, genes: true_breeding(gamete) } }
+fn parent(name: GivenName, gamete: Gamete) -> Parent {
+  Parent { name, genes: true_breeding(gamete) }
+}
 
 fn mixed_ear(seed: Seed) -> Cross {
   Cross {

@@ -1,23 +1,23 @@
 // The stud book as it's read. An entry joins a kernel's record to that of the plant it became.
 import ./book { Birth, Book, PlantRecord }
 import ./garden { Garden }
-import ./names { Name }
+import ./names { GivenName, Name }
 import ./nicknames { Nicknames }
 import ./packets
 
 // A saved kernel's given name is its own for good, but packets' plants reuse theirs each summer.
-pub type Id = kernel(name: Text) | packet_plant(name: Text, summer: Int)
+pub type Id = kernel(name: GivenName) | packet_plant(name: GivenName, summer: Int)
 
 // The entry of the plant that had this name in this summer.
-pub fn id_of(name: Str, summer: Int) -> Id {
+pub fn id_of(name: GivenName, summer: Int) -> Id {
   if packets.of_plant(name) is none { :kernel(name) } else { :packet_plant(name, summer) }
 }
 
 // The harm that this rules out is that a pedigree leads to another plant of the same name.
 pub proof fn namesakes_have_their_own_entries(
-  name: Str,
+  name: GivenName,
   summer: Int,
-  other: Str,
+  other: GivenName,
   other_summer: Int,
 ) {
   claim if id_of(name, summer) == id_of(other, other_summer) {
@@ -35,15 +35,15 @@ pub fn Id.title(self, nicknames: Nicknames) -> Name {
 // This tells an entry's row from the others, and lasts through a renaming.
 pub fn Id.key(self) -> Text {
   match self {
-    :kernel(name) => name
+    :kernel(name) => Text(name)
     :packet_plant(name, summer) => "{name}/{summer}"
   }
 }
 
 // Someone whom the book names. A parent whose summer isn't recorded has no entry to link to.
-pub data Relative { name: Text, id: Id? }
+pub data Relative { name: GivenName, id: Id? }
 
-pub fn relative(name: Str, summer: Int?) -> Relative {
+pub fn relative(name: GivenName, summer: Int?) -> Relative {
   Relative { name, id: summer.map(it => id_of(name, it)) }
 }
 
@@ -59,7 +59,7 @@ pub fn parents_of(birth: Birth) -> (Relative, Relative) {
 // It has a `plant` once it has been harvested.
 pub data Entry { id: Id, birth: Birth?, plant: PlantRecord? }
 
-pub fn Entry.name(self) -> Str {
+pub fn Entry.name(self) -> read GivenName {
   :kernel(name) | :packet_plant(name, _) = @id
   name
 }

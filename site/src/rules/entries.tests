@@ -68,7 +68,7 @@ fn Model.findings(self) -> Set<(Text, Gene, Bool)> {
 fn plainly(shown: Findings) -> Set<(Text, Gene, Bool)> {
   Set.of(shown.keys().map(fact => match fact.subject {
     :packet(packet) => ("{packet.title}", fact.gene, fact.is_carried)
-    :kernel(name) => (name, fact.gene, fact.is_carried)
+    :kernel(name) => (Text(name), fact.gene, fact.is_carried)
   }))
 }
 
@@ -91,7 +91,7 @@ fn grow_a_summer(edit garden: Garden, edit model: Model, edit rng: random.Rng) {
     seeds = garden.tin.filter(saved => not garden.is_growing(saved.name))
     if rng.below(3) > 0 and rng.choice(seeds) is some(saved) {
       expect garden.sow_saved(saved.name)
-      bed.push(Grown { title: saved.name, line: saved.name })
+      bed.push(Grown { title: Text(saved.name), line: Text(saved.name) })
     } else {
       packet = Packet.all[rng.below(4)]
       expect garden.sow_packet(packet)
@@ -129,7 +129,7 @@ fn work_at_the_bench(edit garden: Garden, edit model: Model, edit rng: random.Rn
   for _ in 0..3 {
     ear = copy garden.rack[rng.below(min(garden.rack.size, 6))]
     kernel = rng.choice(ear.leftovers()) else continue
-    name = garden.pick(ear.id, kernel.place) else panic("it's on the ear")
+    name = Text(garden.pick(ear.id, kernel.place) else panic("it's on the ear"))
     model.see(name, ear.id, kernel)
     model.genes[name] = kernel.genes
     model.titles.insert(0, name)

@@ -1,6 +1,7 @@
 // What has been shown of each packet's and each saved kernel's genes, by the stud book's six rules.
 // Nothing here is given a gene or the garden's luck, so it has no secret to give away.
 import ./marks { Pattern }
+import ./names { GivenName }
 import ./packets { Packet }
 
 pub table Gene | title: Str {
@@ -9,9 +10,9 @@ pub table Gene | title: Str {
 }
 
 // A packet and all of its plants share their findings, so they're one subject.
-pub type Subject = packet(Packet) | kernel(name: Text)
+pub type Subject = packet(Packet) | kernel(name: GivenName)
 
-pub fn subject_named(name: Str) -> Subject {
+pub fn subject_named(name: GivenName) -> Subject {
   if packets.of_plant(name) is some(packet) { :packet(packet) } else { :kernel(name) }
 }
 
@@ -22,7 +23,13 @@ fn carries(subject: Subject, gene: Gene) -> Fact { Fact { subject, gene, is_carr
 fn lacks(subject: Subject, gene: Gene) -> Fact { Fact { subject, gene, is_carried: false } }
 
 // What a gardener can see of a kernel. It has a name if it was saved, and `summer` is its parents'.
-pub data Sighting { name: Text?, mother: Text, father: Text, summer: Int?, pattern: Pattern }
+pub data Sighting {
+  name: GivenName?,
+  mother: GivenName,
+  father: GivenName,
+  summer: Int?,
+  pattern: Pattern,
+}
 
 pub type Reason =
   | grans_word
@@ -158,6 +165,6 @@ pub fn about(shown: Findings, subject: Subject, gene: Gene) -> Step? {
 }
 
 // Whether that has been shown of the plant that has this given name.
-pub fn lacks_activator(shown: Findings, name: Str) -> Bool {
+pub fn lacks_activator(shown: Findings, name: GivenName) -> Bool {
   shown.has(lacks(subject_named(name), :activator))
 }

@@ -6,7 +6,7 @@ import ../helpers {
 import ./garden { Garden }
 
 // Such as "CL", for one that carries the blocked gene and lacks the activator.
-fn letters(shown: Findings, name: Str) -> Text {
+fn letters(shown: Findings, name: GivenName) -> Text {
   Gene.all
     .map(gene => {
       step = about(shown, subject_named(name), gene) else return "?"
@@ -16,9 +16,11 @@ fn letters(shown: Findings, name: Str) -> Text {
 }
 
 // The four packets come first.
-fn found_in(garden: Garden, kernels: [Str]) -> Text {
+fn found_in(garden: Garden, kernels: [GivenName]) -> Text {
   shown = garden.book.findings()
-  (Packet.all.map(packet => packet.title) + kernels).map(name => letters(shown, name)).join(" ")
+  (Packet.all.map(packet => GivenName(packet.title)) + kernels)
+    .map(name => letters(shown, name))
+    .join(" ")
 }
 
 test "a new garden tells only what Gran did, whatever its luck" (luck: u32) {
@@ -46,7 +48,7 @@ test "the first release's garden has findings for a plant whose looks aren't rec
     == "CL LL LL LC CC CC"
 }
 
-fn found_from(sightings: [(Text?, Text, Text, Pattern)], name: Str) -> Text {
+fn found_from(sightings: [(GivenName?, GivenName, GivenName, Pattern)], name: GivenName) -> Text {
   seen = sightings.map(((kernel, mother, father, pattern)) => {
     Sighting { name: kernel, mother, father, summer: 1, pattern }
   })
@@ -62,7 +64,7 @@ test "only a broad patch tells which of two unknown parents gave the activator" 
 }
 
 test "two plants of one packet count as one parent" {
-  line: List<(Text?, Text, Text, Pattern)> = [
+  line: List<(GivenName?, GivenName, GivenName, Pattern)> = [
     ("Poppy", "Moonshine", "Moonshine 2", :plain),
     (none, "Poppy", "Sleeping Pearl", :streaked),
   ]

@@ -5,7 +5,7 @@ import ./bed { Bed, Plot, plot_count, was_sown }
 import ./book { Birth, Book, KernelRecord }
 import ./dice { Seed }
 import ./ear { Cross, Kernel, Parent, Place }
-import ./names { Name }
+import ./names { GivenName, Name }
 import ./nicknames { Nicknames, Refusal, key_of }
 import ./packets { Packet }
 import ./ribbons { Award }
@@ -30,7 +30,7 @@ pub fn Ear.leftovers(self) -> List<Kernel> {
 }
 
 // A kernel in the tin. It stays there while it's growing, so that it can be pulled up again.
-pub data Saved { key name: Text, kernel: Kernel, mother: Text, father: Text }
+pub data Saved { key name: GivenName, kernel: Kernel, mother: GivenName, father: GivenName }
 pub Saved is Json
 
 // `luck` decides all that's left to chance. The rack has the newest summer's ears first.
@@ -73,10 +73,11 @@ pub type Garden {
   }
   // allow(slow-guard): kernels are renamed by hand, one at a time.
   claim every _, name in @nicknames.chosen {
-    @nicknames.chosen.has(name) or (every record in @book.kernels { record.name != name })
+    @nicknames.chosen.has(GivenName(Str(name)))
+      or (every record in @book.kernels { Str(record.name) != Str(name) })
   }
 
-fn was_given_out(name: Str, saved_count: Size) -> Bool {
+fn was_given_out(name: GivenName, saved_count: Size) -> Bool {
   names.number_of(name) is some(number) and number < saved_count
 }
 
@@ -120,7 +121,7 @@ pub GardenV1 is Json
 
 pub fn Garden.new(luck: Seed) -> Garden { Garden { luck } }
 
-pub fn Garden.is_growing(self, name: Str) -> Bool {
+pub fn Garden.is_growing(self, name: GivenName) -> Bool {
   // The claims about planting, popping and harvesting a saved kernel all rest on this.
   claim result == (any plot: Plot { @bed.plots[plot]?.parent.name == name })
 
@@ -128,7 +129,7 @@ pub fn Garden.is_growing(self, name: Str) -> Bool {
 }
 
 pub fn Garden.has_plant_from(self, packet: Packet) -> Bool {
-  @bed.plots.any(plot => plot is some(plant) and plant.parent.name.starts_with(packet.title))
+  @bed.plots.any(plot => plot is some(plant) and Str(plant.parent.name).starts_with(packet.title))
 }
 
 // A second plant from one packet is numbered, so that a kernel's father can be told by name.
@@ -148,20 +149,20 @@ pub fn Garden.sow_packet(edit self, packet: Packet) -> Bool {
   // Nor is it taken for a kernel in the tin, which the harvest would then use up.
   claim every saved in @tin { @is_growing(saved.name) == (old self).is_growing(saved.name) }
 
-  var name: Text = packet.title, number = 1
+  var name = GivenName(packet.title), number = 1
   while @is_growing(name) {
     invariant names.number_of(name) is none
     invariant packets.of_plant(name) == packet
 
     number += 1
-    name = "{packet.title} {number}"
+    name = GivenName("{packet.title} {number}")
   }
 
   @bed.sow(Parent { name, genes: packet.genes(@luck) })
 }
 
 // One kernel only makes one plant.
-pub fn Garden.sow_saved(edit self, name: Str) -> Bool {
+pub fn Garden.sow_saved(edit self, name: GivenName) -> Bool {
   claim stays_true(old self, self)
   claim if old @is_growing(name) { not result and identical(self, old self) }
   claim result
@@ -265,7 +266,7 @@ pub fn Garden.harvest(edit self) {
 pub fn Garden.ear(self, id: Int) -> read Ear? { @rack.first_where(ear => ear.id == id) }
 
 // Moves a kernel from an ear to the tin, and returns its name. Returns none if it isn't there.
-pub fn Garden.pick(edit self, ear_id: Int, place: Place) -> Text? {
+pub fn Garden.pick(edit self, ear_id: Int, place: Place) -> GivenName? {
   claim stays_true(old self, self)
   spec source = old @ear(ear_id)
   claim (result is not none)
@@ -306,8 +307,8 @@ pub fn Garden.pick(edit self, ear_id: Int, place: Place) -> Text? {
 
   // The new kernel goes by the name that's returned, which is like no nickname.
   claim if result is some(name) {
-    @nicknames.name_of(name) == Name(name)
-      and (every _, nickname in @nicknames.chosen { key_of(nickname) != key_of(name) })
+    Str(@nicknames.name_of(name)) == Str(name)
+      and (every _, nickname in @nicknames.chosen { key_of(Str(nickname)) != key_of(Str(name)) })
   }
 
   claim identical(self, Garden {
@@ -322,8 +323,8 @@ pub fn Garden.pick(edit self, ear_id: Int, place: Place) -> Text? {
   if @rack[index].picked.has(place) { return none }
   cross = @rack[index].cross
   kernel = try cross.kernel_at(place)
-  taken = @nicknames.chosen.values().map(nickname => key_of(nickname))
-  while taken.has(key_of(names.of_saved(@saved_count))) { @saved_count += 1 }
+  taken = @nicknames.chosen.values().map(nickname => key_of(Str(nickname)))
+  while taken.has(key_of(Str(names.of_saved(@saved_count)))) { @saved_count += 1 }
   name = names.of_saved(@saved_count)
   (mother, father) = (cross.mother.name, cross.pollen[kernel.father].father.name)
   birth = Birth { kernel, mother, father, summer: @rack[index].summer }
@@ -352,7 +353,7 @@ pub fn Garden.pop_ear(edit self, ear_id: Int) {
 }
 
 // Pops one kernel from the tin, unless it has already sprouted.
-pub fn Garden.pop_saved(edit self, name: Str) {
+pub fn Garden.pop_saved(edit self, name: GivenName) {
   claim stays_true(old self, self)
   claim if old @is_growing(name) {
     identical(self, old self)
@@ -378,13 +379,13 @@ pub proof fn no_two_kernels_go_by_one_name(garden: Garden) {
   }
 }
 
-pub proof fn no_packets_plant_is_renamed(garden: Garden, name: Str) {
-  claim if packets.of_plant(name) is not none { garden.nicknames.name_of(name) == Name(name) }
+pub proof fn no_packets_plant_is_renamed(garden: Garden, name: GivenName) {
+  claim if packets.of_plant(name) is not none { Str(garden.nicknames.name_of(name)) == Str(name) }
 }
 
 // The given names of all that the page speaks of. An older garden's pedigrees and ribbons may name
 // a kernel that has no record of its own.
-fn Garden.given_names(self) -> List<Text> {
+fn Garden.given_names(self) -> List<GivenName> {
   births = @book.kernels.filter_map(record => record.birth)
   @book.kernels.map(record => record.name)
     + @nicknames.chosen.keys()
@@ -394,7 +395,7 @@ fn Garden.given_names(self) -> List<Text> {
 }
 
 // Why the kernel that has this given name can't be called what was typed, or none if it can.
-pub fn Garden.refusal(self, given: Str, typed: Str) -> Refusal? {
+pub fn Garden.refusal(self, given: GivenName, typed: Str) -> Refusal? {
   // A name with no fault of its own is refused just when something else goes by one like it.
   spec wanted = unicode.trim(typed)
   claim (result is none)
@@ -411,7 +412,7 @@ pub fn Garden.refusal(self, given: Str, typed: Str) -> Refusal? {
 }
 
 // Returns false if the name is refused, or if no saved kernel has this given name.
-pub fn Garden.rename(edit self, given: Str, typed: Str) -> Bool {
+pub fn Garden.rename(edit self, given: GivenName, typed: Str) -> Bool {
   claim stays_true(old self, self)
   claim result
     == (@book.kernels.any(record => record.name == given)
@@ -425,7 +426,7 @@ pub fn Garden.rename(edit self, given: Str, typed: Str) -> Bool {
     1 <= unicode.grapheme_count(@nicknames.name_of(given).as_typed()) <= 24
   }
 
-  claim every other: Text {
+  claim every other: GivenName {
     other == given or @nicknames.name_of(other) == old @nicknames.name_of(other)
   }
 
@@ -438,10 +439,13 @@ pub fn Garden.rename(edit self, given: Str, typed: Str) -> Bool {
 
   // Each nickname is among the names that this one was compared with.
   prove every other, name in @nicknames.chosen {
-    @given_names().has(other) and @nicknames.name_of(other) == Name(name)
+    @given_names().has(other) and @nicknames.name_of(other) == name
   }
 
-  prove every other, name in @nicknames.chosen { other == given or name != unicode.trim(typed) }
+  prove every other, name in @nicknames.chosen {
+    other == given or name != Name(unicode.trim(typed))
+  }
+
   @nicknames.set(given, Name(unicode.trim(typed)))
   true
 }

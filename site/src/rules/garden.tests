@@ -16,7 +16,7 @@ test "a test cross gives the carrier away, and speckles about half of its kernel
   for father, pollen in cross.pollen {
     own = cross.kernels().filter(kernel => kernel.father == father)
     speckled = own.count(kernel => not kernel.skin().jumps.is_empty())
-    if pollen.father.name == packets.carrier(luck).title {
+    if Str(pollen.father.name) == packets.carrier(luck).title {
       expect own.size / 3 < speckled < own.size * 2 / 3
     } else {
       expect speckled == 0 and own.size > 60
@@ -145,7 +145,7 @@ test "whatever a gardener does, every kernel is accounted for and the garden rea
     if step == :harvest {
       expected += 280 * plants.count(plant => not plant.is_bagged or not plant.dusted_by.is_empty())
       expected -= plants.count(
-        plant => Packet.all.all(it => not plant.parent.name.starts_with(it.title))
+        plant => Packet.all.all(it => not Str(plant.parent.name).starts_with(it.title))
       )
     }
 

@@ -4,7 +4,7 @@
 import json { Json }
 import unicode
 import ./bed { plot_count }
-import ./names { Name }
+import ./names { GivenName, Name }
 import ./packets { Packet }
 
 pub const most_characters = 24
@@ -13,21 +13,23 @@ pub const most_characters = 24
 const most_bytes = 1000
 
 // `chosen` has each renamed kernel's nickname, by its given name.
-pub type Nicknames { pub readonly chosen: Map<Text, Text> = Map() }
+pub type Nicknames { pub readonly chosen: Map<GivenName, Name> = Map() }
 
 pub Nicknames is Json
 
 pub fn Nicknames.new() -> Nicknames { Nicknames {} }
 
 // What the page calls the kernel or the plant that has this given name.
-pub fn Nicknames.name_of(self, given: Str) -> Name { Name(@chosen.get(given) else given) }
+pub fn Nicknames.name_of(self, given: GivenName) -> Name {
+  @chosen.get(given) else Name(Str(given))
+}
 
-pub fn Nicknames.set(edit self, given: Str, name: Name) {
-  claim every other: Text {
+pub fn Nicknames.set(edit self, given: GivenName, name: Name) {
+  claim every other: GivenName {
     @name_of(other) == (if other == given { name } else { old @name_of(other) })
   }
 
-  @chosen[given] = name.as_typed()
+  @chosen[given] = name
 }
 
 // A page draws a run of spaces as one, and keyboards differ in their apostrophes.

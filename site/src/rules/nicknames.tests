@@ -23,7 +23,7 @@ test "a name may have spaces, digits, punctuation and accents, and loses the spa
   expect json.decode<Garden>(json.encode(garden)).nicknames.name_of("Poppy") == Name(name)
 }
 
-fn expect_refused(garden: Garden, given: Str, typed: Str, why: Refusal) {
+fn expect_refused(garden: Garden, given: GivenName, typed: Str, why: Refusal) {
   var tried = copy garden
   expect garden.refusal(given, typed) == why
   expect not tried.rename(given, typed) and tried == garden
@@ -50,7 +50,7 @@ test "no kernel takes the name of a packet's plant or of its entry, and those ca
     for name in [
       entry.id.title(garden.nicknames).as_typed(),
       "{entry.name()}",
-      entry.name().upper_ascii().replace("’", "'"),
+      Str(entry.name()).upper_ascii().replace("’", "'"),
     ] {
       why: Refusal = if name.char_count() > 24 { :too_long } else { :like_a_packets_plant }
       expect_refused(garden, "Poppy", name, why)
@@ -74,7 +74,7 @@ test "a name is taken while any other kernel goes by it, even one that was grown
   expect garden.rename("Pip", "Pip") and garden.rename("Pip", "PIP")
   expect garden.rename("Pip", "Poppy") and garden.rename("Barbara", "Pip")
   expect_refused(garden, "Poppy", "Poppy", :taken("Poppy"))
-  expect ["Poppy", "Barbara", "Pip"].map(given => garden.nicknames.name_of(given))
+  expect ["Poppy", "Barbara", "Pip"].map(given => garden.nicknames.name_of(GivenName(given)))
     == ["Zoë's 2nd", "Pip", "Poppy"]
 }
 
@@ -135,7 +135,7 @@ test "a name that shows nothing is blank, however long, and one letter is enough
 
 test "a name is taken if only an older garden's pedigree or ribbon has it" {
   var garden = after_poppys_summer()
-  for name in each(List<Text>(), ["Barbara", "Pip"]) { garden.pop_saved(name) }
+  for name in each(List<GivenName>(), ["Barbara", "Pip"]) { garden.pop_saved(name) }
   expect garden.pick(6, 0) == "Maisie"
   pop_every_ear(edit garden)
   older = json.decode<Garden>(without_book(garden))

@@ -3,6 +3,7 @@
 // garden.
 import ./dice { Seed }
 import ./genes { Gamete, Genes }
+import ./names { GivenName }
 
 pub table Packet | title: Str       | note: Str {
   sleeping_pearl | "Sleeping Pearl" | "“Has color in her, but it’s blocked.”"
@@ -20,7 +21,9 @@ pub fn carrier(luck: Seed) -> Packet {
 }
 
 // The packet that a plant of this name was sown from, or none if it grew from a saved kernel.
-pub fn of_plant(name: Str) -> Packet? { Packet.all.first_where(it => name.starts_with(it.title)) }
+pub fn of_plant(name: GivenName) -> Packet? {
+  Packet.all.first_where(it => Str(name).starts_with(it.title))
+}
 
 pub fn Packet.genes(self, luck: Seed) -> Genes {
   claim (result.activator_dose() > 0) == (self == carrier(luck))

@@ -3,6 +3,7 @@ import json { Json }
 import ./ear { Kernel }
 import ./garden { Ear }
 import ./marks
+import ./names { GivenName }
 import ./skin { Skin }
 
 pub table Ribbon  | title: Str        | task: Str {
@@ -18,7 +19,7 @@ pub table Ribbon  | title: Str        | task: Str {
 pub Ribbon is Json
 
 // `kernel` is the one that's put on show.
-pub data Award { key ribbon: Ribbon, summer: Int, mother: Text, kernel: Kernel }
+pub data Award { key ribbon: Ribbon, summer: Int, mother: GivenName, kernel: Kernel }
 pub Award is Json
 
 data Entry { kernel: Kernel, skin: Skin }

@@ -7,8 +7,11 @@ const jumper = Gamete { blocked_color: true, activator: true }
 
 // The first of the gametes is the mother's, and `fathers` are positions among them.
 fn ribbons_for(gametes: [Gamete], fathers: [Int], was_bagged: Bool = true) -> List<Text> {
-  plants =
-    List.filled_by(gametes.size, i => Parent { name: "{i}", genes: true_breeding(gametes[i]) })
+  plants = List.filled_by(gametes.size, i => Parent {
+    name: GivenName("{i}"),
+    genes: true_breeding(gametes[i]),
+  })
+
   pollen = fathers.map(i => Pollen { father: plants[i], share: 1 })
   entered = Ear {
     id: 1,

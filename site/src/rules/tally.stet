@@ -2,10 +2,11 @@
 import fields
 import ./ear { Cross }
 import ./marks { Pattern }
+import ./names { GivenName }
 
 pub data Row {
   father: Size,
-  name: Text,
+  name: GivenName,
   kernels: Int,
   plain: Int,
   freckled: Int,

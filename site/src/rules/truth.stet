@@ -6,11 +6,12 @@ import ./findings { Fact, Sighting, Step, Subject, is_finished, subject_named }
 import ./garden { Ear, Garden, Saved }
 import ./genes { Gamete, Genes, can_give }
 import ./marks
+import ./names { GivenName }
 import ./packets { Packet }
 import ./tally
 
 // All that's hidden from the gardener: where the activator is, and each saved kernel's genes.
-pub data Truth { luck: Seed, kernels: Map<Text, Genes> }
+pub data Truth { luck: Seed, kernels: Map<GivenName, Genes> }
 
 spec fn Truth.genes(self, subject: Subject) -> Genes {
   match subject {
@@ -19,7 +20,7 @@ spec fn Truth.genes(self, subject: Subject) -> Genes {
   }
 }
 
-spec fn Truth.genes_of(self, name: Str) -> Genes { @genes(subject_named(name)) }
+spec fn Truth.genes_of(self, name: GivenName) -> Genes { @genes(subject_named(name)) }
 
 spec fn Truth.bears_out(self, fact: Fact) -> Bool {
   (egg, pollen) = (@genes(fact.subject).egg, @genes(fact.subject).pollen)

@@ -2,8 +2,9 @@
 import ../reader
 import ../reasons
 import ../rules/findings { Gene }
+import ../rules/names { GivenName }
 
-pub view Findings(name: Str, gives_reasons: Bool = false) {
+pub view Findings(name: GivenName, gives_reasons: Bool = false) {
   <dl class="findings" class.with-reasons={gives_reasons}>
     for gene in Gene.all {
       step = findings.about(reader.findings, findings.subject_named(name), gene)

@@ -232,7 +232,7 @@ test "along a row of an ear with three fathers, the lens names each kernel's own
   row = cross.kernels()[start..start + 8]
   expect Set.of(row.map(it => it.father)).size == 3
   for shown in row {
-    expect tab.texts(css(".kernel hgroup b")) == [cross.pollen[shown.father].father.name]
+    expect tab.texts(css(".kernel hgroup b")) == [Text(cross.pollen[shown.father].father.name)]
     tab.press_in(css("#ear"), "right")
   }
 }

@@ -4,6 +4,7 @@ import ../helpers {
   with_four_saved, without_book,
 }
 import ../rules/garden { Garden }
+import ../rules/names { GivenName }
 
 with test_tabs
 
@@ -47,7 +48,7 @@ test "a pedigree names the very plants, though two of them are called Moonshine"
 // Barbara's line goes on by itself for two more summers, to Maisie and then Cobb.
 fn long_line() -> Garden {
   var garden = after_poppys_summer()
-  for name in ["Barbara", "Maisie"] {
+  for name in [GivenName("Barbara"), "Maisie"] {
     expect garden.sow_saved(name)
     garden.harvest()
     speckled = garden.rack[0].leftovers().first_where(it => it.pattern() != :plain)

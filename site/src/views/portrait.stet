@@ -2,11 +2,12 @@
 import browser
 import ../paint/kernel as painting
 import ../rules/ear { Kernel }
+import ../rules/names { GivenName }
 import ../rules/packets
 import ../specimen
 
 // A packet's plant is shown by its packet, and a kernel whose looks aren't recorded by a blank.
-pub view Portrait(name: Str, kernel: Kernel?) {
+pub view Portrait(name: GivenName, kernel: Kernel?) {
   if kernel is some(shown) {
     <canvas
       key={name}

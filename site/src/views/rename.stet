@@ -4,17 +4,18 @@ import icons { Icon }
 import widgets/dialog
 import ../gardener
 import ../reader
+import ../rules/names { GivenName }
 import ../rules/nicknames { Refusal }
 import ../words
 
-pub view RenameButton(given: Str) {
+pub view RenameButton(given: GivenName) {
   var is_asking = false
 
   <button class="small" on.click={@is_asking = true}><Icon name={icons.pencil}/>"Rename"</button>
   if @is_asking { <Question given={given} on.close={@is_asking = false}/> }
 }
 
-view Question(given: Str, on.close) {
+view Question(given: GivenName, on.close) {
   var asked_about = gardener.garden
   var typed = gardener.nicknames.name_of(given).as_typed()
   var refusal: Refusal? = none

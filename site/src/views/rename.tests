@@ -364,7 +364,7 @@ test "a right-to-left name is saved as typed, and is found as typed or as copied
   for label in [css("#entry-0"), "Rename"] { tab.click(label) }
   tab.type("New name", name)
   tab.press("enter")
-  expect saved_garden(tab).nicknames.chosen.values() == [name]
+  expect saved_garden(tab).nicknames.chosen.values().map(it => it.as_typed()) == [name]
   [title] = tab.texts(css("#entry")) else panic("its entry is open")
   for typed in [name, title, "\u{5d4} 2"] { expect found(tab, typed) == [title] }
   tab.click("Rename")

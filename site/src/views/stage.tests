@@ -270,7 +270,7 @@ test "however the bench changes, the kernel under the lens is ringed and faces t
   wait(200ms)
   chosen = specimen.all_of(cross)[place]
   expect tab.texts(css(".kernel h2, .kernel hgroup b"))
-    == [words.looks(chosen), cross.pollen[chosen.kernel.father].father.name]
+    == [words.looks(chosen), Text(cross.pollen[chosen.kernel.father].father.name)]
   ring = on_kernel(resting_camera(place).spot_of(place), Point { y: 1.12 })
   expect tint_at(tab, "#ear", cob.stage_width, ring) == :highlight
 }

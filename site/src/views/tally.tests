@@ -16,7 +16,7 @@ fn expected_cells(cross: Cross) -> List<Text> {
     counts = [(0, 2048), (0, 1), (128, 2048), (16, 128), (1, 16)].map(
       ((from, to)) => firsts.count(first => from <= first < to)
     )
-    texts.push(pollen.father.name)
+    texts.push(Text(pollen.father.name))
     for count in counts { texts.push("{count}") }
   }
 

@@ -2,6 +2,7 @@
 import ../gardener
 import ../reader
 import ../rules/garden { Saved }
+import ../rules/names { GivenName }
 import ../specimen
 import ../words
 import ../rules/packets { Packet }
@@ -25,7 +26,7 @@ pub view Tin() {
     <ul aria-label="Packets">
       for packet in Packet.all {
         <li>
-          <Portrait name={packet.title} kernel={none}/>
+          <Portrait name={GivenName(packet.title)} kernel={none}/>
           <div><b>{packet.title}</b><small>{packet.note}</small></div>
           <button
             aria-label="Plant {packet.title}"
@@ -34,7 +35,7 @@ pub view Tin() {
           >
             "Plant"
           </button>
-          <div class="shown"><Findings name={packet.title}/></div>
+          <div class="shown"><Findings name={GivenName(packet.title)}/></div>
         </li>
       }
     </ul>
@@ -86,7 +87,7 @@ view SavedRow(saved: Saved, is_bed_full: Bool) {
   </li>
 }
 
-fn pop(given: Str) {
+fn pop(given: GivenName) {
   name = gardener.nicknames.name_of(given)
   if await gardener.confirm("Pop {name}?", detail: "Popcorn doesn’t sprout.", accept: "Pop it") {
     gardener.pop_saved(given)

@@ -76,7 +76,7 @@ fn with_three_saved() -> Garden {
 }
 
 fn colored_in_portraits(tab: BrowserTab, tin: [Saved]) -> List<Bool> {
-  expect tab.texts(css(".saved b")) == tin.map(saved => saved.name)
+  expect tab.texts(css(".saved b")) == tin.map(saved => Text(saved.name))
   tin.map(saved => {
     expect_portrait(tab, ".saved:has([aria-label='Plant {saved.name}']) canvas", saved.kernel) > 0
   })
@@ -97,7 +97,7 @@ test "the kernel that's planted from the tin is the mother of its ear" {
   garden = with_three_saved()
   chosen = garden.tin[each(0..3)]
   tab = open_garden(garden)
-  plant(tab, [chosen.name])
+  plant(tab, [Str(chosen.name)])
   tab.click("Ripen and harvest")
   after = json.decode<Garden>(tab.stored(:local, "garden") else panic("the harvest was saved"))
   expect after.rack[0].cross.mother.genes == chosen.kernel.genes

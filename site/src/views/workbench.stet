@@ -7,6 +7,7 @@ import ../gardener
 import ../reader
 import ../rules/garden { Ear }
 import ../rules/keepsake
+import ../rules/names { GivenName }
 import ../specimen { Specimen }
 import ../words
 import ./lens { Lens }
@@ -114,7 +115,7 @@ fn save_kernel() {
   toasts.show(saved_as(name), kind: :success)
 }
 
-fn saved_as(name: Str) -> Text { "This kernel is in the seed tin as {name}." }
+fn saved_as(name: GivenName) -> Text { "This kernel is in the seed tin as {name}." }
 
 // A kernel can be renamed while that message still shows. A toast can't be reworded or called back,
 // so its one button, which dismisses it, is pressed.
