@@ -1,9 +1,8 @@
 import json
 import test_tabs { BrowserTab, css, open_blank_tab, open_tab, wait }
-import ./helpers {
-  after_poppys_summer, after_test_cross, expect_ear, expect_portrait, open_garden, plant,
-  with_poppy,
-}
+import ./helpers/gardens { after_poppys_summer, after_test_cross, with_poppy }
+import ./helpers/pixels { expect_ear, expect_portrait }
+import ./helpers/presses { open_garden, plant }
 import ./rules/garden as garden_rules { Garden }
 import ./shapes/cob { Camera }
 

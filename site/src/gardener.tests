@@ -3,7 +3,8 @@
 // tests fails, then what people have saved would change, so mend the code and not the figure.
 import json
 import test_tabs { css }
-import ./helpers { first_release_text, open_first_release }
+import ./helpers/gardens { first_release_text }
+import ./helpers/presses { open_first_release }
 import ./rules/ear { Cross }
 import ./rules/packets
 import ./specimen

@@ -1,4 +1,4 @@
-import ../helpers {
+import ../helpers/gardens {
   after_poppys_summer, after_test_cross, first_release_text, pop_every_ear, without_book,
 }
 import ./garden { Garden }

@@ -2,7 +2,7 @@
 // looks at every kernel's whole skin, where the book goes by names and tallies.
 import json
 import random
-import ../helpers { without_book }
+import ../helpers/gardens { without_book }
 import ./ear { Kernel }
 import ./findings { Fact, Findings, Gene }
 import ./genes { Genes }

@@ -1,5 +1,5 @@
 import json
-import ../helpers {
+import ../helpers/gardens {
   after_test_cross, after_testing_both, first_release_text, pop_every_ear, with_four_saved,
   with_two_plain_saved,
 }

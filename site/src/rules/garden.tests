@@ -1,4 +1,4 @@
-import ../helpers { without_book }
+import ../helpers/gardens { without_book }
 
 // Sleeping Pearl is bagged, and gets the pollen of all three strangers.
 fn test_cross(luck: Seed) -> Garden {

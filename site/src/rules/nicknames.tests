@@ -1,5 +1,5 @@
 import json
-import ../helpers {
+import ../helpers/gardens {
   after_poppys_summer, pop_every_ear, with_four_saved, with_poppy, with_two_plain_saved,
   without_book,
 }

@@ -1,4 +1,4 @@
-import ../helpers { on_kernel }
+import ../helpers/pixels { on_kernel }
 
 test "about half of the ear shows, and a click on a kernel finds that kernel" {
   camera = Camera { turn: each(0.0, 1.0, -pi, 40.0) }

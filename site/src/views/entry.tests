@@ -1,8 +1,7 @@
 import test_tabs { BrowserTab, css, wait }
-import ../helpers {
-  after_poppys_summer, open_book, open_entry, open_first_release, pop_every_ear, progress, tint_at,
-  tint_by_descent, with_four_saved,
-}
+import ../helpers/gardens { after_poppys_summer, pop_every_ear, with_four_saved }
+import ../helpers/pixels { tint_at, tint_by_descent }
+import ../helpers/presses { open_book, open_entry, open_first_release, progress }
 import ../shapes/polygon { Point }
 
 with test_tabs

@@ -1,5 +1,7 @@
 import test_tabs { css }
-import ../helpers { after_test_cross, carry_pollen, expect_portrait, open_garden, plant }
+import ../helpers/gardens { after_test_cross }
+import ../helpers/pixels { expect_portrait }
+import ../helpers/presses { carry_pollen, open_garden, plant }
 import ../rules/garden { Garden }
 
 with test_tabs

@@ -1,8 +1,6 @@
 import test_tabs { BrowserTab, css }
-import ../helpers {
-  after_testing_both, open_book, open_entry, open_first_release, open_garden, rename,
-  with_four_saved,
-}
+import ../helpers/gardens { after_testing_both, with_four_saved }
+import ../helpers/presses { open_book, open_entry, open_first_release, open_garden, rename }
 import ../rules/garden { Garden }
 
 with test_tabs

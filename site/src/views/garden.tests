@@ -1,5 +1,5 @@
 import test_tabs { BrowserTab, css, open_tab, wait }
-import ../helpers { carry_pollen, open_garden, plant }
+import ../helpers/presses { carry_pollen, open_garden, plant }
 import ../rules/garden { Garden }
 
 with test_tabs

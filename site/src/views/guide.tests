@@ -1,5 +1,6 @@
 import test_tabs { BrowserTab, css }
-import ../helpers { after_test_cross, carry_pollen, open_garden, plant, with_poppy }
+import ../helpers/gardens { after_test_cross, with_poppy }
+import ../helpers/presses { carry_pollen, open_garden, plant }
 import ../rules/garden { Garden }
 
 with test_tabs

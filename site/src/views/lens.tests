@@ -1,8 +1,9 @@
 import test_tabs { BrowserTab, css, open_tab, wait }
-import ../helpers {
-  Tint, after_test_cross, click_at, open_garden, progress, resting_camera, telling_cells, tint_at,
-  tint_by_descent, tint_of,
+import ../helpers/gardens { after_test_cross }
+import ../helpers/pixels {
+  Tint, click_at, resting_camera, telling_cells, tint_at, tint_by_descent, tint_of,
 }
+import ../helpers/presses { open_garden, progress }
 import ../rules/garden { Garden }
 import ../rules/keepsake
 import ../shapes/cob

@@ -1,5 +1,6 @@
 import test_tabs { css }
-import ../helpers { expect_portrait, open_garden }
+import ../helpers/pixels { expect_portrait }
+import ../helpers/presses { open_garden }
 import ../rules/garden { Garden }
 
 with test_tabs

@@ -1,8 +1,7 @@
 import test_tabs { BrowserTab, css }
-import ../helpers {
-  after_poppys_summer, expect_portrait, open_book, open_entry, open_first_release, open_garden,
-  with_four_saved, without_book,
-}
+import ../helpers/gardens { after_poppys_summer, with_four_saved, without_book }
+import ../helpers/pixels { expect_portrait }
+import ../helpers/presses { open_book, open_entry, open_first_release, open_garden }
 import ../rules/garden { Garden }
 import ../rules/names { GivenName }
 

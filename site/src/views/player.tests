@@ -1,10 +1,12 @@
 // The replay, as the ear and the lens share it.
 import json
 import test_tabs { BrowserTab, css, open_tab, wait }
-import ../helpers {
-  after_test_cross, click_at, expect_ear, expect_portrait, jumps_by, on_kernel, open_garden, plant,
-  progress, resting_camera, telling_cells, tint_at, tint_by_descent,
+import ../helpers/gardens { after_test_cross }
+import ../helpers/pixels {
+  click_at, expect_ear, expect_portrait, jumps_by, on_kernel, resting_camera, telling_cells,
+  tint_at, tint_by_descent,
 }
+import ../helpers/presses { open_garden, progress }
 import ../rules/ear { Place }
 import ../rules/garden { Garden }
 import ../rules/keepsake

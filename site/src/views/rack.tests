@@ -1,5 +1,7 @@
 import test_tabs { BrowserTab, css, wait }
-import ../helpers { after_test_cross, carry_pollen, expect_ear, open_entry, open_garden, plant }
+import ../helpers/gardens { after_test_cross }
+import ../helpers/pixels { expect_ear }
+import ../helpers/presses { carry_pollen, open_entry, open_garden, plant }
 import ../rules/garden { Garden }
 
 with test_tabs

@@ -1,8 +1,8 @@
 // The quiz, taken by looking at the page and counting.
 import test_tabs { BoundingBox, BrowserTab, TestColor, css, wait }
-import ../helpers {
-  click_at, open_garden, progress, resting_camera, tint_by_descent, tint_of, with_poppy,
-}
+import ../helpers/gardens { with_poppy }
+import ../helpers/pixels { click_at, resting_camera, tint_by_descent, tint_of }
+import ../helpers/presses { open_garden, progress }
 import ../rules/garden { Garden }
 import ../rules/keepsake
 import ../shapes/close_up

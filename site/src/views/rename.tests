@@ -1,9 +1,9 @@
 // The cases here are those of the ticket for renaming.
 import json
 import test_tabs { BrowserTab, css, open_tab, role, wait }
-import ../helpers {
-  after_poppys_summer, after_test_cross, carry_pollen, open_book, open_entry, open_first_release,
-  open_garden, plant, rename, with_four_saved,
+import ../helpers/gardens { after_poppys_summer, after_test_cross, with_four_saved }
+import ../helpers/presses {
+  carry_pollen, open_book, open_entry, open_first_release, open_garden, plant, rename,
 }
 import ../rules/bed
 import ../rules/garden { Garden }

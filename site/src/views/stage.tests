@@ -1,9 +1,11 @@
 import json
 import test_tabs { BrowserTab, TestColor, css, open_tab, wait }
-import ../helpers {
-  Tint, after_test_cross, click_at, expect_ear, on_kernel, open_garden, point_at, on_screen,
-  resting_camera, telling_cells, tint_at, tint_by_descent,
+import ../helpers/gardens { after_test_cross }
+import ../helpers/pixels {
+  Tint, click_at, expect_ear, on_kernel, on_screen, point_at, resting_camera, telling_cells,
+  tint_at, tint_by_descent,
 }
+import ../helpers/presses { open_garden }
 import ../rules/garden { Ear, Garden }
 import ../rules/keepsake
 import ../shapes/cob { Camera }

@@ -1,5 +1,7 @@
 import test_tabs { BrowserTab, becomes_true, css, open_tab, wait }
-import ../helpers { after_test_cross, open_garden, tint_at }
+import ../helpers/gardens { after_test_cross }
+import ../helpers/pixels { tint_at }
+import ../helpers/presses { open_garden }
 import ./crackle { Speaker }
 
 with test_tabs

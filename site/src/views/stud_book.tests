@@ -1,7 +1,10 @@
 import test_tabs { BrowserTab, css, wait }
-import ../helpers {
-  after_fifty_summers, after_poppys_summer, carry_pollen, after_test_cross, expect_portrait,
-  open_first_release, open_garden, open_book, open_entry, plant, with_four_saved,
+import ../helpers/gardens {
+  after_fifty_summers, after_poppys_summer, after_test_cross, with_four_saved,
+}
+import ../helpers/pixels { expect_portrait }
+import ../helpers/presses {
+  carry_pollen, open_book, open_entry, open_first_release, open_garden, plant,
 }
 import ../rules/garden { Garden }
 

@@ -1,5 +1,7 @@
 import test_tabs { BrowserTab, css }
-import ../helpers { after_test_cross, open_garden, resting_camera, tint_at }
+import ../helpers/gardens { after_test_cross }
+import ../helpers/pixels { resting_camera, tint_at }
+import ../helpers/presses { open_garden }
 import ../rules/ear { Cross }
 import ../rules/garden { Garden }
 import ../rules/keepsake

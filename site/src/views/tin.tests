@@ -1,8 +1,8 @@
 import json
 import test_tabs { BrowserTab, css, open_tab, role, wait }
-import ../helpers {
-  after_test_cross, carry_pollen, expect_portrait, open_garden, plant, resting_camera, tint_at,
-}
+import ../helpers/gardens { after_test_cross }
+import ../helpers/pixels { expect_portrait, resting_camera, tint_at }
+import ../helpers/presses { carry_pollen, open_garden, plant }
 import ../rules/garden { Garden }
 import ../shapes/cob
 

@@ -1,6 +1,7 @@
 // What the bench makes of a freckled kernel.
 import test_tabs { BrowserTab, css }
-import ../helpers { after_poppys_summer, after_test_cross, open_garden, plant, rename }
+import ../helpers/gardens { after_poppys_summer, after_test_cross }
+import ../helpers/presses { open_garden, plant, rename }
 import ../rules/ear { row_count, row_length }
 import ../rules/garden { Garden }
 
