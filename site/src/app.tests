@@ -2,7 +2,7 @@ import json
 import test_tabs { BrowserTab, css, open_blank_tab, open_tab, wait }
 import ./helpers/gardens { after_poppys_summer, after_test_cross, with_poppy }
 import ./helpers/pixels { expect_ear, expect_portrait }
-import ./helpers/presses { open_garden, plant }
+import ./helpers/presses { open_garden, plant, take_down }
 import ./rules/garden as garden_rules { Garden }
 import ./shapes/cob { Camera }
 
@@ -31,7 +31,7 @@ test "starting over asks first, and then forgets the old garden" with test_tabs 
 test "a stove that was left open can't pop an ear of another tab's new garden" with test_tabs {
   set_time_limit(120s)
   first = open_garden(after_test_cross(0))
-  first.click(css(".rack span", text: "Sleeping Pearl × 3 plants"))
+  take_down(first, "Sleeping Pearl × 3 plants")
   first.click("Pop the leftovers")
   expect first.is_visible(css(".stove"))
   second = open_tab("/")
@@ -49,7 +49,7 @@ test "a stove that was left open can't pop an ear of another tab's new garden" w
 test "a tab that wakes up to another garden shows nothing of the old one" with test_tabs {
   set_time_limit(120s)
   tab = open_garden(with_poppy(0))
-  tab.click(css(".rack span", text: "Sleeping Pearl × 3 plants"))
+  take_down(tab, "Sleeping Pearl × 3 plants")
   tab.click("Moonshine")
   screen = each(Screen.bench, :garden, :ribbons)
   tab.click(screen.title)
@@ -112,7 +112,7 @@ test "a yes to one summer's bare cob doesn't use up a kernel that's planted in t
 
 test "a tab that hasn't heard of a new garden doesn't pop its ear" with test_tabs {
   tab = open_garden(with_poppy(0))
-  tab.click(css(".rack span", text: "Sleeping Pearl × 3 plants"))
+  take_down(tab, "Sleeping Pearl × 3 plants")
   tab.click("Pop the leftovers")
   tab.store(:local, "garden", json.encode(with_poppy(1)), is_heard: false)
   tab.click("Light the stove")
@@ -149,7 +149,7 @@ fn begin_change(presses: [Text]) -> (BrowserTab, Garden) {
   garden.bed.set_bagged(0, true)
   garden.bed.dust(0, 1)
   tab = open_garden(garden)
-  tab.click(css(".rack span", text: "Moonshine, open to the wind"))
+  take_down(tab, "Moonshine, open to the wind")
   for label in presses[..presses.size - 1] { tab.click(label) }
   expect garden.sow_packet(:millers_gold)
   (tab, garden)
@@ -240,7 +240,7 @@ test "whatever is saved, the page shows it or says that it can't, and keeps a co
 test "every screen fits a phone, with all of the tally in view" with test_tabs {
   tab = open_garden(after_test_cross(0))
   tab.resize(360, 740)
-  tab.click(css(".rack span", text: "Sleeping Pearl × 3 plants"))
+  take_down(tab, "Sleeping Pearl × 3 plants")
   expect tab.bounding_boxes(css(".tally td")).all(cell => cell.x + cell.width < 348.0)
   tab.click("Save seed")
   plant(tab, ["Poppy", "Sleeping Pearl"])

@@ -4,7 +4,7 @@
 import json
 import test_tabs { css }
 import ./helpers/gardens { first_release_text }
-import ./helpers/presses { open_first_release }
+import ./helpers/presses { open_first_release, take_down }
 import ./rules/ear { Cross }
 import ./rules/packets
 import ./specimen
@@ -67,7 +67,7 @@ test "the page opens a garden that the first release saved, with nothing lost" w
     "Moonshine, open to the wind",
     "Gran’s last ear",
   ]
-  tab.click(css(".rack span", text: "Sleeping Pearl × 3 plants"))
+  take_down(tab, "Sleeping Pearl × 3 plants")
   expect tab.is_visible("Summer 1, 280 kernels, 3 saved")
   tab.click("Garden")
   expect tab.is_visible("Summer 3") and tab.texts(css(".saved b")) == ["Pip", "Barbara"]

@@ -1,18 +1,8 @@
-import ../helpers/gardens { without_book }
-
-// Sleeping Pearl is bagged, and gets the pollen of all three strangers.
-fn test_cross(luck: Seed) -> Garden {
-  var garden = Garden(luck)
-  for packet in Packet.all { expect garden.sow_packet(packet) }
-  garden.bed.set_bagged(0, true)
-  for from in 1..=3 { garden.bed.dust(from, 0) }
-  garden.harvest()
-  garden
-}
+import ../helpers/gardens { after_test_cross, without_book }
 
 test "a test cross gives the carrier away, and speckles about half of its kernels" {
   luck = u32(each(0..6))
-  cross = test_cross(luck).rack[0].cross
+  cross = after_test_cross(luck).rack[0].cross
   for father, pollen in cross.pollen {
     own = cross.kernels().filter(kernel => kernel.father == father)
     speckled = own.count(kernel => not kernel.skin().jumps.is_empty())
@@ -25,7 +15,7 @@ test "a test cross gives the carrier away, and speckles about half of its kernel
 }
 
 test "a harvest clears the bed and ends the summer, and a second one does nothing" {
-  var garden = test_cross(1)
+  var garden = after_test_cross(1)
   garden.harvest()
   expect garden.summer == 2 and garden.bed.plant_count() == 0
   expect garden.rack.map(ear => ear.was_bagged) == [true, false, false, false]
@@ -46,14 +36,14 @@ test "plants from one packet get different names" {
 }
 
 test "a garden reads back as it was saved" {
-  var garden = test_cross(7)
+  var garden = after_test_cross(7)
   expect garden.sow_packet(:buttercup)
   garden.bed.dust(0, 0)
   expect json.decode<Garden>(json.encode(garden)) == garden
 }
 
 test "a saved kernel is picked once, planted once, and used up by the harvest" {
-  var garden = test_cross(1)
+  var garden = after_test_cross(1)
   ear = copy garden.rack[0]
   expect garden.pick(ear.id, 5) == "Poppy" and garden.pick(ear.id, 5) is none
   expect garden.pick(ear.id, 6) == "Barbara" and garden.pick(999, 7) is none
@@ -67,7 +57,7 @@ test "a saved kernel is picked once, planted once, and used up by the harvest" {
 }
 
 test "each kernel is popped at most once, and never once it's planted" {
-  var garden = test_cross(1)
+  var garden = after_test_cross(1)
   id = garden.rack[0].id
   expect garden.pick(id, 0) == "Poppy" and garden.pick(id, 1) == "Barbara"
   expect garden.sow_saved("Poppy")
@@ -82,7 +72,7 @@ test "each kernel is popped at most once, and never once it's planted" {
 }
 
 test "any kernel in the tin grows into a plant with its own genes" {
-  var garden = test_cross(1)
+  var garden = after_test_cross(1)
   ear = copy garden.rack[0]
   places: List<Place> = [0, 1, 4]
   genes = places.map(place => ear.cross.kernels()[place].genes)
@@ -158,7 +148,7 @@ test "whatever a gardener does, every kernel is accounted for and the garden rea
 }
 
 test "a saved garden in which two ears or two kernels could be confused isn't read" {
-  var garden = test_cross(1)
+  var garden = after_test_cross(1)
   expect garden.pick(6, 0) == "Poppy" and garden.pick(6, 1) == "Barbara"
   text = each(json.encode(garden), without_book(garden))
   (right, wrong) = each((`"id":7`, `"id":6`), (`"id":7`, `"id":0`), ("Barbara", "Poppy"))

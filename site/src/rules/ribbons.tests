@@ -1,7 +1,7 @@
+import ../helpers/gardens { after_test_cross }
 import ./ear { Cross, Parent, Pollen }
 import ./garden { Garden }
 import ./genes { Gamete, Genes, true_breeding }
-import ./packets { Packet }
 
 const jumper = Gamete { blocked_color: true, activator: true }
 
@@ -98,11 +98,7 @@ fn promise(kernel: Kernel) -> Int {
 
 test "a gardener who goes by looks alone wins best in show within five summers" {
   set_time_limit(120s)
-  var garden = Garden(u32(each(0..6)))
-  for packet in Packet.all { expect garden.sow_packet(packet) }
-  garden.bed.set_bagged(0, true)
-  for from in 1..=3 { garden.bed.dust(from, 0) }
-  garden.harvest()
+  var garden = after_test_cross(u32(each(0..6)))
   for _ in 2..=5 {
     latest = copy garden.rack[0]
     best = latest.leftovers().max_by(promise) else panic("the ear was pollinated")

@@ -1,15 +1,10 @@
 import test_tabs { BrowserTab, css, wait }
 import ../helpers/gardens { after_poppys_summer, pop_every_ear, with_four_saved }
 import ../helpers/pixels { tint_at, tint_by_descent }
-import ../helpers/presses { open_book, open_entry, open_first_release, progress }
+import ../helpers/presses { ear_of, open_book, open_entry, open_first_release, progress }
 import ../shapes/polygon { Point }
 
 with test_tabs
-
-fn ear_of(tab: BrowserTab, title: Str) -> List<Text> {
-  open_entry(tab, title)
-  tab.texts(css(".its-ear p, .its-ear tbody tr"))
-}
 
 const test_cross_ear: List<Text> = [
   "Sleeping Pearl × 3 plants",

@@ -1,5 +1,5 @@
 import test_tabs { BrowserTab, css }
-import ../helpers/gardens { after_test_cross, with_poppy }
+import ../helpers/gardens { after_test_cross, pop_every_ear, with_poppy }
 import ../helpers/presses { carry_pollen, open_garden, plant }
 import ../rules/garden { Garden }
 
@@ -31,7 +31,7 @@ test "following the guide's words leads from plain seed to fine freckles" {
 
 test "a gardener who has popped every speckled kernel is sent back to the packets" {
   var garden = after_test_cross(0)
-  for id in garden.rack.map(ear => ear.id) { garden.pop_ear(id) }
+  pop_every_ear(edit garden)
   expect headline(open_garden(garden)) == "Plant all four packets."
 }
 
@@ -41,7 +41,7 @@ test "a gardener with no speckled kernel left isn't told to look for freckles" {
   garden.bed.set_bagged(0, true)
   garden.bed.dust(0, 0)
   garden.harvest()
-  for id in garden.rack.map(ear => ear.id) { garden.pop_ear(id) }
+  pop_every_ear(edit garden)
   expect garden.awards.any(award => award.ribbon == :stardust)
   expect headline(open_garden(garden)) == "Plant all four packets."
 }

@@ -3,7 +3,7 @@ import ../helpers/gardens { after_test_cross }
 import ../helpers/pixels {
   Tint, click_at, resting_camera, telling_cells, tint_at, tint_by_descent, tint_of,
 }
-import ../helpers/presses { open_garden, progress }
+import ../helpers/presses { go_to, open_garden, progress, take_down }
 import ../rules/garden { Garden }
 import ../rules/keepsake
 import ../shapes/cob
@@ -177,8 +177,7 @@ test "in a replay, no cell has color until the blocker has left it or an ancesto
 
   // These are the first cell, each side of the births of cells 12 and 41, and the end of round 6.
   for (round, steps) in [(0, 0), (2, 2), (2, 3), (4, 4), (4, 5), (6, 0)] {
-    tab.type("Growth", "{10 * round}")
-    for _ in 0..steps { tab.click("One cell on") }
+    go_to(tab, round, steps: steps)
     count = (1 << round) + steps
     for cell in count..2 * count {
       quarters = purple_quarters(tab, layout, cell, 72.0 + 7.4 * F64(count).log2())
@@ -205,14 +204,14 @@ fn expect_family_tree(tab: BrowserTab, founders: [Cell]) {
 test "the lens starts afresh for the same place on another ear" {
   set_time_limit(120s)
   tab = open_garden(after_test_cross(0))
-  tab.click(css(".rack span", text: "Gran’s last ear"))
+  take_down(tab, "Gran’s last ear")
   expect_family_tree(tab, jumps)
   in_patch = under_lens(12 * 128 + 40)
   click_at(tab, "#lens", 400.0, in_patch)
   if each(false, true) { tab.click("Rewind to that jump") }
 
   // This ear has no speckled kernel, so it also opens on kernel 13.
-  tab.click(css(".rack span", text: "Moonshine, open to the wind"))
+  take_down(tab, "Moonshine, open to the wind")
   expect progress(tab) == "Ripe: 1,024 cells, 0 colored"
   expect story(tab) == "The blocker never jumped, or there was none to jump."
   expect tint_at(tab, "#lens", 400.0, in_patch) == :starch
@@ -228,7 +227,7 @@ test "along a row of an ear with three fathers, the lens names each kernel's own
   first = cross.kernels().find_where(it => not it.skin().jumps.is_empty()) else panic("it has one")
   start = first / 20 * 20
   tab = open_garden(garden)
-  tab.click(css(".rack span", text: "Sleeping Pearl × 3 plants"))
+  take_down(tab, "Sleeping Pearl × 3 plants")
   click_at(tab, "#ear", cob.stage_width, resting_camera(first).spot_of(start).at)
   row = cross.kernels()[start..start + 8]
   expect Set.of(row.map(it => it.father)).size == 3

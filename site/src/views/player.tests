@@ -6,7 +6,7 @@ import ../helpers/pixels {
   click_at, expect_ear, expect_portrait, jumps_by, on_kernel, resting_camera, telling_cells,
   tint_at, tint_by_descent,
 }
-import ../helpers/presses { open_garden, progress }
+import ../helpers/presses { go_to, open_garden, progress, take_down }
 import ../rules/ear { Place }
 import ../rules/garden { Garden }
 import ../rules/keepsake
@@ -16,11 +16,6 @@ import ../specimen
 
 with test_tabs
 
-fn go_to(tab: BrowserTab, round: Int, steps: Int = 0) {
-  tab.type("Growth", "{10 * round}")
-  for _ in 0..steps { tab.click("One cell on") }
-}
-
 // How many cells the lens says that there are.
 fn cell_count(tab: BrowserTab) -> Int {
   progress(tab).cut(':').1?.words().list()[0].replace(",", "").to_int() else panic("it counts them")
@@ -29,8 +24,6 @@ fn cell_count(tab: BrowserTab) -> Int {
 fn expect_count(tab: BrowserTab, colored: Int, kernels: Int = 280) {
   expect tab.texts(css(".color-count")) == ["{colored} of {kernels} kernels show color"]
 }
-
-fn take_down(tab: BrowserTab, title: Str) { tab.click(css(".rack span", text: title)) }
 
 // Checks the near side of Gran's ear, and returns how many colored cells it saw.
 fn expect_grans_ear(tab: BrowserTab, cell_count: Int, camera: Camera = resting_camera(13)) -> Int {

@@ -1,7 +1,7 @@
 import test_tabs { BrowserTab, css, wait }
 import ../helpers/gardens { after_test_cross }
 import ../helpers/pixels { expect_ear }
-import ../helpers/presses { carry_pollen, open_entry, open_garden, plant }
+import ../helpers/presses { carry_pollen, open_entry, open_garden, plant, take_down }
 import ../rules/garden { Garden }
 
 with test_tabs
@@ -49,10 +49,10 @@ test "a bagged ear with no pollen is asked about, and then comes out bare" {
 
 test "any ear can be taken from the rack, and each gets its picture" {
   tab = open_garden(after_test_cross(0))
-  tab.click(css(".rack span", text: "Sleeping Pearl × 3 plants"))
+  take_down(tab, "Sleeping Pearl × 3 plants")
   expect ear_title(tab) == "Sleeping Pearl × 3 plants"
   expect tab.texts(css(".kernel h2"))[0].starts_with("Purple")
-  tab.click(css(".rack span", text: "Gran’s last ear"))
+  take_down(tab, "Gran’s last ear")
   expect tab.texts(css(".kernel h2")) == ["Purple patches on pearl"]
   wait(1s)
   for n in 1..=5 {
@@ -62,10 +62,10 @@ test "any ear can be taken from the rack, and each gets its picture" {
 
 test "pressing the ear that's already on the bench keeps the chosen kernel" {
   tab = open_garden(after_test_cross(0))
-  tab.click(css(".rack span", text: "Sleeping Pearl × 3 plants"))
+  take_down(tab, "Sleeping Pearl × 3 plants")
   for _ in 0..7 { tab.press_in(css("#ear"), "down") }
   expect tab.texts(css(".kernel h2")) == ["Plain pearl"]
-  tab.click(css(".rack span", text: "Sleeping Pearl × 3 plants"))
+  take_down(tab, "Sleeping Pearl × 3 plants")
   expect tab.texts(css(".kernel h2")) == ["Plain pearl"]
 }
 

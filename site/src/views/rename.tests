@@ -3,7 +3,8 @@ import json
 import test_tabs { BrowserTab, css, open_tab, role, wait }
 import ../helpers/gardens { after_poppys_summer, after_test_cross, with_four_saved }
 import ../helpers/presses {
-  carry_pollen, open_book, open_entry, open_first_release, open_garden, plant, rename,
+  carry_pollen, ear_of, open_book, open_entry, open_first_release, open_garden, plant, rename,
+  saved_garden, take_down, walk_to,
 }
 import ../rules/bed
 import ../rules/garden { Garden }
@@ -16,22 +17,11 @@ fn found(tab: BrowserTab, typed: Str) -> List<Text> {
   tab.texts(css(".entry-row b"))
 }
 
-fn ear_of(tab: BrowserTab, title: Str) -> List<Text> {
-  tab.click("Stud book")
-  open_entry(tab, title)
-  tab.texts(css(".its-ear p, .its-ear tbody tr"))
-}
-
 // Saves a kernel from the first row of the ear that's on the bench.
 fn save_seed(tab: BrowserTab, place: Int, name: Str) {
-  for _ in 0..19 { tab.press_in(css("#ear"), "left") }
-  for _ in 0..place { tab.press("right") }
+  walk_to(tab, place)
   tab.click("Save seed")
   expect tab.is_visible("This kernel is in the seed tin as {name}.")
-}
-
-fn saved_garden(tab: BrowserTab) -> Garden {
-  json.decode<Garden>(tab.stored(:local, "garden") else panic("it was saved"))
 }
 
 fn with_tiger_lily() -> Garden {
@@ -81,7 +71,7 @@ test "case 2: a growing kernel is renamed with its bag and its pollen, and grows
   expect tab.texts(css(".rack span"))[..2] == ["Old Stripy × itself", "Moonshine × Old Stripy"]
   expect tab.texts(css(".tally tbody tr")) == ["Old Stripy 280 131 46 76 27"]
   save_seed(tab, 0, "Barbara")
-  tab.click(css(".rack span", text: "Moonshine × Old Stripy"))
+  take_down(tab, "Moonshine × Old Stripy")
   expect tab.texts(css(".tally tbody tr")) == ["Old Stripy 280 213 2 39 26"]
   save_seed(tab, 0, "Pip")
   expect saved_garden(tab) == with_renamed_poppy("Old Stripy")
@@ -211,6 +201,7 @@ test "case 6: a kernel of the first release is renamed, though its looks aren't 
   rename(tab, "Poppy", "Founder")
   tab.reload()
   expect tab.texts(css(".rack span"))[0] == "Founder × itself"
+  tab.click("Stud book")
   expect ear_of(tab, "Founder") == ["Founder × itself", "Founder 280 116 63 63 38"]
   expect tab.has_text(css(".about"), "Looks: Not recorded")
   expect tab.texts(css(".pedigree")) == ["Parents: Not recorded"]

@@ -5,7 +5,7 @@ import ../helpers/pixels {
   Tint, click_at, expect_ear, on_kernel, on_screen, point_at, resting_camera, telling_cells,
   tint_at, tint_by_descent,
 }
-import ../helpers/presses { open_garden }
+import ../helpers/presses { open_garden, take_down }
 import ../rules/garden { Ear, Garden }
 import ../rules/keepsake
 import ../shapes/cob { Camera }
@@ -218,9 +218,9 @@ test "each ear that the gardener grew is painted with its own kernels, and not t
   set_time_limit(120s)
   garden = after_test_cross(0)
   tab = open_garden(garden)
-  tab.click(css(".rack span", text: "Moonshine, open to the wind"))
+  take_down(tab, "Moonshine, open to the wind")
   _ = expect_on_stage(tab, garden.rack[2])
-  tab.click(css(".rack span", text: "Sleeping Pearl × 3 plants"))
+  take_down(tab, "Sleeping Pearl × 3 plants")
   expect expect_on_stage(tab, garden.rack[0]) > 0
   tab.click("Pop the leftovers")
   tab.click("Light the stove")
@@ -243,19 +243,19 @@ test "however the bench changes, the kernel under the lens is ringed and faces t
   var garden = after_test_cross(0)
   tab = open_garden(garden)
   interruption = each(Interruption.all)
-  moonshine = css(".rack span", text: "Moonshine, open to the wind")
-  grans = css(".rack span", text: "Gran’s last ear")
-  tab.click(if interruption == :started_over_elsewhere { grans } else { moonshine })
+  moonshine = "Moonshine, open to the wind"
+  grans = "Gran’s last ear"
+  take_down(tab, if interruption == :started_over_elsewhere { grans } else { moonshine })
 
   // Gran's ear and Moonshine's both open on kernel 13, and this goes to the far side, to 153.
   for _ in 0..7 { tab.press_in(css("#ear"), "down") }
   (cross, place) = match interruption {
     :same_ear => {
-      tab.click(moonshine)
+      take_down(tab, moonshine)
       (garden.rack[2].cross, 153)
     }
     :another_ear => {
-      tab.click(grans)
+      take_down(tab, grans)
       (keepsake.cross, 13)
     }
     :popped_elsewhere => {

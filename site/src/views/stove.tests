@@ -1,7 +1,7 @@
 import test_tabs { BrowserTab, becomes_true, css, open_tab, wait }
 import ../helpers/gardens { after_test_cross }
 import ../helpers/pixels { tint_at }
-import ../helpers/presses { open_garden }
+import ../helpers/presses { open_garden, take_down }
 import ./crackle { Speaker }
 
 with test_tabs
@@ -9,7 +9,7 @@ with test_tabs
 // One kernel of the test cross has been saved, and the rest are in the pan.
 fn open_stove() -> BrowserTab {
   tab = open_garden(after_test_cross(0))
-  tab.click(css(".rack span", text: "Sleeping Pearl × 3 plants"))
+  take_down(tab, "Sleeping Pearl × 3 plants")
   tab.click("Save seed")
   expect tab.is_visible("Summer 1, 280 kernels, 1 saved")
   tab.click("Pop the leftovers")
@@ -94,7 +94,7 @@ test "leaving in the middle of the popping still counts the whole ear, once" {
 test "a tab that was looking at the popped ear goes back to Gran's" {
   first = open_stove()
   second = open_tab("/")
-  second.click(css(".rack span", text: "Sleeping Pearl × 3 plants"))
+  take_down(second, "Sleeping Pearl × 3 plants")
   second.click("Miller’s Gold")
   expect second.count(css(".tally [aria-pressed=true]")) == 1
   first.click("Light the stove")
@@ -106,7 +106,7 @@ test "a tab that was looking at the popped ear goes back to Gran's" {
 test "a cold stove closes when another tab pops its ear, or saves a kernel from the pan" {
   first = open_stove()
   second = open_tab("/")
-  second.click(css(".rack span", text: "Sleeping Pearl × 3 plants"))
+  take_down(second, "Sleeping Pearl × 3 plants")
   expect first.is_visible(css(".stove"))
   if each(true, false) {
     second.click("Pop the leftovers")
@@ -129,7 +129,7 @@ test "the last three kernels of an ear are painted in the pan" {
   }
 
   tab = open_garden(garden)
-  tab.click(css(".rack span", text: "Sleeping Pearl × 3 plants"))
+  take_down(tab, "Sleeping Pearl × 3 plants")
   tab.click("Pop the leftovers")
   for number in 0..3 {
     at = skillet.piece_at(0.0, number, 3).at

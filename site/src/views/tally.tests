@@ -1,7 +1,7 @@
 import test_tabs { BrowserTab, css }
 import ../helpers/gardens { after_test_cross }
 import ../helpers/pixels { resting_camera, tint_at }
-import ../helpers/presses { open_garden }
+import ../helpers/presses { open_garden, take_down }
 import ../rules/ear { Cross }
 import ../rules/garden { Garden }
 import ../rules/keepsake
@@ -28,11 +28,11 @@ fn expected_cells(cross: Cross) -> List<Text> {
 test "the table counts each father's kernels, and follows the ear on the bench" {
   garden = after_test_cross(0)
   tab = open_garden(garden)
-  tab.click(css(".rack span", text: "Gran’s last ear"))
+  take_down(tab, "Gran’s last ear")
   expect tab.texts(css(".tally th"))
     == ["Pollen parent", "Kernels", "Plain", "Freckled", "Streaked", "Patched"]
   expect tab.texts(css(".tally td")) == expected_cells(keepsake.cross)
-  tab.click(css(".rack span", text: "Sleeping Pearl × 3 plants"))
+  take_down(tab, "Sleeping Pearl × 3 plants")
   expect tab.texts(css(".tally td")) == expected_cells(garden.rack[0].cross)
 }
 

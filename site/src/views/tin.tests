@@ -1,8 +1,7 @@
-import json
 import test_tabs { BrowserTab, css, open_tab, role, wait }
 import ../helpers/gardens { after_test_cross }
 import ../helpers/pixels { expect_portrait, resting_camera, tint_at }
-import ../helpers/presses { carry_pollen, open_garden, plant }
+import ../helpers/presses { carry_pollen, open_garden, plant, saved_garden, take_down, walk_to }
 import ../rules/garden { Garden }
 import ../shapes/cob
 
@@ -10,21 +9,20 @@ with test_tabs
 
 fn open_test_ear() -> BrowserTab {
   tab = open_garden(after_test_cross(0))
-  tab.click(css(".rack span", text: "Sleeping Pearl × 3 plants"))
+  take_down(tab, "Sleeping Pearl × 3 plants")
   tab
 }
 
 test "Gran's kernels can't be saved" {
   tab = open_test_ear()
   expect tab.is_visible(role(:button, "Save seed"))
-  tab.click(css(".rack span", text: "Gran’s last ear"))
+  take_down(tab, "Gran’s last ear")
   expect not tab.is_visible(role(:button, "Save seed"))
 }
 
 test "a saved kernel leaves the ear, and is in the tin as it looked under the lens" {
   tab = open_test_ear()
-  for _ in 0..19 { tab.press_in(css("#ear"), "left") }
-  for _ in 0..4 { tab.press("right") }
+  walk_to(tab, 4)
   wait(100ms)
   socket = resting_camera(4).spot_of(4).at
   expect tint_at(tab, "#ear", cob.stage_width, socket) != :other
@@ -56,7 +54,7 @@ test "a speckled kernel that pollinates itself gives every pattern the next summ
 test "a kernel that one tab has saved can't be saved again in another" {
   first = open_test_ear()
   second = open_tab("/")
-  second.click(css(".rack span", text: "Sleeping Pearl × 3 plants"))
+  take_down(second, "Sleeping Pearl × 3 plants")
   first.click("Save seed")
   wait(100ms)
   expect second.is_disabled("Saved")
@@ -99,7 +97,7 @@ test "the kernel that's planted from the tin is the mother of its ear" {
   tab = open_garden(garden)
   plant(tab, [Str(chosen.name)])
   tab.click("Ripen and harvest")
-  after = json.decode<Garden>(tab.stored(:local, "garden") else panic("the harvest was saved"))
+  after = saved_garden(tab)
   expect after.rack[0].cross.mother.genes == chosen.kernel.genes
   expect after.tin == garden.tin.filter(saved => saved != chosen)
 }

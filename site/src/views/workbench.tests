@@ -1,8 +1,7 @@
 // What the bench makes of a freckled kernel.
 import test_tabs { BrowserTab, css }
 import ../helpers/gardens { after_poppys_summer, after_test_cross }
-import ../helpers/presses { open_garden, plant, rename }
-import ../rules/ear { row_count, row_length }
+import ../helpers/presses { open_garden, plant, rename, take_down, walk_to }
 import ../rules/garden { Garden }
 
 with test_tabs
@@ -13,26 +12,16 @@ const hint =
 const by_chance =
   "Only late jumps, by chance. The stud book shows that one parent lacks the activator."
 
-// Fetches an ear afresh, and steps to one of its kernels from the one that it comes with.
-fn choose(tab: BrowserTab, ear: Ear, title: Str, place: Int) {
-  for label in ["Gran’s last ear", title] { tab.click(css(".rack span", text: label)) }
+// Fetches an ear afresh, and reads the hint for one of its freckled kernels.
+fn inference(tab: BrowserTab, ear: Ear, title: Str, place: Int) -> Text {
+  for label in ["Gran’s last ear", title] { take_down(tab, label) }
   first = if ear == keepsake.last_ear {
     13
   } else {
-    ear.cross.kernels().find_where(it => it.pattern() != :plain) else panic("one is marked")
+    ear.cross.kernels().first_where(it => it.pattern() != :plain)?.place else panic("one is marked")
   }
 
-  tab.focus(css("#ear"))
-  along = place % row_length - first % row_length
-  for _ in 0..along.abs() {
-    tab.press(if along < 0 { "left" } else { "right" })
-  }
-
-  for _ in 0..(place / row_length - first / row_length).floor_mod(row_count) { tab.press("down") }
-}
-
-fn inference(tab: BrowserTab, ear: Ear, title: Str, place: Int) -> Text {
-  choose(tab, ear, title, place)
+  walk_to(tab, place, from: first)
   expect tab.has_text(css(".kernel h2"), "freckles")
   tab.texts(css(".inference"))[0]
 }
