@@ -1,8 +1,9 @@
 // How a page test finds a point in a painting, and judges its color. The figures here are worked
 // out by hand, apart from the code that paints.
-import test_tabs { BrowserTab, TestColor, css }
+import test_tabs { BrowserTab, TestColor, css, wait }
 import ../rules/cells { Cell }
 import ../rules/ear { Cross, Kernel, Place }
+import ../rules/keepsake
 import ../shapes/cob { Camera, Spot }
 import ../shapes/polygon { Point }
 import ../shapes/tissue { Tissue }
@@ -114,6 +115,15 @@ pub fn on_kernel(spot: Spot, inside: Point) -> Point {
   }
 }
 
+// Where a point of a kernel's tissue is under the lens, which is 400 units wide. A `scale` is for a
+// kernel that hasn't swelled to its ripe size.
+pub fn under_lens(inside: Point, scale: F64 = 146.0) -> Point {
+  Point { x: 200.0 + inside.x * scale, y: 160.0 + inside.y * scale }
+}
+
+// The kernel that the page opens on has a wall here, between two cells of its broad patch.
+pub const in_the_broad_patch = Point { x: 0.17, y: -0.55 }
+
 // Compares the nearest kernels on a painting of an ear with their own skins, and returns how many
 // colored cells it saw.
 pub fn expect_ear(
@@ -135,6 +145,29 @@ pub fn expect_ear(
   }
 
   colored
+}
+
+// Magnifies the ear as far as it goes, and returns how it's then seen with this kernel chosen.
+pub fn zoom_right_in(tab: BrowserTab, place: Place) -> Camera {
+  for _ in 0..3 { tab.click("Zoom in") }
+  wait(100ms)
+  var camera = Camera()
+  camera.magnify(cob.most_zoom, 0.0)
+  camera.approach(place, 1.0)
+  camera
+}
+
+// Checks a magnified kernel of Gran's ear, in every mark that it has or is still to get.
+pub fn expect_marks(tab: BrowserTab, camera: Camera, place: Place, cell_count: Int) {
+  shown = specimen.all_of(keepsake.cross)[place]
+  layout = specimen.layouts()[shown.layout()]
+  so_far = jumps_by(shown.kernel, cell_count)
+  for cell in telling_cells(shown.skin.jumps) {
+    inside = layout.center(cell)
+    if inside.x.hypot(inside.y) > 0.8 { continue }  // Neighbors overlap the rim.
+    expect tint_at(tab, "#ear", cob.stage_width, on_kernel(camera.spot_of(place), inside))
+      == tint_by_descent(cell, so_far)
+  }
 }
 
 // Compares a portrait with its kernel's skin, and returns how many colored cells it saw.

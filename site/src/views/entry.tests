@@ -1,8 +1,7 @@
 import test_tabs { BrowserTab, css, wait }
 import ../helpers/gardens { after_poppys_summer, pop_every_ear, with_four_saved }
-import ../helpers/pixels { tint_at, tint_by_descent }
+import ../helpers/pixels { tint_at, tint_by_descent, under_lens }
 import ../helpers/presses { ear_of, open_book, open_entry, open_first_release, progress }
-import ../shapes/polygon { Point }
 
 with test_tabs
 
@@ -85,8 +84,7 @@ test "a grown kernel is still under the lens, with its replay and its quiz, and 
   poppy = specimen.of((garden.book.kernels[0].birth else panic("it's recorded")).kernel)
   layout = specimen.layouts()[poppy.layout()]
   for cell in [1100, 1300, 1600, 1700] {
-    middle = layout.center(cell)
-    at = Point { x: 200.0 + 146.0 * middle.x, y: 160.0 + 146.0 * middle.y }
+    at = under_lens(layout.center(cell))
     expect tint_at(tab, "#lens", 400.0, at) == tint_by_descent(cell, poppy.skin.jumps)
   }
 

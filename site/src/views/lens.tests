@@ -1,7 +1,8 @@
 import test_tabs { BrowserTab, css, open_tab, wait }
 import ../helpers/gardens { after_test_cross }
 import ../helpers/pixels {
-  Tint, click_at, resting_camera, telling_cells, tint_at, tint_by_descent, tint_of,
+  Tint, click_at, in_the_broad_patch, resting_camera, telling_cells, tint_at, tint_by_descent,
+  tint_of, under_lens,
 }
 import ../helpers/presses { go_to, open_garden, progress, take_down }
 import ../rules/garden { Garden }
@@ -18,11 +19,10 @@ const jumps: List<Cell> = [
   12, 41, 78, 127, 138, 210, 247, 442, 605, 673, 685, 877, 1131, 1166, 1752,
 ]
 
-// Where a cell of that kernel is under the lens, when the kernel is `scale` units high.
-fn under_lens(cell: Cell, scale: F64 = 146.0) -> Point {
+// Where a cell of that kernel is under the lens.
+fn middle_of(cell: Cell) -> Point {
   opening = specimen.all_of(keepsake.cross)[13]
-  middle = specimen.layouts()[opening.layout()].center(cell)
-  Point { x: 200.0 + middle.x * scale, y: 160.0 + middle.y * scale }
+  under_lens(specimen.layouts()[opening.layout()].center(cell))
 }
 
 fn story(tab: BrowserTab) -> Text { tab.texts(css(".story"))[0] }
@@ -47,14 +47,13 @@ test "the lens colors the descendants of the jumps, and no other cells" {
   for cell in telling_cells(jumps) {
     middle = layout.center(cell)
     if middle.x.hypot(middle.y) > 0.9 { continue }  // The rim is too deep in shade to judge.
-    point = Point { x: 200.0 + middle.x * 146.0, y: 160.0 + middle.y * 146.0 }
-    expect tint_at(tab, "#lens", 400.0, point) == tint_by_descent(cell, jumps)
+    expect tint_at(tab, "#lens", 400.0, under_lens(middle)) == tint_by_descent(cell, jumps)
   }
 }
 
 test "choosing a mark tells when its blocker left, and rewinds to that very division" {
   tab = open_tab("/")
-  click_at(tab, "#lens", 400.0, under_lens(12 * 128 + 40))
+  click_at(tab, "#lens", 400.0, middle_of(12 * 128 + 40))
   expect story(tab).starts_with(
     "The blocker left a cell in round 3. This broad patch is that cell’s 128 descendants."
   )
@@ -66,7 +65,7 @@ test "choosing a mark tells when its blocker left, and rewinds to that very divi
 
 test "a click on a wall between two cells of a patch reads that patch" {
   tab = open_tab("/")
-  click_at(tab, "#lens", 400.0, Point { x: 200.0 + 0.17 * 146.0, y: 160.0 - 0.55 * 146.0 })
+  click_at(tab, "#lens", 400.0, under_lens(in_the_broad_patch))
   expect story(tab).contains("This broad patch is that cell’s 128 descendants.")
 }
 
@@ -78,7 +77,7 @@ test "the keys go from mark to mark, and a plain cell clears the choice" {
   tab.press("left")
   tab.press("left")
   expect story(tab).contains("round 10, the last one.")
-  click_at(tab, "#lens", 400.0, under_lens(13))
+  click_at(tab, "#lens", 400.0, middle_of(13))
   expect story(tab).starts_with("15 jumps")
 }
 
@@ -165,8 +164,7 @@ test "the lens says what each pattern shows about the activator" {
 // A cell's own middle has its nucleus, so this looks in the middles of its four granddaughters.
 fn purple_quarters(tab: BrowserTab, layout: Tissue, cell: Cell, scale: F64) -> Int {
   List.filled_by(4, i => layout.center(4 * cell + i)).count(middle => {
-    point = Point { x: 200.0 + middle.x * scale, y: 160.0 + middle.y * scale }
-    tint_at(tab, "#lens", 400.0, point) == :purple
+    tint_at(tab, "#lens", 400.0, under_lens(middle, scale: scale)) == :purple
   })
 }
 
@@ -206,7 +204,7 @@ test "the lens starts afresh for the same place on another ear" {
   tab = open_garden(after_test_cross(0))
   take_down(tab, "Gran’s last ear")
   expect_family_tree(tab, jumps)
-  in_patch = under_lens(12 * 128 + 40)
+  in_patch = middle_of(12 * 128 + 40)
   click_at(tab, "#lens", 400.0, in_patch)
   if each(false, true) { tab.click("Rewind to that jump") }
 
@@ -245,7 +243,7 @@ test "a red kernel is red under the lens and in its family tree" {
   jump = red.skin.jumps[0]
   expect cells.round_of(jump) == 7
   middle = specimen.layouts()[red.layout()].center(8 * jump)
-  in_lens = Point { x: 200.0 + middle.x * 146.0, y: 160.0 + middle.y * 146.0 }
+  in_lens = under_lens(middle)
   in_tree = Point { x: 32.0 + 356.0 * (F64(jump - 128) + 0.5) / 128.0, y: 81.5 }
   expect tint_at(tab, "#lens", 400.0, in_lens) == :red
   expect tint_at(tab, "#tree", 400.0, in_tree) == :red
@@ -255,10 +253,9 @@ test "the outline of a chosen mark goes round that mark" {
   set_time_limit(120s)
   tab = open_garden(Garden(0))
   corners = specimen.layouts()[specimen.all_of(keepsake.cross)[13].layout()].outline(12)
-  click_at(tab, "#lens", 400.0, under_lens(12 * 128 + 40))
+  click_at(tab, "#lens", 400.0, middle_of(12 * 128 + 40))
   for i in 1..corners.size by 3 {
     side = corners[i - 1].toward(corners[i], 0.5)
-    point = Point { x: 200.0 + side.x * 146.0, y: 160.0 + side.y * 146.0 }
-    expect tint_at(tab, "#lens", 400.0, point) == :highlight
+    expect tint_at(tab, "#lens", 400.0, under_lens(side)) == :highlight
   }
 }

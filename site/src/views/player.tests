@@ -3,16 +3,13 @@ import json
 import test_tabs { BrowserTab, css, open_tab, wait }
 import ../helpers/gardens { after_test_cross }
 import ../helpers/pixels {
-  click_at, expect_ear, expect_portrait, jumps_by, on_kernel, resting_camera, telling_cells,
-  tint_at, tint_by_descent,
+  click_at, expect_ear, expect_marks, expect_portrait, in_the_broad_patch, jumps_by, resting_camera,
+  tint_at, under_lens, zoom_right_in,
 }
 import ../helpers/presses { go_to, open_garden, progress, take_down }
-import ../rules/ear { Place }
 import ../rules/garden { Garden }
 import ../rules/keepsake
 import ../shapes/cob { Camera }
-import ../shapes/polygon { Point }
-import ../specimen
 
 with test_tabs
 
@@ -28,28 +25,6 @@ fn expect_count(tab: BrowserTab, colored: Int, kernels: Int = 280) {
 // Checks the near side of Gran's ear, and returns how many colored cells it saw.
 fn expect_grans_ear(tab: BrowserTab, cell_count: Int, camera: Camera = resting_camera(13)) -> Int {
   expect_ear(tab, "#ear", keepsake.cross, camera, round: 5, cell_count: cell_count)
-}
-
-fn zoom_right_in(tab: BrowserTab, place: Place) -> Camera {
-  for _ in 0..3 { tab.click("Zoom in") }
-  wait(100ms)
-  var camera = Camera()
-  camera.magnify(cob.most_zoom, 0.0)
-  camera.approach(place, 1.0)
-  camera
-}
-
-// Checks a magnified kernel of Gran's ear, in every mark that it has or is still to get.
-fn expect_marks(tab: BrowserTab, camera: Camera, place: Place, cell_count: Int) {
-  shown = specimen.all_of(keepsake.cross)[place]
-  layout = specimen.layouts()[shown.layout()]
-  so_far = jumps_by(shown.kernel, cell_count)
-  for cell in telling_cells(shown.skin.jumps) {
-    inside = layout.center(cell)
-    if inside.x.hypot(inside.y) > 0.8 { continue }  // Neighbors overlap the rim.
-    expect tint_at(tab, "#ear", cob.stage_width, on_kernel(camera.spot_of(place), inside))
-      == tint_by_descent(cell, so_far)
-  }
 }
 
 test "the ear has just the color of the jumps so far, whichever way the replay is moved" {
@@ -91,8 +66,7 @@ test "rewinding to a jump leaves that one band on the ringed kernel, and the qui
   set_time_limit(120s)
   tab = open_garden(Garden(0))
   camera = zoom_right_in(tab, 13)
-  in_band = Point { x: 200.0 + 0.17 * 146.0, y: 160.0 - 0.55 * 146.0 }
-  click_at(tab, "#lens", 400.0, in_band)
+  click_at(tab, "#lens", 400.0, under_lens(in_the_broad_patch))
   tab.click("Rewind to that jump")
   expect progress(tab) == "Round 3: 7 cells, 1 colored"
   expect jumps_by(keepsake.cross.kernels()[13], 7) == [12]

@@ -1,13 +1,14 @@
 // The quiz, taken by looking at the page and counting.
 import test_tabs { BoundingBox, BrowserTab, TestColor, css, wait }
 import ../helpers/gardens { with_poppy }
-import ../helpers/pixels { click_at, resting_camera, tint_by_descent, tint_of }
+import ../helpers/pixels {
+  click_at, in_the_broad_patch, resting_camera, tint_by_descent, tint_of, under_lens,
+}
 import ../helpers/presses { open_garden, progress }
 import ../rules/garden { Garden }
 import ../rules/keepsake
 import ../shapes/close_up
 import ../shapes/cob
-import ../shapes/polygon { Point }
 import ../specimen
 
 with test_tabs
@@ -220,6 +221,6 @@ test "choosing a mark on the kernel beside the enlarged one ends the quiz" {
   expect not tab.is_visible(css("#close-up"))
   tab.click("Test my eye")
   expect tab.is_visible(css("#close-up"))
-  click_at(tab, "#lens", 400.0, Point { x: 200.0 + 0.17 * 146.0, y: 160.0 - 0.55 * 146.0 })
+  click_at(tab, "#lens", 400.0, under_lens(in_the_broad_patch))
   expect tab.has_text(css(".story"), "This broad patch") and not tab.is_visible(css("#close-up"))
 }

@@ -2,8 +2,8 @@ import json
 import test_tabs { BrowserTab, TestColor, css, open_tab, wait }
 import ../helpers/gardens { after_test_cross }
 import ../helpers/pixels {
-  Tint, click_at, expect_ear, on_kernel, on_screen, point_at, resting_camera, telling_cells,
-  tint_at, tint_by_descent,
+  Tint, click_at, expect_ear, expect_marks, on_kernel, on_screen, point_at, resting_camera, tint_at,
+  zoom_right_in,
 }
 import ../helpers/presses { open_garden, take_down }
 import ../rules/garden { Ear, Garden }
@@ -182,20 +182,7 @@ test "a magnified kernel has color on the descendants of its jumps, and nowhere 
   set_time_limit(120s)
   tab = open_garden(Garden(0))
   tab.resize(1280, 900, pixel_ratio: 2.0)
-  for _ in 0..3 { tab.click("Zoom in") }
-  wait(100ms)
-  var camera = Camera()
-  camera.magnify(cob.most_zoom, 0.0)
-  camera.approach(13, 1.0)
-  spot = camera.spot_of(13)
-  shown = specimen.all_of(keepsake.cross)[13]
-  layout = specimen.layouts()[shown.layout()]
-  for cell in telling_cells(shown.skin.jumps) {
-    inside = layout.center(cell)
-    if inside.x.hypot(inside.y) > 0.8 { continue }  // Neighbors overlap the rim.
-    expect tint_at(tab, "#ear", cob.stage_width, on_kernel(spot, inside))
-      == tint_by_descent(cell, shown.skin.jumps)
-  }
+  expect_marks(tab, zoom_right_in(tab, 13), 13, 1024)
 }
 
 test "plain pearl, butter and gold kernels are each yellower than the last" {
