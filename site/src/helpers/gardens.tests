@@ -20,7 +20,8 @@ pub fn with_poppy(luck: u32) -> Garden {
   garden
 }
 
-// Case 2 of that ticket: Poppy, Barbara and Pip of Sleeping Pearl's ear, and Maisie of Moonshine's.
+// The test cross, with Poppy, Barbara and Pip saved from Sleeping Pearl's ear, and Maisie from
+// Moonshine's.
 pub fn with_four_saved() -> Garden {
   var garden = after_test_cross(5)
   for place in [8, 5, 4] { expect garden.pick(garden.rack[0].id, place) is not none }
@@ -28,7 +29,8 @@ pub fn with_four_saved() -> Garden {
   garden
 }
 
-// Case 4 of the stud book's ticket. Poppy fathers Barbara on itself, and Pip on a second Moonshine.
+// In the summer after the test cross, Poppy fathers Barbara on itself, and Pip on a second
+// Moonshine.
 pub fn after_poppys_summer() -> Garden {
   var garden = after_test_cross(5)
   expect garden.pick(garden.rack[0].id, 8) == "Poppy"
@@ -44,7 +46,7 @@ pub fn after_poppys_summer() -> Garden {
   garden
 }
 
-// Case 6 of that ticket, before its second summer: two plain kernels of a lone Miller's Gold.
+// Poppy and Barbara are plain kernels of a Miller's Gold that grew alone.
 pub fn with_two_plain_saved() -> Garden {
   var garden = Garden(5)
   expect garden.sow_packet(:millers_gold)
@@ -64,7 +66,7 @@ pub fn after_testing_both() -> Garden {
   garden
 }
 
-// Case 8 of that ticket. Each summer has six open plants and four saved kernels, and all of its
+// Each summer has six open plants and four saved kernels, and all of its
 // ears are popped but the last of all. If `is_replanted`, those kernels are four of the next
 // summer's six.
 pub fn after_fifty_summers(is_replanted: Bool) -> Garden {

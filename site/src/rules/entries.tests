@@ -1,4 +1,4 @@
-// A plain model of the stud book, written from its ticket. It follows the plants by their plots and
+// A plain model of the stud book, written from its rules. It follows the plants by their plots and
 // looks at every kernel's whole skin, where the book goes by names and tallies.
 import json
 import random

@@ -1,4 +1,3 @@
-// The cases here are those of the ticket for renaming.
 import json
 import test_tabs { BrowserTab, css, open_tab, role, wait }
 import ../helpers/gardens { after_poppys_summer, after_test_cross, with_four_saved }
@@ -36,7 +35,7 @@ fn with_renamed_poppy(name: Str) -> Garden {
   garden
 }
 
-test "case 1: a new name is saved, and is the one that the tin and the search know" {
+test "a new name is saved, and is the one that the tin and the search know" {
   set_time_limit(120s)
   tab = open_garden(after_test_cross(5))
   save_seed(tab, 8, "Poppy")
@@ -53,7 +52,7 @@ test "case 1: a new name is saved, and is the one that the tin and the search kn
   expect tab.is_visible(role(:button, "Rename"))
 }
 
-test "case 2: a growing kernel is renamed with its bag and its pollen, and grows the same" {
+test "a growing kernel is renamed with its bag and its pollen, and grows the same" {
   set_time_limit(120s)
   tab = open_garden(with_tiger_lily())
   plant(tab, ["Tiger Lily", "Moonshine"])
@@ -81,7 +80,7 @@ fn expect_no_old_name(tab: BrowserTab) {
   for name in ["Poppy", "Tiger Lily", "Old Stripy"] { expect not tab.screen().contains(name) }
 }
 
-test "case 3: a grown kernel is renamed on its ears, its children, its ribbons and in reasons" {
+test "a grown kernel is renamed on its ears, its children, its ribbons and in reasons" {
   set_time_limit(120s)
   tab = open_garden(with_renamed_poppy("Old Stripy"))
   rename(tab, "Old Stripy", "Queen Bee")
@@ -110,7 +109,7 @@ test "case 3: a grown kernel is renamed on its ears, its children, its ribbons a
   }
 }
 
-test "case 4: a popped kernel is renamed, less the spaces at either end" {
+test "a popped kernel is renamed, less the spaces at either end" {
   tab = open_garden(with_renamed_poppy("Queen Bee"))
   for label in ["Garden", "Pop Barbara", "Pop it"] { tab.click(label) }
   rename(tab, "Barbara", " Zoë's 2nd ")
@@ -120,7 +119,7 @@ test "case 4: a popped kernel is renamed, less the spaces at either end" {
   expect found(tab, "Zoë's") == ["Zoë's 2nd"]
 }
 
-test "case 5: a refusal says why, and neither that, Escape nor Cancel changes anything" {
+test "a refusal says why, and neither that, Escape nor Cancel changes anything" {
   set_time_limit(120s)
   tab = open_book(with_tiger_lily())
   saved = tab.stored(:local, "garden")
@@ -144,7 +143,7 @@ test "case 5: a refusal says why, and neither that, Escape nor Cancel changes an
   expect tab.value("New name") == "Tiger Lily" and not tab.has_text(css("dialog"), "That name")
 }
 
-test "case 5: a kernel is renamed by the keyboard alone" {
+test "a kernel is renamed by the keyboard alone" {
   tab = open_book(with_tiger_lily())
   tab.press_in(css("#entry-0"), "enter")
   for _ in 0..2 { tab.press("tab") }
@@ -169,7 +168,7 @@ fn expect_all_fits(tab: BrowserTab) {
   expect tab.bounding_boxes(css(".tally td")).all(it => it.x + it.width < sheet.x + sheet.width)
 }
 
-test "case 5: the widest name runs over nothing, and no screen scrolls sideways" {
+test "the widest name runs over nothing, and no screen scrolls sideways" {
   set_time_limit(120s)
   name = "W".repeat(24)
   var garden = with_tiger_lily()
@@ -196,7 +195,7 @@ test "case 5: the widest name runs over nothing, and no screen scrolls sideways"
   expect not tab.overflows_horizontally(css("html, dialog"))
 }
 
-test "case 6: a kernel of the first release is renamed, though its looks aren't recorded" {
+test "a kernel of the first release is renamed, though its looks aren't recorded" {
   tab = open_first_release()
   rename(tab, "Poppy", "Founder")
   tab.reload()
