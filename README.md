@@ -315,8 +315,7 @@ records are saved with the garden, and its findings are worked out from them.
 The compiler checks that only `gardener.confirm` opens a confirm dialog, and that only
 `gardener.change` saves the garden. Those two refuse a garden that another tab has changed. It also
 checks that a painting gets its fresh pen through `pen.keep_painted`, which paints it again after a
-graphics restart. The exceptions are the rack's pictures, which take turns, and a sheet of sprites,
-whose view has to mend it.
+graphics restart.
 
 Every record knows a kernel by its `GivenName`, the one that the page picked, which never changes.
 A gardener's own name for it is a nickname, which is kept apart. So whatever shows a name looks

@@ -3,14 +3,12 @@ import widgets/tabs
 import widgets/toasts
 import ./gardener
 import ./paint/pen
-import ./paint/sprites { Sprites }
 import ./screens { Screen }
 import ./views/crackle { BrowserSpeaker, Speaker }
 import ./views/fair { Fair }
 import ./views/garden { GardenScreen }
 import ./views/guide { Guide }
 import ./views/notebook { Notebook }
-import ./views/rack
 import ./views/stove
 import ./views/stud_book { StudBook }
 import ./views/workbench { Workbench }
@@ -25,9 +23,8 @@ claim before gardener.pop_saved(_) { dialog.confirm returned true }
 claim never uses dialog.confirm except [gardener.confirm]
 claim never uses Storage.set except [gardener.change, stove.set_sound]
 
-// A canvas has to be painted again once the browser restarts its graphics. The sprites and the
-// rack's pictures see to that themselves, and any other goes through keep_painted.
-claim never uses pen.fresh except [pen.keep_painted, Sprites.new, Sprites.repaint, rack.Thumbnail]
+// Every picture goes the way that paints it again once the browser restarts its graphics.
+claim never uses pen.fresh except [pen.keep_painted]
 
 view Page() {
   <div class="page" on.keydown.escape={gardener.drop_pollen()}>

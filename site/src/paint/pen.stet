@@ -5,15 +5,16 @@ import ../shapes/polygon { Point }
 
 pub type Pen = CanvasRenderingContext2D
 
-// Paints a canvas that's `width` units wide. A browser that restarts its graphics hands each canvas
-// back blank, so this paints it again then, for as long as the calling task or on.mount lasts.
+// Every picture is painted through this, with a pen for which the canvas is `width` units wide. A
+// browser that restarts its graphics hands each canvas back blank, so this paints it again then,
+// for as long as the calling task or on.mount lasts.
 pub fn keep_painted(canvas: HTMLCanvasElement, width: F64, paint: later nonblocking fn(Pen)) {
   paint(fresh(canvas, width))
   canvas.on_contextrestored(_ => paint(fresh(canvas, width)))
 }
 
 // Wipes a canvas, and returns a pen for which the canvas is `width` units wide.
-pub fn fresh(canvas: HTMLCanvasElement, width: F64) -> Pen {
+fn fresh(canvas: HTMLCanvasElement, width: F64) -> Pen {
   pen = canvas.get_context("2d") else panic("a canvas has a 2D context")
   pen.reset_transform()
   pen.clear_rect(0, 0, canvas.width, canvas.height)

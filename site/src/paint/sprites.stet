@@ -14,38 +14,47 @@ const reach = 1.05
 
 const sheet_width = F64(row_length) * 2.0 * reach
 
-// Whatever was copied from the sheet has to be copied again when `repaintings` goes up.
-pub type Sprites {
-  sheet: HTMLCanvasElement,
-  sheet_pen: Pen,
+// A picture that copies kernels from sprites. Once it has a canvas, which is `width` units wide,
+// it's painted whenever its `scene` changes, with sprites that show these kernels at this moment.
+pub helper sprite_picture<Scene: Equal + Copy + Owned>(
+  specimens: [Specimen],
   moment: Replay,
-  pub readonly repaintings: Int = 0,
+  scene: Scene,
+  width: F64,
+  paint: later nonblocking fn(Pen, Sprites),
+) {
+  var canvas: HTMLCanvasElement? = none
+  var sprites: Sprites? = none
+
+  // The browser may hand back the sheet after the canvas, which then has to copy from it again.
+  var sheet_paintings = 0
+
+  pub fn show_on(element: HTMLCanvasElement) { @canvas = element }
+
+  task paint_sheet {
+    sheet = document.create_element("canvas")
+    sheet.width = row_length * tile_pixels
+    sheet.height = row_count * tile_pixels
+    pen.keep_painted(sheet, sheet_width, sheet_pen => {
+      painted = Sprites { sheet, sheet_pen, moment }
+      for specimen in specimens { painted.paint_tile(specimen) }
+      @sprites = painted
+      @sheet_paintings += 1
+    })
+  }
+
+  task paint_canvas {
+    restart on @canvas is none, scene, moment, @sheet_paintings
+
+    if edit @sprites is some(sheet) { sheet.show(specimens, moment) }
+    pen.keep_painted(@canvas else return, width, it => paint(it, @sprites else return))
+  }
 }
 
-// The kernels start out ripe.
-pub fn Sprites.new(specimens: [Specimen]) -> Sprites {
-  sheet = document.create_element("canvas")
-  sheet.width = row_length * tile_pixels
-  sheet.height = row_count * tile_pixels
-  sprites = Sprites { sheet, sheet_pen: pen.fresh(sheet, sheet_width), moment: replay.ripe() }
-  for specimen in specimens { sprites.paint_tile(specimen) }
-  sprites
-}
-
-// A browser that restarts its graphics wipes the sheet too, and may hand it back before or after
-// the canvas that shows it.
-pub fn Sprites.when_wiped(self, mend: later nonblocking fn()) {
-  @sheet.on_contextrestored(_ => mend())
-}
-
-pub fn Sprites.repaint(edit self, specimens: [Specimen]) {
-  @sheet_pen = pen.fresh(@sheet, sheet_width)
-  for specimen in specimens { @paint_tile(specimen) }
-  @repaintings += 1
-}
+pub type Sprites { sheet: HTMLCanvasElement, sheet_pen: Pen, moment: Replay }
 
 // Goes to another moment. Only the kernels that look different then are painted again.
-pub fn Sprites.show(edit self, specimens: [Specimen], moment: Replay) {
+fn Sprites.show(edit self, specimens: [Specimen], moment: Replay) {
   if moment == @moment { return }
   before = replace(edit @moment, moment)
   for specimen in specimens {

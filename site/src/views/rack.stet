@@ -3,7 +3,7 @@ import browser
 import ../bench
 import ../gardener
 import ../paint/ear { Scene, paint_ear }
-import ../paint/pen
+import ../paint/pen { Pen }
 import ../replay
 import ../rules/garden { Ear }
 import ../rules/keepsake
@@ -32,20 +32,19 @@ pub view Rack() {
   </ul>
 }
 
-// The ears take turns, so that a long rack doesn't hold up the page. They do so again if the
-// browser restarts its graphics, and those that are in view then go first.
+// The ears take turns, so that a long rack doesn't hold up the page. They begin at the rack's
+// start, and if they have to be painted again, with those that are in view.
 view Thumbnail(ear: Ear, position: Int) {
-  var canvas: HTMLCanvasElement? = none
-  var restarts = 0
+  var is_painted = false
 
-  task paint {
-    restart on @canvas is none, @restarts
+  fn wait_for_turn(first: Int) { await sleep(120ms * ((position - first).abs() + 1)) }
 
-    target = @canvas else return
-    first = if @restarts == 0 { 0 } else { first_in_view() }
-    await sleep(120ms * ((position - first).abs() + 1))
-    scene = Scene { camera: Camera(), moment: replay.ripe() }
-    paint_ear(pen.fresh(target, cob.stage_width), scene, specimen.all_of(ear.cross))
+  action paint(to: Pen) {
+    restart if running
+
+    if @is_painted { await wait_for_turn(first_in_view()) }
+    paint_ear(to, Scene { camera: Camera(), moment: replay.ripe() }, specimen.all_of(ear.cross))
+    @is_painted = true
   }
 
   <canvas
@@ -53,8 +52,8 @@ view Thumbnail(ear: Ear, position: Int) {
     height="144"
     aria-hidden="true"
     on.mount={
-      @canvas = element
-      element.on_contextrestored(_ => @restarts += 1)
+      await wait_for_turn(0)
+      pen.keep_painted(element, cob.stage_width, it => paint(it))
     }
   ></canvas>
 }

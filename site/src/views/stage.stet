@@ -4,15 +4,12 @@ import icons { Icon }
 import extra/zoomable/buttons as zoom
 import ../bench
 import ../paint/ear { Scene, paint_ear }
-import ../paint/pen
-import ../paint/sprites { Sprites }
+import ../paint/sprites { sprite_picture }
 import ../replay { Replay }
 import ../shapes/cob
 import ./turntable { turntable }
 
 pub view Stage(moment: Replay) {
-  var canvas: HTMLCanvasElement? = none
-  var sprites = Sprites(bench.specimens)
   live table = turntable()
   live scene = Scene {
     camera: @table.camera,
@@ -22,21 +19,16 @@ pub view Stage(moment: Replay) {
     emptied: bench.ear.picked,
   }
 
+  live picture = sprite_picture(
+    bench.specimens,
+    moment,
+    @scene,
+    cob.stage_width,
+    (pen, sprites) => paint_ear(pen, @scene, bench.specimens, sprites),
+  )
+
   // The ear rolls in, which shows that it can be turned.
   task arrive { @table.roll_in(bench.place) }
-
-  task mend_sprites { @sprites.when_wiped(() => @sprites.repaint(bench.specimens)) }
-
-  task paint {
-    restart on @canvas is none, @scene, @sprites.repaintings
-
-    @sprites.show(bench.specimens, moment)
-    pen.keep_painted(
-      @canvas else return,
-      cob.stage_width,
-      it => paint_ear(it, @scene, bench.specimens, @sprites),
-    )
-  }
 
   fn step(along: Int, round: Int) {
     bench.select(cob.neighbor(bench.place, along, round))
@@ -71,7 +63,7 @@ pub view Stage(moment: Replay) {
       tabindex="0"
       role="application"
       aria-label="The ear. The arrow keys choose a kernel, and plus and minus magnify."
-      on.mount={@canvas = element}
+      on.mount={@picture.show_on(element)}
       on.pointerdown={@table.press(event)}
       on.pointermove={@table.move(event)}
       on.pointerup={if @table.lift(event) is some(place) { bench.select(place) }}

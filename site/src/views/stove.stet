@@ -5,8 +5,8 @@ import widgets/dialog
 import ../bench
 import ../gardener
 import ../paint/pan { paint_pan }
-import ../paint/pen
-import ../paint/sprites { Sprites }
+import ../paint/sprites { sprite_picture }
+import ../replay
 import ../rules/garden { Ear }
 import ../shapes/pan as skillet
 import ../specimen
@@ -19,12 +19,17 @@ live has_sound = storage.slot("sound", true)
 fn set_sound(is_on: Bool) { @has_sound.set(is_on) }
 
 pub view Stove(ear: Ear, on.close) {
-  var canvas: HTMLCanvasElement? = none
-  var sprites = Sprites(ear.leftovers().map(specimen.of))
   var is_lit = false
   var time = 0.0
   live places = ear.leftovers().map(kernel => kernel.place)
   live popped = skillet.popped_by(@time, @places.size)
+  live picture = sprite_picture(
+    ear.leftovers().map(specimen.of),
+    replay.ripe(),
+    @time,
+    skillet.width,
+    (pen, sprites) => paint_pan(pen, @places, sprites, @time),
+  )
 
   fn light() {
     if not @is_lit { @is_lit = bench.pop(ear.id) }
@@ -47,20 +52,6 @@ pub view Stove(ear: Ear, on.close) {
     })
   }
 
-  task mend_sprites {
-    @sprites.when_wiped(() => @sprites.repaint(ear.leftovers().map(specimen.of)))
-  }
-
-  task paint {
-    restart on @canvas is none, @time, @sprites.repaintings
-
-    pen.keep_painted(
-      @canvas else return,
-      skillet.width,
-      it => paint_pan(it, @places, @sprites, @time),
-    )
-  }
-
   <dialog.Dialog class="stove" aria-label="The stove" on.close={on.close()}>
     <h2>{words.title(ear, gardener.nicknames)}</h2>
     <canvas
@@ -68,7 +59,7 @@ pub view Stove(ear: Ear, on.close) {
       height="860"
       role="img"
       aria-label="A skillet"
-      on.mount={@canvas = element}
+      on.mount={@picture.show_on(element)}
     ></canvas>
     <p class="count">
       if @is_lit {
