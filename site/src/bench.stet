@@ -1,7 +1,6 @@
 // What's on the bench: one ear, and the kernel of it that's under the lens.
 import ./gardener
-import ./rules/ear { Place }
-import ./rules/garden { Ear }
+import ./rules/ear { Ear, Place }
 import ./rules/keepsake
 import ./specimen { Specimen }
 

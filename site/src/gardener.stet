@@ -3,8 +3,8 @@ import storage
 import widgets/dialog
 import widgets/toasts
 import ./rules/bed { Plant, Plot }
-import ./rules/ear { Place }
-import ./rules/garden { Ear, Garden }
+import ./rules/ear { Ear, Place }
+import ./rules/garden { Garden }
 import ./rules/names { GivenName }
 import ./rules/nicknames { Refusal }
 import ./rules/packets { Packet }

@@ -1,10 +1,9 @@
 // How the page describes kernels and their marks.
 import ./replay { Replay }
 import ./rules/cells { Cell, Round, ripe_count }
-import ./rules/ear { Cross }
+import ./rules/ear { Cross, Ear }
 import ./rules/entries { Entry, Status }
 import ./rules/findings { Findings, lacks_activator }
-import ./rules/garden { Ear }
 import ./rules/keepsake
 import ./rules/genes { Genes }
 import ./rules/marks { Mark }

@@ -1,9 +1,9 @@
 // What's written in the stud book: a record of each kernel that was saved, and of each plant that
 // was harvested. No two plants of one summer share a name, so a name and a summer pick out one.
 import json { Json }
-import ./ear { Kernel }
+import ./ear { Ear, Kernel }
 import ./findings { Findings, Sighting }
-import ./garden { Ear, Saved }
+import ./garden { Saved }
 import ./marks { Pattern }
 import ./names { GivenName }
 import ./tally { Row }

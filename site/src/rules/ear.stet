@@ -105,6 +105,24 @@ pub fn Cross.kernels(self) -> List<Kernel> {
   kernels
 }
 
+// `picked` has the places whose kernels have been saved for planting.
+pub data Ear {
+  key id: Int,
+  summer: Int,
+  cross: Cross,
+  was_bagged: Bool,
+  picked: Set<Place> = Set(),
+}
+
+pub Ear is Json
+
+pub fn Ear.leftovers(self) -> List<Kernel> {
+  claim every kernel in result { not @picked.has(kernel.place) }
+  claim every kernel in @cross.kernels() { @picked.has(kernel.place) or result.has(kernel) }
+
+  @cross.kernels().filter(kernel => not @picked.has(kernel.place))
+}
+
 // The harm that one father to a kernel rules out is that a neighbor's father sets off its jumping.
 pub proof fn only_its_own_parents_can_speckle_a_kernel(cross: Cross, place: Place) {
   claim if cross.kernel_at(place) is some(kernel) and not kernel.skin().jumps.is_empty() {

@@ -4,30 +4,12 @@ import unicode
 import ./bed { Bed, Plot, plot_count, was_sown }
 import ./book { Birth, Book, KernelRecord }
 import ./dice { Seed }
-import ./ear { Cross, Kernel, Parent, Place }
+import ./ear { Cross, Ear, Kernel, Parent, Place }
 import ./names { GivenName, Name }
 import ./nicknames { Nicknames, Refusal, key_of }
 import ./packets { Packet }
 import ./ribbons { Award }
 import ./truth { stays_true }
-
-// `picked` has the places whose kernels have been saved for planting.
-pub data Ear {
-  key id: Int,
-  summer: Int,
-  cross: Cross,
-  was_bagged: Bool,
-  picked: Set<Place> = Set(),
-}
-
-pub Ear is Json
-
-pub fn Ear.leftovers(self) -> List<Kernel> {
-  claim every kernel in result { not @picked.has(kernel.place) }
-  claim every kernel in @cross.kernels() { @picked.has(kernel.place) or result.has(kernel) }
-
-  @cross.kernels().filter(kernel => not @picked.has(kernel.place))
-}
 
 // A kernel in the tin. It stays there while it's growing, so that it can be pulled up again.
 pub data Saved { key name: GivenName, kernel: Kernel, mother: GivenName, father: GivenName }

@@ -1,6 +1,6 @@
 // Gran's last ear, which is on the bench when the page first opens. It's far too old to sprout.
-import ./ear { Cross, Parent, Pollen }
-import ./garden { Ear, Garden }
+import ./ear { Cross, Ear, Parent, Pollen }
+import ./garden { Garden }
 import ./genes { Gamete, Genes }
 
 const harlequin = Parent {

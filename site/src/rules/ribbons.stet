@@ -1,7 +1,6 @@
 // The county fair's ribbons, for which every ear is judged as it's harvested.
 import json { Json }
-import ./ear { Kernel }
-import ./garden { Ear }
+import ./ear { Ear, Kernel }
 import ./marks
 import ./names { GivenName }
 import ./skin { Skin }

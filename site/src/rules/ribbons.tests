@@ -1,6 +1,5 @@
 import ../helpers/gardens { after_test_cross }
-import ./ear { Cross, Parent, Pollen }
-import ./garden { Garden }
+import ./ear { Cross, Ear, Parent, Pollen }
 import ./genes { Gamete, Genes, true_breeding }
 
 const jumper = Gamete { blocked_color: true, activator: true }

@@ -1,9 +1,9 @@
 // The proofs that the stud book's findings are never false, and are never taken back.
 import ./book { Book }
 import ./dice { Seed }
-import ./ear { Cross, Kernel, Parent }
+import ./ear { Cross, Ear, Kernel, Parent }
 import ./findings { Fact, Sighting, Step, Subject, is_finished, subject_named }
-import ./garden { Ear, Garden, Saved }
+import ./garden { Garden, Saved }
 import ./genes { Gamete, Genes, can_give }
 import ./marks
 import ./names { GivenName }

@@ -2,10 +2,10 @@
 import browser
 import ../bench
 import ../gardener
-import ../paint/ear { Scene, paint_ear }
+import ../paint/ear as painting { Scene, paint_ear }
 import ../paint/pen { Pen }
 import ../replay
-import ../rules/garden { Ear }
+import ../rules/ear { Ear }
 import ../rules/keepsake
 import ../shapes/cob { Camera }
 import ../specimen

@@ -3,7 +3,7 @@ import browser
 import icons { Icon }
 import extra/zoomable/buttons as zoom
 import ../bench
-import ../paint/ear { Scene, paint_ear }
+import ../paint/ear as painting { Scene, paint_ear }
 import ../paint/sprites { sprite_picture }
 import ../replay { Replay }
 import ../shapes/cob

@@ -6,7 +6,8 @@ import ../helpers/pixels {
   zoom_right_in,
 }
 import ../helpers/presses { open_garden, take_down }
-import ../rules/garden { Ear, Garden }
+import ../rules/ear { Ear }
+import ../rules/garden { Garden }
 import ../rules/keepsake
 import ../shapes/cob { Camera }
 import ../shapes/polygon { Point }

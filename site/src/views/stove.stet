@@ -7,7 +7,7 @@ import ../gardener
 import ../paint/pan { paint_pan }
 import ../paint/sprites { sprite_picture }
 import ../replay
-import ../rules/garden { Ear }
+import ../rules/ear { Ear }
 import ../shapes/pan as skillet
 import ../specimen
 import ../words

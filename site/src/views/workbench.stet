@@ -5,7 +5,7 @@ import ../bench
 import ../color_count as counts
 import ../gardener
 import ../reader
-import ../rules/garden { Ear }
+import ../rules/ear { Ear }
 import ../rules/keepsake
 import ../rules/names { GivenName }
 import ../specimen { Specimen }

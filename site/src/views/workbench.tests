@@ -2,6 +2,7 @@
 import test_tabs { BrowserTab, css }
 import ../helpers/gardens { after_poppys_summer, after_test_cross }
 import ../helpers/presses { open_garden, plant, rename, take_down, walk_to }
+import ../rules/ear { Ear }
 import ../rules/garden { Garden }
 
 with test_tabs
