@@ -46,9 +46,7 @@ pub type Garden {
   claim every later in 0..@tin.size {
     every earlier in 0..later { @tin[earlier].name != @tin[later].name }
   }
-  claim every saved in @tin {
-    names.number_of(saved.name) is some(number) and number < @saved_count
-  }
+  claim every saved in @tin { was_given_out(saved.name, @saved_count) }
   // No packet's plant has a nickname, and nor has a kernel that's still to be saved.
   claim every given, _ in @nicknames.chosen { was_given_out(given, @saved_count) }
   // A nickname is no other kernel's nickname, nor the given name of one that still goes by that.
@@ -62,6 +60,7 @@ pub type Garden {
       or (every record in @book.kernels { Str(record.name) != Str(name) })
   }
 
+// Whether this is one of the page's names for kernels, and its turn has come.
 fn was_given_out(name: GivenName, saved_count: Size) -> Bool {
   names.number_of(name) is some(number) and number < saved_count
 }
@@ -76,7 +75,7 @@ pub fn Garden.is_growing(self, name: GivenName) -> Bool {
 }
 
 pub fn Garden.has_plant_from(self, packet: Packet) -> Bool {
-  @bed.plots.any(plot => plot is some(plant) and Str(plant.parent.name).starts_with(packet.title))
+  @bed.plots.any(plot => plot is some(plant) and packets.of_plant(plant.parent.name) == packet)
 }
 
 pub fn Garden.ear(self, id: Int) -> read Ear? { @rack.first_where(ear => ear.id == id) }

@@ -33,7 +33,6 @@ pub fn Garden.sow_packet(edit self, packet: Packet) -> Bool {
 // One kernel only makes one plant.
 pub fn Garden.sow_saved(edit self, name: GivenName) -> Bool {
   claim stays_true(old self, self)
-  claim if old @is_growing(name) { not result and identical(self, old self) }
   claim result
     == (@tin.any(saved => saved.name == name)
       and not old @is_growing(name)
@@ -98,9 +97,9 @@ pub fn Garden.crop(self) -> List<Ear> {
 pub fn Garden.harvest(edit self) {
   claim stays_true(old self, self)
   claim @rack == old @crop() + old @rack
-  claim every saved in old @tin { (old self).is_growing(saved.name) or @tin.has(saved) }
 
-  // A kernel that has borne its ear is used up, and no bag or pollen is left for next summer.
+  // Just the kernels that have borne ears are used up, and no bag or pollen is left for next
+  // summer.
   claim @tin == (old @tin).filter(saved => not (old self).is_growing(saved.name))
   claim every plot in @bed.plots { plot is none }
   claim @summer == old @summer + (if old @bed.plant_count() == 0 { 0 } else { 1 })

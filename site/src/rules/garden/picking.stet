@@ -44,7 +44,9 @@ pub fn Garden.pick(edit self, ear_id: Int, place: Place) -> GivenName? {
   // The new kernel goes by the name that's returned, which is like no nickname.
   claim if result is some(name) {
     Str(@nicknames.name_of(name)) == Str(name)
-      and (every _, nickname in @nicknames.chosen { key_of(Str(nickname)) != key_of(Str(name)) })
+      and (every _, nickname in @nicknames.chosen {
+        key_of(nickname.as_typed()) != key_of(Str(name))
+      })
   }
 
   claim identical(self, Garden {
@@ -59,16 +61,24 @@ pub fn Garden.pick(edit self, ear_id: Int, place: Place) -> GivenName? {
   if @rack[index].picked.has(place) { return none }
   cross = @rack[index].cross
   kernel = try cross.kernel_at(place)
-  taken = @nicknames.chosen.values().map(nickname => key_of(Str(nickname)))
-  while taken.has(key_of(Str(names.of_saved(@saved_count)))) { @saved_count += 1 }
-  name = names.of_saved(@saved_count)
+  number = @next_free_number()
+  name = names.of_saved(number)
   (mother, father) = (cross.mother.name, cross.pollen[kernel.father].father.name)
   birth = Birth { kernel, mother, father, summer: @rack[index].summer }
   @book.add_kernel(KernelRecord { name, saved_in: @summer, birth })
   @tin.insert(0, Saved { name, kernel, mother, father })
   @rack[index].picked.add(place)
-  @saved_count += 1
+  @saved_count = number + 1
   name
+}
+
+// The gardener may already have called a kernel by the page's next name. The new kernel would then
+// be taken for that one, so this passes over any name that's like a nickname.
+fn Garden.next_free_number(self) -> Size {
+  taken = @nicknames.chosen.values().map(nickname => key_of(nickname.as_typed()))
+  var number = @saved_count
+  while taken.has(key_of(Str(names.of_saved(number)))) { number += 1 }
+  number
 }
 
 // Takes an ear off the rack, and pops the kernels that are still on it.

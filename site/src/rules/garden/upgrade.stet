@@ -33,8 +33,6 @@ type GardenV1 {
   claim every later in 0..@tin.size {
     every earlier in 0..later { @tin[earlier].name != @tin[later].name }
   }
-  claim every saved in @tin {
-    names.number_of(saved.name) is some(number) and number < @saved_count
-  }
+  claim every saved in @tin { was_given_out(saved.name, @saved_count) }
 
 pub GardenV1 is Json
