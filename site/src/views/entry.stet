@@ -6,7 +6,8 @@ import ../rules/book { PlantRecord }
 import ../rules/ear { Kernel }
 import ../rules/entries { Entry, Relative }
 import ../specimen
-import ../words
+import ../words/records
+import ../words/titles
 import ./findings { Findings }
 import ./lens { Lens }
 import ./pedigree { Pedigree, RelativeCard }
@@ -34,14 +35,14 @@ pub view EntryPage(entry: Entry, on.close) {
 }
 
 view Heading(entry: Entry, on.close) {
-  live looks = words.looks_of(entry)
+  live looks = records.looks_of(entry)
 
   <header>
     <Portrait name={entry.name()} kernel={entry.birth?.kernel}/>
     <hgroup>
       <h2 id="entry" tabindex="-1">"{entry.id.title(gardener.nicknames)}"</h2>
       if @looks is some(text) { <p>{text}</p> }
-      <p class="fate">{words.status(entry.status(gardener.garden))}</p>
+      <p class="fate">{records.status(entry.status(gardener.garden))}</p>
     </hgroup>
     <div class="buttons">
       <button class="small" on.click={on.close()}>
@@ -81,7 +82,7 @@ view ItsEar(plant: PlantRecord) {
     <h3>"Its ear"</h3>
     if plant.ear is some(ear) {
       fathers = ear.tally.map(row => row.name)
-      <p><b>{words.cross_title(plant.name, fathers, ear.was_bagged, gardener.nicknames)}</b></p>
+      <p><b>{titles.of_cross(plant.name, fathers, ear.was_bagged, gardener.nicknames)}</b></p>
       if ear.tally.is_empty() {
         <p class="muted">"A bare cob. It was bagged, and no pollen was carried in."</p>
       } else {
@@ -91,7 +92,7 @@ view ItsEar(plant: PlantRecord) {
         />
       }
     } else {
-      <p class="muted">{words.not_recorded}</p>
+      <p class="muted">{records.not_recorded}</p>
     }
   </section>
 }

@@ -1,8 +1,9 @@
 // What has been shown of the two genes, for the packet or the kernel of this name.
+import ../gardener
 import ../reader
-import ../reasons
 import ../rules/findings { Gene }
 import ../rules/names { GivenName }
+import ../words/reasons
 
 pub view Findings(name: GivenName, gives_reasons: Bool = false) {
   <dl class="findings" class.with-reasons={gives_reasons}>
@@ -18,7 +19,7 @@ pub view Findings(name: GivenName, gives_reasons: Bool = false) {
           {reasons.verdict(step)}
         </dd>
         if gives_reasons and step is some(shown) {
-          <dd class="reason">{reasons.explain(shown)}</dd>
+          <dd class="reason">{reasons.explain(shown, gardener.nicknames)}</dd>
         }
       </div>
     }

@@ -4,7 +4,7 @@ import ../bench
 import ../gardener
 import ../rules/ribbons { Award }
 import ../screens
-import ../words
+import ../words/lists
 import ./plot { EmptyPlot, PlantedPlot }
 import ./tin { Tin }
 
@@ -25,7 +25,7 @@ action harvest() {
 fn accepts_bare_cobs() -> Bool {
   bare = gardener.garden.crop().filter(ear => ear.cross.pollen.is_empty())
   if bare.is_empty() { return true }
-  names = words.listed(bare.map(ear => "{gardener.nicknames.name_of(ear.cross.mother.name)}"))
+  names = lists.listed(bare.map(ear => "{gardener.nicknames.name_of(ear.cross.mother.name)}"))
   await gardener.confirm(
     "Harvest a bare cob?",
     detail: "No pollen has been carried to {names}. Inside a bag, that means no kernels.",
@@ -36,7 +36,7 @@ fn accepts_bare_cobs() -> Bool {
 
 fn announce(awards: [Award]) {
   if awards.is_empty() { return }
-  titles = words.listed(awards.map(award => "{award.ribbon.title}"))
+  titles = lists.listed(awards.map(award => "{award.ribbon.title}"))
   toasts.show("You won {titles} at the county fair!", kind: :success, duration: 8s)
 }
 

@@ -11,7 +11,7 @@ import ../replay { Replay }
 import ../rules/cells { Cell, Round }
 import ../shapes/close_up
 import ../specimen { Specimen }
-import ../words
+import ../words/kernels
 import ./player { PlayButton, player }
 import ./reading { Focus, Reading }
 
@@ -88,7 +88,7 @@ pub view Lens(specimen: Specimen, film: player) {
       </div>
       if @focus.quizzed() is some(jump) { <CloseUp key={jump} specimen={specimen} jump={jump}/> }
     </div>
-    <p class="progress">{words.progress(film.moment, specimen.skin)}</p>
+    <p class="progress">{kernels.progress(film.moment, specimen.skin)}</p>
     <Controls film={film}/>
     <Reading
       skin={specimen.skin}

@@ -2,14 +2,14 @@
 import ../gardener
 import ../reader
 import ../rules/entries { Entry, Relative }
-import ../words
+import ../words/records
 import ./portrait { Portrait }
 
 const generations = ["Parents", "Grandparents", "Great-grandparents"]
 
 pub view Pedigree(entry: Entry) {
   if entry.birth is none {
-    <p class="pedigree muted">{words.parents(entry, gardener.nicknames)}</p>
+    <p class="pedigree muted">{records.parents(entry, gardener.nicknames)}</p>
   } else {
     <div class="pedigree">
       <div class="generations" aria-hidden="true">
@@ -29,7 +29,7 @@ view Parents(of: Entry, depth: Int) {
       <Ancestor relative={father} part="Father" depth={depth}/>
     </ul>
   } else if of.id is :kernel(_) {
-    <ul class="depth-{depth}"><li><small class="untold">{words.not_recorded}</small></li></ul>
+    <ul class="depth-{depth}"><li><small class="untold">{records.not_recorded}</small></li></ul>
   }
 }
 

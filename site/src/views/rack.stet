@@ -9,7 +9,7 @@ import ../rules/ear { Ear }
 import ../rules/keepsake
 import ../shapes/cob { Camera }
 import ../specimen
-import ../words
+import ../words/titles
 
 pub view Rack() {
   <ul id="rack" class="rack" aria-label="The drying rack">
@@ -22,7 +22,7 @@ pub view Rack() {
           on.click={if not is_shown { bench.show(ear) }}
         >
           <Thumbnail ear={ear} position={position}/>
-          <span>{words.title(ear, gardener.nicknames)}</span>
+          <span>{titles.of_ear(ear, gardener.nicknames)}</span>
           <small>
             if ear.summer == 0 { "Long ago" } else { "Summer {ear.summer}" }
           </small>

@@ -1,7 +1,7 @@
 // What the lens has to say about a kernel's marks, and its quiz on when they began.
 import ../rules/cells { Cell, Round }
 import ../rules/skin { Skin }
-import ../words
+import ../words/kernels
 
 pub type Focus =
   | whole_kernel
@@ -26,16 +26,16 @@ pub view Reading(skin: Skin, focus: Focus, on.quiz, on.guess: Round, on.rewind: 
     <p class="story" role="status">
       match focus {
         :whole_kernel => {
-          {words.census(skin)}
+          {kernels.census(skin)}
           if not skin.jumps.is_empty() { " Choose any mark to read it." }
         }
-        :reading(jump) => "{words.story_of(jump)}"
+        :reading(jump) => "{kernels.story_of(jump)}"
         :asking(
           _
         ) => "In which round did the outlined mark’s blocker jump? Its cells are what count: one for round 10, and twice as many for each round earlier."
         :answered(jump, guess) => {
-          <b>{words.verdict(jump, guess)}</b>
-          " {words.story_of(jump)}"
+          <b>{kernels.verdict(jump, guess)}</b>
+          " {kernels.story_of(jump)}"
         }
       }
     </p>

@@ -6,7 +6,7 @@ import ../gardener
 import ../reader
 import ../rules/names { GivenName }
 import ../rules/nicknames { Refusal }
-import ../words
+import ../words/refusals
 
 pub view RenameButton(given: GivenName) {
   var is_asking = false
@@ -46,7 +46,7 @@ view Question(given: GivenName, on.close) {
         />
       </label>
       <p id="refusal" class="danger" role="alert">
-        if @refusal is some(why) { {words.refusal(why)} }
+        if @refusal is some(why) { {refusals.explain(why)} }
       </p>
       <footer>
         <button type="button" on.click={on.close()}>"Cancel"</button>

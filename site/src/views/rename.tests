@@ -8,6 +8,8 @@ import ../helpers/presses {
 import ../rules/bed
 import ../rules/garden { Garden }
 import ../rules/nicknames { Nicknames }
+import ../words/records
+import ../words/titles
 
 with test_tabs
 
@@ -328,9 +330,9 @@ test "no kernel can take the words that the page puts where a name could be" {
   plant(tab, ["Moonshine"])
   carry_pollen(tab, "Moonshine", "Moonshine")
   phrases.extend(tab.texts(css(".pollen li, .plot:last-child .tag")))
-  phrases.push(words.not_recorded)
+  phrases.push(records.not_recorded)
   for count in 1..=bed.plot_count {
-    title = words.cross_title("Pip", List.filled(count, "Pip"), true, Nicknames())
+    title = titles.of_cross("Pip", List.filled(count, "Pip"), true, Nicknames())
     phrases.push(title.strip_prefix("Pip × ") else panic("it's a cross"))
   }
 

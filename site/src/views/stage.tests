@@ -13,7 +13,7 @@ import ../shapes/cob { Camera }
 import ../shapes/polygon { Point }
 import ../shapes/tissue
 import ../specimen
-import ../words
+import ../words/kernels
 
 with test_tabs
 
@@ -260,7 +260,7 @@ test "however the bench changes, the kernel under the lens is ringed and faces t
   wait(200ms)
   chosen = specimen.all_of(cross)[place]
   expect tab.texts(css(".kernel h2, .kernel hgroup b"))
-    == [words.looks(chosen), Text(cross.pollen[chosen.kernel.father].father.name)]
+    == [kernels.looks(chosen), Text(cross.pollen[chosen.kernel.father].father.name)]
   ring = on_kernel(resting_camera(place).spot_of(place), Point { y: 1.12 })
   expect tint_at(tab, "#ear", cob.stage_width, ring) == :highlight
 }

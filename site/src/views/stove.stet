@@ -10,7 +10,7 @@ import ../replay
 import ../rules/ear { Ear }
 import ../shapes/pan as skillet
 import ../specimen
-import ../words
+import ../words/titles
 import ./crackle
 import ./frames
 
@@ -53,7 +53,7 @@ pub view Stove(ear: Ear, on.close) {
   }
 
   <dialog.Dialog class="stove" aria-label="The stove" on.close={on.close()}>
-    <h2>{words.title(ear, gardener.nicknames)}</h2>
+    <h2>{titles.of_ear(ear, gardener.nicknames)}</h2>
     <canvas
       width="1280"
       height="860"

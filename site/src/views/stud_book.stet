@@ -2,7 +2,7 @@
 import ../gardener
 import ../reader
 import ../rules/entries { Entry }
-import ../words
+import ../words/records
 import ./entry { EntryPage }
 import ./portrait { Portrait }
 
@@ -60,7 +60,7 @@ view Index() {
 }
 
 view EntryRow(entry: Entry, position: Int) {
-  live looks = words.looks_of(entry)
+  live looks = records.looks_of(entry)
 
   <li class="entry-row">
     <button
@@ -73,9 +73,9 @@ view EntryRow(entry: Entry, position: Int) {
       <span>
         <b>"{entry.id.title(gardener.nicknames)}"</b>
         if @looks is some(text) { <small>{text}</small> }
-        <small class="muted">{words.parents(entry, gardener.nicknames)}</small>
+        <small class="muted">{records.parents(entry, gardener.nicknames)}</small>
         if entry.id is :kernel(_) {
-          <small class="fate">{words.status(entry.status(gardener.garden))}</small>
+          <small class="fate">{records.status(entry.status(gardener.garden))}</small>
         }
       </span>
     </button>

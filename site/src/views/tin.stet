@@ -4,7 +4,7 @@ import ../reader
 import ../rules/garden { Saved }
 import ../rules/names { GivenName }
 import ../specimen
-import ../words
+import ../words/kernels
 import ../rules/packets { Packet }
 import ./findings { Findings }
 import ./portrait { Portrait }
@@ -63,7 +63,7 @@ view SavedRow(saved: Saved, is_bed_full: Bool) {
       <Portrait name={saved.name} kernel={saved.kernel}/>
       <span>
         <b>"{name}"</b>
-        <small>{words.looks(@seed)}</small>
+        <small>{kernels.looks(@seed)}</small>
         <small class="muted">"{mother} × {father}"</small>
       </span>
     </button>

@@ -9,7 +9,9 @@ import ../rules/ear { Ear }
 import ../rules/keepsake
 import ../rules/names { GivenName }
 import ../specimen { Specimen }
-import ../words
+import ../words/hints
+import ../words/kernels
+import ../words/titles
 import ./lens { Lens }
 import ./player { PlayButton, player }
 import ./rack { Rack }
@@ -59,7 +61,7 @@ view EarCard(ear: Ear, film: player, on.pop) {
   <section class="sheet ear" aria-label="The ear">
     <header>
       <hgroup>
-        <h2>{words.title(ear, gardener.nicknames)}</h2>
+        <h2>{titles.of_ear(ear, gardener.nicknames)}</h2>
         <p>
           if ear == keepsake.last_ear {
             "Far too old to sprout, but it shows what this corn can do."
@@ -92,13 +94,13 @@ view KernelCard(specimen: Specimen, film: player) {
   <section class="sheet kernel" aria-label="The kernel">
     <header>
       <hgroup>
-        <h2>{words.looks(specimen)}</h2>
+        <h2>{kernels.looks(specimen)}</h2>
         <p>"Pollen parent: " <b>"{gardener.nicknames.name_of(father.name)}"</b></p>
       </hgroup>
       if bench.ear != keepsake.last_ear { <SaveButton/> }
     </header>
     <Lens specimen={specimen} film={film}/>
-    <p class="inference">{words.inference(specimen, bench.cross, reader.findings)}</p>
+    <p class="inference">{hints.inference(specimen, bench.cross, reader.findings)}</p>
   </section>
 }
 

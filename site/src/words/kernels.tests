@@ -1,5 +1,5 @@
-import ./rules/ear { Kernel }
-import ./rules/genes { Gamete }
+import ../rules/ear { Kernel }
+import ../rules/genes { Gamete }
 
 // These kernels have one dose of the activator, so their blockers may jump at any time.
 fn grown(seed: Int) -> Specimen {
