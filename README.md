@@ -69,7 +69,7 @@ is moved.
 
 The page scrolls to show the enlarged mark, the question and its buttons together, and does so again
 if the phone is turned before you answer. On a phone that's on its side, the question and then the
-verdict are beside the pictures.
+feedback are beside the pictures.
 
 ### The stud book
 
@@ -254,7 +254,7 @@ ear or kernel that it's beside. So these are only tested:
 - That the quiz's cells can be counted. Tests count them from the pixels, on a phone too, and check
   that every mark that a kernel could have fits the picture, with room for each cell if it has up to
   16.
-- That the enlarged mark is in view with the question, and then with the verdict, on phones of eight
+- That the enlarged mark is in view with the question, and then with the feedback, on phones of eight
   sizes that are on their sides.
 - That a click chooses the kernel or the cell that's painted there, and that the ear follows a drag,
   a pinch and a flick. A plain wheel scrolls the page, and leaves the ear alone.

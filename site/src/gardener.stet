@@ -35,8 +35,8 @@ pub live pollen_plant: Plant? = if @pollen_plot is some(plot) {
 // Takes a step, but only in the garden that this tab is showing. It may have missed another tab's
 // save, and then the same plot, id or name could be something else. Returns none if it had.
 fn change<R: Owned>(step: pure fn(edit Garden) -> R) -> ignorable R? {
-  shown = @garden
-  outcome = @saved.change(it => if it == shown { some(step(edit it)) } else { none })
+  on_screen = @garden
+  outcome = @saved.change(it => if it == on_screen { some(step(edit it)) } else { none })
   if outcome is none { refuse() }
   outcome
 }

@@ -159,10 +159,10 @@ pub fn zoom_right_in(tab: BrowserTab, place: Place) -> Camera {
 
 // Checks a magnified kernel of Gran's ear, in every mark that it has or is still to get.
 pub fn expect_marks(tab: BrowserTab, camera: Camera, place: Place, cell_count: Int) {
-  shown = specimen.all_of(keepsake.cross)[place]
-  layout = specimen.layouts()[shown.layout()]
-  so_far = jumps_by(shown.kernel, cell_count)
-  for cell in telling_cells(shown.skin.jumps) {
+  chosen = specimen.all_of(keepsake.cross)[place]
+  layout = specimen.layouts()[chosen.layout()]
+  so_far = jumps_by(chosen.kernel, cell_count)
+  for cell in telling_cells(chosen.skin.jumps) {
     inside = layout.center(cell)
     if inside.x.hypot(inside.y) > 0.8 { continue }  // Neighbors overlap the rim.
     expect tint_at(tab, "#ear", cob.stage_width, on_kernel(camera.spot_of(place), inside))

@@ -168,9 +168,9 @@ test "however its kernels are renamed, a garden grows the same, and no two share
   for step in steps {
     take_step(edit garden, step)
     if step is not :rename(_, _) { take_step(edit twin, step) }
-    shown =
+    called =
       garden.book.kernels.map(it => garden.nicknames.name_of(it.name).as_typed().lower_ascii())
-    expect Set.of(shown).size == shown.size
+    expect Set.of(called).size == called.size
   }
 
   expect garden.tin.map(saved => saved.kernel) == twin.tin.map(saved => saved.kernel)

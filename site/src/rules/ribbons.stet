@@ -21,7 +21,8 @@ pub Ribbon is Json
 pub data Award { key ribbon: Ribbon, summer: Int, mother: GivenName, kernel: Kernel }
 pub Award is Json
 
-data Entry { kernel: Kernel, skin: Skin }
+// A kernel as the judge sees it, with its skin grown once for all of the ribbons.
+data Exhibit { kernel: Kernel, skin: Skin }
 
 // Returns the awards that these ears win, apart from those that have been won before.
 pub fn judge(ears: [Ear], won: [Award]) -> List<Award> {
@@ -37,11 +38,11 @@ pub fn judge(ears: [Ear], won: [Award]) -> List<Award> {
   for entered in ears {
     invariant every award in awards { is_from(ears, award) }
 
-    entries = entered.cross.kernels().map(kernel => Entry { kernel, skin: kernel.skin() })
-    speckled = entries.filter(entry => not entry.skin.jumps.is_empty())
+    exhibits = entered.cross.kernels().map(kernel => Exhibit { kernel, skin: kernel.skin() })
+    speckled = exhibits.filter(exhibit => not exhibit.skin.jumps.is_empty())
     for ribbon in Ribbon.all {
       if has(won, ribbon) or has(awards, ribbon) { continue }
-      best = speckled.find_where(entry => is_prize_kernel(ribbon, entry)) else continue
+      best = speckled.find_where(exhibit => is_prize_kernel(ribbon, exhibit)) else continue
       if not is_prize_ear(ribbon, entered, speckled) { continue }
       mother = entered.cross.mother.name
       awards.push(Award { ribbon, summer: entered.summer, mother, kernel: speckled[best].kernel })
@@ -63,31 +64,31 @@ pub spec fn is_from(ears: [Ear], award: Award) -> Bool {
 
 pub fn has(awards: [Award], ribbon: Ribbon) -> Bool { awards.any(award => award.ribbon == ribbon) }
 
-fn is_prize_kernel(ribbon: Ribbon, entry: Entry) -> Bool {
+fn is_prize_kernel(ribbon: Ribbon, exhibit: Exhibit) -> Bool {
   match ribbon {
-    :rubies => entry.kernel.genes.pigment() == :red
-    :stardust => entry.skin.jumps.size >= 40 and marks.pattern_of(entry.skin) == :freckled
-    :blue_moon => entry.skin.is_colored(1)
+    :rubies => exhibit.kernel.genes.pigment() == :red
+    :stardust => exhibit.skin.jumps.size >= 40 and marks.pattern_of(exhibit.skin) == :freckled
+    :blue_moon => exhibit.skin.is_colored(1)
     else => true
   }
 }
 
-fn is_prize_ear(ribbon: Ribbon, entered: Ear, speckled: [Entry]) -> Bool {
+fn is_prize_ear(ribbon: Ribbon, entered: Ear, speckled: [Exhibit]) -> Bool {
   match ribbon {
     :detective => entered.was_bagged
       and entered.cross.pollen.size >= 3
-      and speckled.all(entry => entry.kernel.father == speckled[0].kernel.father)
+      and speckled.all(exhibit => exhibit.kernel.father == speckled[0].kernel.father)
     :true_line => is_true_line(entered, speckled)
     :strawberry_snow => is_true_line(entered, speckled) and speckled.all(is_red_on_pearl)
     else => true
   }
 }
 
-fn is_true_line(entered: Ear, speckled: [Entry]) -> Bool {
+fn is_true_line(entered: Ear, speckled: [Exhibit]) -> Bool {
   is_selfed = entered.cross.pollen.all(pollen => pollen.father == entered.cross.mother)
   entered.was_bagged and is_selfed and speckled.size == ear.place_count
 }
 
-fn is_red_on_pearl(entry: Entry) -> Bool {
-  entry.kernel.genes.pigment() == :red and entry.kernel.genes.yellow_dose() == 0
+fn is_red_on_pearl(exhibit: Exhibit) -> Bool {
+  exhibit.kernel.genes.pigment() == :red and exhibit.kernel.genes.yellow_dose() == 0
 }

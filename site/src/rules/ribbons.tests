@@ -69,7 +69,7 @@ test "Stardust takes forty marks, and not one of them a streak" {
       skin = kernel.skin()
       is_fine = skin.jumps.all(jump => jump >= 128)
       seen.add((skin.jumps.size, is_fine))
-      expect is_prize_kernel(:stardust, Entry { kernel, skin })
+      expect is_prize_kernel(:stardust, Exhibit { kernel, skin })
         == (skin.jumps.size >= 40 and is_fine)
     }
   }

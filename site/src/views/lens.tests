@@ -141,13 +141,13 @@ test "the quiz covers the tree, and then says how far off the guess was" {
   expect progress(tab).starts_with("Ripe") and not tab.is_visible(css("#tree"))
   tab.click("Round {guess}")
   expect tab.is_visible(css("#tree"))
-  verdict = tab.texts(css(".story b"))[0]
+  feedback = tab.texts(css(".story b"))[0]
   tab.click("Rewind to that jump")
   round = progress(tab).cut(':').0.strip_prefix("Round ")?.to_int() else panic("it names a round")
   expect [3, 5, 6, 7, 8, 9, 10].has(round)
-  expect (verdict == "Just right!") == (guess == round)
-  expect verdict.ends_with("too early.") == (guess < round)
-  expect guess == round or verdict.starts_with("{(guess - round).abs()} round")
+  expect (feedback == "Just right!") == (guess == round)
+  expect feedback.ends_with("too early.") == (guess < round)
+  expect guess == round or feedback.starts_with("{(guess - round).abs()} round")
 }
 
 test "the lens says what each pattern shows about the activator" {
@@ -229,8 +229,8 @@ test "along a row of an ear with three fathers, the lens names each kernel's own
   click_at(tab, "#ear", cob.stage_width, resting_camera(first).spot_of(start).at)
   row = cross.kernels()[start..start + 8]
   expect Set.of(row.map(it => it.father)).size == 3
-  for shown in row {
-    expect tab.texts(css(".kernel hgroup b")) == [Text(cross.pollen[shown.father].father.name)]
+  for chosen in row {
+    expect tab.texts(css(".kernel hgroup b")) == [Text(cross.pollen[chosen.father].father.name)]
     tab.press_in(css("#ear"), "right")
   }
 }

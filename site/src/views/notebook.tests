@@ -17,8 +17,8 @@ test "each example has the doses of the activator that its caption says" {
       pollen: Gamete { blocked_color: true, activator: in_pollen, yellow: true },
     }
 
-    shown = Kernel { place: 0, father: 0, genes, seed: 4 }
-    colored = expect_portrait(tab, ".examples figure:nth-child({i + 1}) canvas", shown)
+    example = Kernel { place: 0, father: 0, genes, seed: 4 }
+    colored = expect_portrait(tab, ".examples figure:nth-child({i + 1}) canvas", example)
     expect (colored > 0) == (i > 0)
   }
 }

@@ -8,14 +8,14 @@ import ../specimen
 
 // A packet's plant is shown by its packet, and a kernel whose looks aren't recorded by a blank.
 pub view Portrait(name: GivenName, kernel: Kernel?) {
-  if kernel is some(shown) {
+  if kernel is some(sitter) {
     <canvas
       key={name}
       class="portrait"
       width="104"
       height="120"
       aria-hidden="true"
-      on.mount={painting.paint_portrait(element, specimen.of(shown))}
+      on.mount={painting.paint_portrait(element, specimen.of(sitter))}
     ></canvas>
   } else if packets.of_plant(name) is some(packet) {
     <span class="portrait packet {packet.name}"></span>

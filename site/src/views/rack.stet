@@ -14,12 +14,12 @@ import ../words/titles
 pub view Rack() {
   <ul id="rack" class="rack" aria-label="The drying rack">
     for position, ear in gardener.garden.rack + [keepsake.last_ear] {
-      is_shown = ear.id == bench.ear.id
+      is_on_the_bench = ear.id == bench.ear.id
       <li>
         <button
           class="plain"
-          aria-pressed={is_shown}
-          on.click={if not is_shown { bench.show(ear) }}
+          aria-pressed={is_on_the_bench}
+          on.click={if not is_on_the_bench { bench.show(ear) }}
         >
           <Thumbnail ear={ear} position={position}/>
           <span>{titles.of_ear(ear, gardener.nicknames)}</span>

@@ -34,7 +34,7 @@ pub view Reading(skin: Skin, focus: Focus, on.quiz, on.guess: Round, on.rewind: 
           _
         ) => "In which round did the outlined mark’s blocker jump? Its cells are what count: one for round 10, and twice as many for each round earlier."
         :answered(jump, guess) => {
-          <b>{kernels.verdict(jump, guess)}</b>
+          <b>{kernels.feedback(jump, guess)}</b>
           " {kernels.story_of(jump)}"
         }
       }

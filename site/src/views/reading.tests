@@ -145,11 +145,11 @@ fn expect_question_in_view(tab: BrowserTab, width: Int, height: Int) {
   expect_in_view(tab, "#close-up, .story, .choices button", 13, width, height)
 }
 
-fn expect_verdict_in_view(tab: BrowserTab, width: Int, height: Int) {
+fn expect_feedback_in_view(tab: BrowserTab, width: Int, height: Int) {
   expect_in_view(tab, "#close-up, .story:has(b), .choices button", 4, width, height)
 }
 
-test "on a phone that's on its side, the mark is in view with the question, and then the verdict" {
+test "on a phone that's on its side, the mark is in view with the question, and then the feedback" {
   set_time_limit(120s)
   tab = open_garden(Garden(0))
   (width, height) = each((667, 375), (844, 390))
@@ -157,7 +157,7 @@ test "on a phone that's on its side, the mark is in view with the question, and 
   tab.click("Test my eye")
   expect_question_in_view(tab, width, height)
   tab.click("Round 0")
-  expect_verdict_in_view(tab, width, height)
+  expect_feedback_in_view(tab, width, height)
 }
 
 // From the smallest phone to one that's wide enough for two columns. The browser's own bars take
@@ -183,7 +183,7 @@ test "any phone has the quiz in view, on the bench or in an entry, and as it's t
     tab.resize(width, height)
     expect_question_in_view(tab, width, height)
     tab.click("Round 10")
-    expect_verdict_in_view(tab, width, height)
+    expect_feedback_in_view(tab, width, height)
     expect tab.bounding_box("Growth").width > 100.0
   }
 }
@@ -192,14 +192,14 @@ test "where marks touch, only the asked one's cells have full color, even in a r
   set_time_limit(300s)
   tab = open_garden(Garden(0))
   tab.press_in(css("#ear"), "left")
-  shown = specimen.all_of(keepsake.cross)[12]
-  layout = specimen.layouts()[shown.layout()]
+  chosen = specimen.all_of(keepsake.cross)[12]
+  layout = specimen.layouts()[chosen.layout()]
   var others_seen = 0
   for _ in 0..6 {
     for label in ["Test my eye", "Round 0", "Rewind to that jump"] { tab.click(label) }
 
     // Rewinding stops just after the jump's mother has divided. No two jumps here are sisters.
-    [jump] = shown.skin.jumps.filter(it => progress(tab).contains(": {it / 2 + 1} cells,"))
+    [jump] = chosen.skin.jumps.filter(it => progress(tab).contains(": {it / 2 + 1} cells,"))
       else panic("one jump has just happened")
     frame = close_up.frame_of(layout, jump)
     scale = tab.bounding_box(css("#close-up")).width / close_up.width
@@ -208,7 +208,7 @@ test "where marks touch, only the asked one's cells have full color, even in a r
       if not (0.0 < at.x < close_up.width and 0.0 < at.y < close_up.height) { continue }
       is_own = tint_by_descent(cell, [jump]) == :purple
       expect is_full_color(tab.color_at(css("#close-up"), at.x * scale, at.y * scale)) == is_own
-      if not is_own and shown.skin.is_colored(cell) { others_seen += 1 }
+      if not is_own and chosen.skin.is_colored(cell) { others_seen += 1 }
     }
   }
 

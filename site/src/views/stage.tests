@@ -24,12 +24,12 @@ fn expect_ear_as_seen_by(tab: BrowserTab, camera: Camera) -> Int {
   layouts = specimen.layouts()
   var colored = 0
   for spot in camera.spots().filter(spot => spot.facing > 0.85 and 40.0 < spot.at.x < 700.0) {
-    shown = specimens[spot.place]
-    (layout, skin) = (layouts[shown.layout()], shown.skin)
+    near = specimens[spot.place]
+    (layout, skin) = (layouts[near.layout()], near.skin)
     first_jump = skin.jumps.first() else 1
     if spot.place == 13 or first_jump >= 8 { continue }
     point = on_kernel(spot, layout.center(first_jump))
-    pigment: Tint = if shown.kernel.genes.pigment() == :red { :red } else { :purple }
+    pigment: Tint = if near.kernel.genes.pigment() == :red { :red } else { :purple }
     expected = if skin.jumps.is_empty() { Tint.starch } else { pigment }
     expect tint_at(tab, "#ear", cob.stage_width, point) == expected
     if expected != :starch { colored += 1 }
@@ -197,9 +197,9 @@ test "plain pearl, butter and gold kernels are each yellower than the last" {
 }
 
 // An ear comes to the bench facing its first speckled kernel, or kernel 13 if it has none.
-fn expect_on_stage(tab: BrowserTab, shown: Ear) -> Int {
-  chosen = shown.cross.kernels().find_where(kernel => not kernel.skin().jumps.is_empty()) else 13
-  expect_ear(tab, "#ear", shown.cross, resting_camera(chosen), round: 5)
+fn expect_on_stage(tab: BrowserTab, grown: Ear) -> Int {
+  chosen = grown.cross.kernels().find_where(kernel => not kernel.skin().jumps.is_empty()) else 13
+  expect_ear(tab, "#ear", grown.cross, resting_camera(chosen), round: 5)
 }
 
 test "each ear that the gardener grew is painted with its own kernels, and not the last one's" {

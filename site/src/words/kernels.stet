@@ -56,7 +56,8 @@ pub fn story_of(jump: Cell) -> Text {
   }
 }
 
-pub fn verdict(jump: Cell, guess: Round) -> Text {
+// What the quiz says of a guess.
+pub fn feedback(jump: Cell, guess: Round) -> Text {
   miss = guess - cells.round_of(jump)
   if miss == 0 { return "Just right!" }
   "{miss.abs().with_noun("round", "rounds")} too {if miss < 0 { "early" } else { "late" }}."
