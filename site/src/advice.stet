@@ -33,13 +33,11 @@ pub fn for_garden(garden: Garden, is_gardening: Bool) -> Advice {
   if Packet.all.all(packet => garden.has_plant_from(packet)) { :cross } else { :sow }
 }
 
-// This may be asked of the whole rack at each click, so it grows no skin that has to be plain.
+// This may be asked of the whole rack at each click, so it goes by the pattern and grows no skin.
 fn is_speckled(kernel: Kernel) -> Bool {
   claim result == not kernel.skin().jumps.is_empty()
 
-  kernel.genes.activator_dose() > 0
-    and kernel.genes.blocked_dose() > 0
-    and not kernel.skin().jumps.is_empty()
+  kernel.pattern() != :plain
 }
 
 spec fn has_speckled_kernel(garden: Garden) -> Bool {

@@ -77,6 +77,15 @@ pub fn Cross.kernel_at(self, place: Place) -> Kernel? {
   Kernel { place, father, genes: Genes { egg, pollen }, seed: dice.branch(seed, 3) }
 }
 
+// The plant whose pollen fathered this kernel of the cross.
+pub fn Cross.father_of(self, kernel: Kernel) -> read Parent {
+  require kernel.father < @pollen.size
+  // Other claims share this with the code that they check, so it needs one of its own.
+  claim result == @pollen[kernel.father].father
+
+  @pollen[kernel.father].father
+}
+
 // Picks whose grain reaches a silk first, in proportion to their shares.
 fn first_grain(pollen: [Pollen], seed: Seed) -> Size {
   require not pollen.is_empty()
@@ -127,6 +136,6 @@ pub fn Ear.leftovers(self) -> List<Kernel> {
 pub proof fn only_its_own_parents_can_speckle_a_kernel(cross: Cross, place: Place) {
   claim if cross.kernel_at(place) is some(kernel) and not kernel.skin().jumps.is_empty() {
     cross.mother.genes.activator_dose() > 0
-      or cross.pollen[kernel.father].father.genes.activator_dose() > 0
+      or cross.father_of(kernel).genes.activator_dose() > 0
   }
 }

@@ -89,7 +89,7 @@ view EarCard(ear: Ear, film: player, on.pop) {
 }
 
 view KernelCard(specimen: Specimen, film: player) {
-  father = bench.ear.cross.pollen[specimen.kernel.father].father
+  father = bench.ear.cross.father_of(specimen.kernel)
 
   <section class="sheet kernel" aria-label="The kernel">
     <header>

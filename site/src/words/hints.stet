@@ -18,7 +18,7 @@ pub fn inference(specimen: Specimen, cross: Cross, shown: Findings) -> Str {
 
   // Three doses take the activator from both parents, so no sentence speaks of them once either
   // has been shown to lack it.
-  spec parents = [cross.mother.name, cross.pollen[specimen.kernel.father].father.name]
+  spec parents = [cross.mother.name, cross.father_of(specimen.kernel).name]
   spec is_ruled_out = any fact, _ in shown {
     fact.gene == :activator
       and not fact.is_carried
@@ -31,7 +31,7 @@ pub fn inference(specimen: Specimen, cross: Cross, shown: Findings) -> Str {
   claim result.contains("a sign of three doses") == (is_freckled and not is_ruled_out)
   claim result.contains("one parent lacks the activator") == (is_freckled and is_ruled_out)
 
-  (mother, father) = (cross.mother.name, cross.pollen[specimen.kernel.father].father.name)
+  (mother, father) = (cross.mother.name, cross.father_of(specimen.kernel).name)
   match marks.pattern_of(specimen.skin) {
     :plain => "It almost surely lacks the activator or the blocked gene. A cross will tell which."
     :patched => "Jumps this early mean a single dose of the activator, which came in the pollen."
@@ -54,7 +54,7 @@ pub proof fn the_lens_keeps_secrets(
   require one.kernel.father < cross.pollen.size and other.kernel.father < other_cross.pollen.size
   require marks.pattern_of(one.skin) == marks.pattern_of(other.skin)
   require cross.mother.name == other_cross.mother.name
-  require cross.pollen[one.kernel.father].father.name
-    == other_cross.pollen[other.kernel.father].father.name
+  require cross.father_of(one.kernel).name
+    == other_cross.father_of(other.kernel).name
   claim inference(one, cross, shown) == inference(other, other_cross, shown)
 }

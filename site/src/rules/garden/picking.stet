@@ -16,7 +16,7 @@ pub fn Garden.pick(edit self, ear_id: Int, place: Place) -> GivenName? {
       and ear.cross.kernel_at(place) == @tin[0].kernel
       and result == @tin[0].name
       and @tin[0].mother == ear.cross.mother.name
-      and @tin[0].father == ear.cross.pollen[@tin[0].kernel.father].father.name
+      and @tin[0].father == ear.cross.father_of(@tin[0].kernel).name
   }
 
   // The book has that same kernel and its parents, with the summer that they grew in.
@@ -63,7 +63,7 @@ pub fn Garden.pick(edit self, ear_id: Int, place: Place) -> GivenName? {
   kernel = try cross.kernel_at(place)
   number = @next_free_number()
   name = names.of_saved(number)
-  (mother, father) = (cross.mother.name, cross.pollen[kernel.father].father.name)
+  (mother, father) = (cross.mother.name, cross.father_of(kernel).name)
   birth = Birth { kernel, mother, father, summer: @rack[index].summer }
   @book.add_kernel(KernelRecord { name, saved_in: @summer, birth })
   @tin.insert(0, Saved { name, kernel, mother, father })
