@@ -80,6 +80,7 @@ pub fn Cross.kernel_at(self, place: Place) -> Kernel? {
 // The plant whose pollen fathered this kernel of the cross.
 pub fn Cross.father_of(self, kernel: Kernel) -> read Parent {
   require kernel.father < @pollen.size
+
   // Other claims share this with the code that they check, so it needs one of its own.
   claim result == @pollen[kernel.father].father
 
@@ -135,7 +136,6 @@ pub fn Ear.leftovers(self) -> List<Kernel> {
 // The harm that one father to a kernel rules out is that a neighbor's father sets off its jumping.
 pub proof fn only_its_own_parents_can_speckle_a_kernel(cross: Cross, place: Place) {
   claim if cross.kernel_at(place) is some(kernel) and not kernel.skin().jumps.is_empty() {
-    cross.mother.genes.activator_dose() > 0
-      or cross.father_of(kernel).genes.activator_dose() > 0
+    cross.mother.genes.activator_dose() > 0 or cross.father_of(kernel).genes.activator_dose() > 0
   }
 }

@@ -1,13 +1,12 @@
 // The bench: an ear on the stage, and one of its kernels under the lens.
 import icons { Icon }
-import widgets/toasts
 import ../bench
 import ../color_count as counts
 import ../gardener
 import ../reader
 import ../rules/ear { Ear }
 import ../rules/keepsake
-import ../rules/names { GivenName }
+import ../seed_message
 import ../specimen { Specimen }
 import ../words/hints
 import ../words/kernels
@@ -113,20 +112,5 @@ view SaveButton() {
 }
 
 fn save_kernel() {
-  name = gardener.pick(bench.ear.id, bench.place) else return
-  toasts.show(saved_as(name), kind: :success)
-}
-
-fn saved_as(name: GivenName) -> Text { "This kernel is in the seed tin as {name}." }
-
-// A kernel can be renamed while that message still shows. A toast can't be reworded or called back,
-// so its one button, which dismisses it, is pressed.
-task dismiss_old_names {
-  restart on gardener.nicknames
-
-  for position, shown in reverse Window.find(".toast", "") {
-    if gardener.nicknames.chosen.any((given, _) => shown.0.contains(saved_as(given))) {
-      Window.click_match(".toast button", position)
-    }
-  }
+  if gardener.pick(bench.ear.id, bench.place) is some(given) { seed_message.show(given) }
 }

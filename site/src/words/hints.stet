@@ -54,7 +54,6 @@ pub proof fn the_lens_keeps_secrets(
   require one.kernel.father < cross.pollen.size and other.kernel.father < other_cross.pollen.size
   require marks.pattern_of(one.skin) == marks.pattern_of(other.skin)
   require cross.mother.name == other_cross.mother.name
-  require cross.father_of(one.kernel).name
-    == other_cross.father_of(other.kernel).name
+  require cross.father_of(one.kernel).name == other_cross.father_of(other.kernel).name
   claim inference(one, cross, shown) == inference(other, other_cross, shown)
 }
