@@ -44,9 +44,7 @@ pub fn Garden.pick(edit self, ear_id: Int, place: Place) -> GivenName? {
   // The new kernel goes by the name that's returned, which is like no nickname.
   claim if result is some(name) {
     Str(@nicknames.name_of(name)) == Str(name)
-      and (every _, nickname in @nicknames.chosen {
-        key_of(nickname.as_typed()) != key_of(Str(name))
-      })
+      and (every _, nickname in @nicknames.chosen { key_of(Str(nickname)) != key_of(Str(name)) })
   }
 
   claim identical(self, Garden {
@@ -63,6 +61,10 @@ pub fn Garden.pick(edit self, ear_id: Int, place: Place) -> GivenName? {
   kernel = try cross.kernel_at(place)
   number = @next_free_number()
   name = names.of_saved(number)
+
+  // The names in the tin all came before this one.
+  prove every saved in @tin { saved.name != name }
+
   (mother, father) = (cross.mother.name, cross.father_of(kernel).name)
   birth = Birth { kernel, mother, father, summer: @rack[index].summer }
   @book.add_kernel(KernelRecord { name, saved_in: @summer, birth })

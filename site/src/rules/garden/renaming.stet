@@ -33,7 +33,7 @@ pub fn Garden.refusal(self, given: GivenName, typed: Str) -> Refusal? {
   claim (result is none)
     == (nicknames.fault_of(wanted) is none
       and (every other in @given_names() {
-        other == given or key_of(@nicknames.name_of(other).as_typed()) != key_of(wanted)
+        other == given or key_of(Str(@nicknames.name_of(other))) != key_of(wanted)
       }))
 
   name = unicode.trim(typed)
@@ -53,9 +53,9 @@ pub fn Garden.rename(edit self, given: GivenName, typed: Str) -> Bool {
   claim if not result { identical(self, old self) }
 
   // That kernel goes by the new name, and all else by the name that it had.
-  claim if result { @nicknames.name_of(given).as_typed() == unicode.trim(typed) }
+  claim if result { Str(@nicknames.name_of(given)) == unicode.trim(typed) }
   claim if result {
-    1 <= unicode.grapheme_count(@nicknames.name_of(given).as_typed()) <= 24
+    1 <= unicode.grapheme_count(Str(@nicknames.name_of(given))) <= 24
   }
 
   claim every other: GivenName {
