@@ -2,7 +2,7 @@ import json
 import test_tabs { BrowserTab, css, open_blank_tab, open_tab, wait }
 import ./helpers/gardens { after_poppys_summer, after_test_cross, with_poppy }
 import ./helpers/pixels { expect_ear, expect_portrait }
-import ./helpers/presses { open_garden, plant, take_down }
+import ./helpers/presses { carry_pollen, open_garden, plant, saved_garden, take_down }
 import ./rules/garden as garden_rules { Garden }
 import ./shapes/cob { Camera }
 
@@ -11,6 +11,25 @@ test "the page opens on Gran's ear" with test_tabs {
   stage = tab.bounding_box(css("#ear"))
   expect tab.is_visible("Gran’s last ear")
   expect tab.color_at(css("#ear"), stage.width / 2.0, stage.height / 2.0).a == 255
+}
+
+test "README's steps lead to a saved speckled kernel, whichever packet has the activator"
+    with test_tabs {
+  set_time_limit(120s)
+  (luck, carrier) = each((0, "Miller’s Gold"), (4, "Moonshine"), (1, "Buttercup"))
+  tab = open_garden(Garden(u32(luck)))
+  strangers: List<Str> = ["Miller’s Gold", "Moonshine", "Buttercup"]
+  var sown = copy strangers
+  sown.insert(each(0, 3), "Sleeping Pearl")
+  plant(tab, sown)
+  tab.click("Bag the ear of Sleeping Pearl")
+  for name in strangers { carry_pollen(tab, name, "Sleeping Pearl") }
+  tab.click("Ripen and harvest")
+  expect tab.texts(css(".ear h2")) == ["Sleeping Pearl × 3 plants"]
+  expect tab.is_visible("Pollen parent: {carrier}")
+  for label in ["Save seed", "Garden"] { tab.click(label) }
+  expect tab.texts(css(".saved b")) == ["Poppy"] and tab.is_enabled("Plant Poppy")
+  expect not saved_garden(tab).tin[0].kernel.skin().jumps.is_empty()
 }
 
 test "starting over asks first, and then forgets the old garden" with test_tabs {
