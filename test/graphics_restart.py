@@ -102,3 +102,7 @@ with open_page(*FLAGS) as tab:
     tab.click("Bench", "Test my eye", "Pop the leftovers")
     expect_all_comes_back(tab, "the cold stove")
     expect_all_comes_back(tab, "the stove, with its sprites last,", restart_unseen_last)
+
+    # The next ear is now on the bench, and the pan still has to get its own kernels back.
+    tab.click("Light the stove")
+    expect_all_comes_back(tab, "the heap of popcorn", restart_unseen_last)

@@ -5,6 +5,7 @@ import ../rules/cells { Cell }
 import ../rules/ear { Cross, Kernel, Place }
 import ../rules/keepsake
 import ../shapes/cob { Camera, Spot }
+import ../shapes/pan { Piece }
 import ../shapes/polygon { Point }
 import ../shapes/tissue { Tissue }
 import ../specimen
@@ -179,6 +180,19 @@ pub fn expect_portrait(tab: BrowserTab, canvas: Str, kernel: Kernel) -> Int {
       css(canvas),
       box.width / 2.0 + inside.x * scale,
       box.height / 2.0 + inside.y * scale,
+    )
+  })
+}
+
+// Compares a kernel in a cold pan with its skin, and returns how many colored cells it saw.
+pub fn expect_in_pan(tab: BrowserTab, kernel: Kernel, piece: Piece) -> Int {
+  scale = tab.bounding_box(css(".stove canvas")).width / pan.width
+  (cos, sin) = (6.5 * piece.tilt.cos(), 6.5 * piece.tilt.sin())
+  expect_skin(kernel, specimen.layouts(), 5, 1024, inside => {
+    tab.color_at(
+      css(".stove canvas"),
+      (piece.at.x + inside.x * cos - inside.y * sin) * scale,
+      (piece.at.y + inside.x * sin + inside.y * cos) * scale,
     )
   })
 }

@@ -1,7 +1,7 @@
 import test_tabs { BrowserTab, becomes_true, css, open_tab, wait }
 import ../helpers/gardens { after_test_cross }
-import ../helpers/pixels { tint_at }
-import ../helpers/presses { open_garden, take_down }
+import ../helpers/pixels { expect_in_pan, tint_at }
+import ../helpers/presses { open_garden, take_down, walk_to }
 import ./crackle { Speaker }
 
 with test_tabs
@@ -43,6 +43,36 @@ test "the leftovers pop into a heap, and the saved kernel stays in the tin" {
   tab.click("Pop Poppy")
   tab.click("Pop it")
   expect tab.is_visible("280 kernels popped so far.") and tab.count(css(".saved")) == 0
+}
+
+test "three saved kernels stay out of the pan, and the rest have popped in six seconds" {
+  set_time_limit(120s)
+  tab = open_garden(after_test_cross(5))
+  take_down(tab, "Sleeping Pearl × 3 plants")
+  for place in [8, 5, 4] {
+    walk_to(tab, place)
+    tab.click("Save seed")
+  }
+
+  tab.click("Pop the leftovers")
+  expect tab.texts(css(".count"))[0].starts_with("277 kernels are in the pan.")
+  tab.set_reduced_motion(false)
+  tab.set_frame_rate(20)
+  tab.click("Light the stove")
+  wait(5s)
+  expect tab.texts(css(".count")) != ["277 of 277 popped"]
+  wait(1s)
+  expect tab.texts(css(".count")) == ["277 of 277 popped"]
+  for label in ["Done", "Garden"] { tab.click(label) }
+  expect tab.texts(css(".saved b")) == ["Pip", "Barbara", "Poppy"]
+}
+
+test "with reduced motion, a full ear pops at once" {
+  tab = open_garden(after_test_cross(5))
+  take_down(tab, "Sleeping Pearl × 3 plants")
+  for label in ["Pop the leftovers", "Light the stove"] { tab.click(label) }
+  expect tab.texts(css(".count")) == ["280 of 280 popped"]
+  expect tab.texts(css(".record")) == ["280 kernels popped so far."]
 }
 
 type QuietSpeaker {}
@@ -135,6 +165,28 @@ test "the last three kernels of an ear are painted in the pan" {
     at = skillet.piece_at(0.0, number, 3).at
     expect tint_at(tab, ".stove canvas", 640.0, at) != :other
   }
+}
+
+test "each kernel in the pan has its own marks, though another ear was there before" {
+  set_time_limit(120s)
+  var garden = after_test_cross(5)
+  (id, kernels) = (garden.rack[0].id, garden.rack[0].cross.kernels())
+  left = [4, 5, 8]
+  for place in 0..280 {
+    if not left.has(place) { expect garden.pick(id, place) is not none }
+  }
+
+  tab = open_garden(garden)
+  take_down(tab, "Miller’s Gold, open to the wind")
+  for label in ["Pop the leftovers", "Keep the ear"] { tab.click(label) }
+  take_down(tab, "Sleeping Pearl × 3 plants")
+  tab.click("Pop the leftovers")
+  var colored = 0
+  for number, place in left {
+    colored += expect_in_pan(tab, kernels[place], skillet.piece_at(0.0, number, left.size))
+  }
+
+  expect colored > 0
 }
 
 test "Sound stays off after a reload" {
