@@ -38,9 +38,8 @@ LOOK = """(name, keeps) => {
 
 
 def remember(tab, name):
-    """Keeps the page's words, focus and pixels, once the rack's ears have had their turns."""
-    tab.until("""() => [...document.querySelectorAll(".rack canvas")]
-        .every(it => it.toDataURL().length > 10000)""")
+    """Keeps the page's words, focus and pixels."""
+    tab.wait_for_rack()
     tab.next_draw()
     tab.run(LOOK, name, True)
 

@@ -57,16 +57,19 @@ class Tab:
         self.run("() => new Promise(done => requestAnimationFrame(() => setTimeout(done)))")
 
     def click(self, *targets):
-        """A target is a control's label, or a selector that starts with # or a dot."""
         for target in targets:
-            self.until("""target => {
-                const all = /^[#.]/.test(target) ? [...document.querySelectorAll(target)]
-                  : [...document.querySelectorAll("button, input")]
-                    .filter(it => (it.ariaLabel ?? it.textContent) == target)
-                all[0]?.click()
-                return all.length > 0
-            }""", target)
+            self.press(target)
             self.next_draw()
+
+    def press(self, target):
+        """A target is a control's label, or a selector that starts with # or a dot."""
+        self.until("""target => {
+            const all = /^[#.]/.test(target) ? [...document.querySelectorAll(target)]
+              : [...document.querySelectorAll("button, input")]
+                .filter(it => (it.ariaLabel ?? it.textContent) == target)
+            all[0]?.click()
+            return all.length > 0
+        }""", target)
 
     def type(self, label, text):
         self.run("""(label, text) => {
@@ -94,6 +97,11 @@ class Tab:
             self.click(f"Plant {name}")
             self.carry_pollen(name, "Sleeping Pearl")
         self.click("Ripen and harvest")
+
+    def wait_for_rack(self):
+        """Returns once the rack's ears have had their turns to be painted."""
+        self.until("""() => [...document.querySelectorAll(".rack canvas")]
+            .every(it => it.toDataURL().length > 10000)""")
 
     def carry_pollen(self, source, to):
         self.click(f"Take pollen from {source}", f"Dust the silks of {to}")
