@@ -1,5 +1,5 @@
 #!/usr/bin/env python3
-"""Checks that no frame of the popping does much more work than it takes to paint it.
+"""Checks that no frame of any animation does much more work than it takes to paint it.
 
 Work is counted in steps, which are the functions and blocks of JavaScript that run. The script
 hands out the frames itself, so the counts don't depend on the machine's speed.
@@ -9,27 +9,25 @@ import sys
 sys.dont_write_bytecode = True
 from support.chromium import open_page
 
-# When this was set, a frame of the popping took up to 110,000 steps to paint, and growing an ear's
-# kernels took 16 million.
+# When this was set, the heaviest frame to paint was at the end of an ear's replay, and took 350,000
+# steps. Growing an ear's kernels took 16 million.
 MOST_STEPS = 500_000
 
 # Chromium loses count in code that it has optimized, or that it compiled for an earlier page.
-FLAGS = ["--js-flags=--jitless --no-compilation-cache", "--window-size=500,400"]
+FLAGS = ["--js-flags=--max-opt=1 --no-compilation-cache", "--v8-cache-options=none", "--window-size=500,400"]
 
 # Until `releaseFrames`, the page only gets a frame from `giveFrame`, which returns whether it was
 # waiting for one. They're a quarter of a second apart, which is the longest gap that the page counts.
 HOLD_FRAMES = """() => {
     const request = requestAnimationFrame
-    const settle = () => new Promise(done => request(() => setTimeout(done)))
     let waiting = [], now = 0
-    window.requestAnimationFrame = callback => request(() => waiting.push(callback))
+    window.requestAnimationFrame = callback => waiting.push(callback)
     window.releaseFrames = () => { window.requestAnimationFrame = request }
     window.giveFrame = async () => {
-      await settle()
       const due = waiting.splice(0)
       now += 250
       for (const callback of due) callback(now)
-      await settle()
+      await new Promise(done => request(() => setTimeout(done)))
       return due.length > 0
     }
 }"""
@@ -79,13 +77,28 @@ with open_page(*FLAGS) as tab:
     tab.send("Profiler.startPreciseCoverage", callCount=True, detailed=True)
     tab.play_test_cross()
     assert steps_taken(tab) > MOST_STEPS, "growing the harvest's kernels wasn't counted"
+    harvested = tab.run("() => localStorage.garden")
     expect_light_popping(tab, "Sleeping Pearl × 3 plants")
     assert tab.texts(".record") == ["280 kernels popped so far."]
     expect_light_popping(tab, "Miller’s Gold, open to the wind")
 
-    tab.play_test_cross()
+    # The page hears this as another tab's save, which is quicker than playing the summer again.
+    storage = {"storageKey": tab.run("() => location.origin + '/'"), "isLocalStorage": True}
+    tab.send("DOMStorage.setDOMStorageItem", storageId=storage, key="garden", value=harvested)
+    tab.until("() => document.querySelectorAll('.rack li').length == 5")
+    expect_light_frames(tab, "an ear's rolling in", ".rack button")
+    expect_light_frames(tab, "turning the ear", "Turn up")
+    expect_light_frames(tab, "the ear's replay", "Replay the ear")
+    expect_light_frames(tab, "magnifying the ear", "Zoom in")
+    tab.click("Zoom in")
+    expect_light_frames(tab, "turning a magnified ear", "Turn down")
+
     tab.save_seed(8)
-    tab.click("Garden", "Plant Poppy", "Bag the ear of Poppy")
-    tab.carry_pollen("Poppy", "Poppy")
+    tab.click("Stud book", "#entry-0")
+    expect_light_frames(tab, "an entry's replay", "Replay")
+    tab.click("Garden")
+    expect_light_frames(tab, "a plant's shooting up", "Plant Poppy")
+    tab.click("Bag the ear of Poppy", "Take pollen from Poppy")
+    expect_light_frames(tab, "the pollen's settling", "Dust the silks of Poppy")
     tab.click("Ripen and harvest")
     expect_light_popping(tab, "Poppy × itself")
