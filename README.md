@@ -109,9 +109,12 @@ parts that you might take to be proved:
   share an ear between its fathers. They follow the six steps above with the activator in each
   packet, and win best in show by looks alone in six gardens.
 - **Pictures.** Tests compare sample pixels with the cells that should be colored, on the ear, the
-  rack, the lens, the family tree and the portraits, and count the quiz's cells from its pixels. In
-  the pan they only see that the leftovers are there. A script crashes Chromium's graphics on each
-  screen, and compares every canvas before and after.
+  rack, the lens, the family tree, the portraits and the cold pan, and count the quiz's cells from
+  its pixels. Of the popcorn they only see that there's a heap. A script crashes Chromium's graphics
+  on each screen, and compares every canvas before and after.
+- **Smoothness.** A script counts the steps of JavaScript in each frame of each animation, and fails
+  if one takes over 500,000. The count doesn't depend on the machine's speed. It leaves out the
+  browser's own drawing, and what a press does before the first frame.
 - **Controls.** It's only tested that a press acts on the plot, ear or kernel that it's beside, and
   that an ear's leftovers aren't popped until you light the stove. The same goes for the bench
   giving the ear, the count and the lens one moment, and giving the hint the right ear and findings.
@@ -125,7 +128,7 @@ parts that you might take to be proved:
   that earlier releases saved, whose ears still grow the same kernels.
 
 What the browser plays for a pop, magnifying with Ctrl and the wheel, and the tally's color in dark
-mode have no tests. Speed is only measured by hand.
+mode have no tests. Frame rates and other timings are only measured by hand.
 
 ## The rules in detail
 
@@ -311,6 +314,10 @@ for a field, a search or a label that isn't drawn.
 
 **To add a picture,** paint it through `pen.keep_painted`, which paints it again after a graphics
 restart. One that copies many kernels can use `sprite_picture`, which does that for you.
+
+**To animate something,** keep whatever is slow and stays the same, such as an ear's grown kernels,
+in a live value of its own. A view's markup and a helper's arguments are all worked out again when
+anything that they read changes. Add the animation to test/frame_work.py.
 
 **To change the garden or ask a question,** go through `gardener.change` or `gardener.confirm`,
 which refuse a garden that another tab has changed. The compiler checks that nothing else saves the

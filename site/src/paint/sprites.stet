@@ -16,6 +16,8 @@ const sheet_width = F64(row_length) * 2.0 * reach
 
 // A picture that copies kernels from sprites. Once it has a canvas, which is `width` units wide,
 // it's painted whenever its `scene` changes, with sprites that show these kernels at this moment.
+// All of the arguments are worked out again for each new scene, so pass a live value for
+// `specimens`, which are slow to grow.
 pub helper sprite_picture<Scene: Equal + Copy + Owned>(
   specimens: [Specimen],
   moment: Replay,

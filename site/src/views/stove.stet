@@ -22,9 +22,10 @@ pub view Stove(ear: Ear, on.close) {
   var is_lit = false
   var time = 0.0
   live places = ear.leftovers().map(kernel => kernel.place)
+  live specimens = ear.leftovers().map(specimen.of)
   live popped = skillet.popped_by(@time, @places.size)
   live picture = sprite_picture(
-    ear.leftovers().map(specimen.of),
+    @specimens,
     replay.ripe(),
     @time,
     skillet.width,
