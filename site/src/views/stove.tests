@@ -57,7 +57,7 @@ test "three saved kernels stay out of the pan, and the rest have popped in six s
   tab.click("Pop the leftovers")
   expect tab.texts(css(".count"))[0].starts_with("277 kernels are in the pan.")
   tab.set_reduced_motion(false)
-  tab.set_frame_rate(20)
+  tab.set_frame_rate(10)
   tab.click("Light the stove")
   wait(5s)
   expect tab.texts(css(".count")) != ["277 of 277 popped"]
