@@ -67,7 +67,8 @@ def restart_unseen_last(tab):
 
 
 def expect_look(tab, name):
-    if not becomes_true(5, lambda: not tab.run(LOOK, name, False)) and (lost := tab.run(LOOK, name, False)):
+    """The rack's ears come back in turn, which has taken 15 seconds on a busy machine."""
+    if not becomes_true(30, lambda: not tab.run(LOOK, name, False)) and (lost := tab.run(LOOK, name, False)):
         sys.exit(f"{name} didn't get back {lost}")
 
 
